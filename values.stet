@@ -1,0 +1,27 @@
+// The values that settings hold.
+
+pub type Value = number(Int) | word(Text) | flag(Bool)
+
+// Writes a value as a rule would.
+pub Value is Shown {
+  fn text(self) -> Text {
+    match self {
+      :number(number) => "{number}"
+      :word(word) => "'{word}'"
+      :flag(flag) => "{flag}"
+    }
+  }
+}
+
+// A value for each setting, by the setting's name.
+pub type Configuration = Map<Text, Value>
+
+pub type Kind = number | word | flag
+
+pub fn Value.kind(self) -> Kind {
+  match self {
+    :number(_) => :number
+    :word(_) => :word
+    :flag(_) => :flag
+  }
+}
