@@ -40,7 +40,7 @@ pub fn Permit.allows(self, from: Value, to: Value) -> Bool {
 }
 
 // Returns the values that the permit names. For a range, those are its two ends.
-pub fn Permit.named_values(self) -> List<Value> {
+internal fn Permit.named_values(self) -> List<Value> {
   match self {
     :one_of(values) => values
     :moves(pairs) => pairs.flat_map(pair => [pair.0, pair.1])

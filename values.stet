@@ -18,7 +18,7 @@ pub type Configuration = Map<Text, Value>
 
 pub type Kind = number | word | flag
 
-pub fn Value.kind(self) -> Kind {
+internal fn Value.kind(self) -> Kind {
   match self {
     :number(_) => :number
     :word(_) => :word

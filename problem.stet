@@ -1,0 +1,88 @@
+// What a caller asks for, and the mistakes that it can have.
+
+import ./permits { Permit }
+import ./rule { BadRule, Rule }
+import ./formula/typing { Shape }
+import ./values { Configuration, Value }
+
+// start and target name the same settings. A setting with no permit can't change.
+pub data Problem {
+  start: Configuration,
+  target: Configuration,
+  permits: Map<Text, Permit>,
+  rules: List<Rule>,
+}
+
+// The last two cases name a rule, and the others a setting.
+pub type BadProblem =
+  | not_in_start(Text)
+  | not_in_target(Text)
+  | mixed_kinds(Text)
+  | empty_range(Text)
+  | start_breaks(Text)
+  | target_breaks(Text)
+
+pub BadProblem is Shown {
+  fn text(self) -> Text {
+    match self {
+      :not_in_start(setting) => "the start has no value for {setting}"
+      :not_in_target(setting) => "the target has no value for {setting}"
+      :mixed_kinds(setting) => "the values of {setting} must be all numbers, all words or all flags"
+      :empty_range(setting) => "the range of {setting} needs low <= high and max_step >= 1"
+      :start_breaks(rule) => "the start breaks the rule \"{rule}\""
+      :target_breaks(rule) => "the target breaks the rule \"{rule}\""
+    }
+  }
+}
+
+// Once this has passed, every rule can be evaluated wherever permitted changes lead.
+internal fn Problem.validate(self) fails BadProblem | BadRule {
+  for name in @target.keys() + @permits.keys() {
+    if not @start.has(name) { fail BadProblem.not_in_start(name) }
+  }
+
+  var shapes = Map<Text, Shape>(), rule_names = Set<Text>()
+  for name, _ in @start { shapes[name] = @shape_of_setting(name) }
+
+  for rule in @rules {
+    // A wait names its rule, so a shared name would point to the wrong one.
+    if not rule_names.add(rule.name) {
+      fail BadRule { rule: rule.name, reason: "another rule has the same name" }
+    }
+
+    check_rule(rule, shapes)
+    if not rule.accepts(rule.view(@start)) { fail BadProblem.start_breaks(rule.name) }
+    if not rule.accepts(rule.view(@target)) { fail BadProblem.target_breaks(rule.name) }
+  }
+}
+
+fn Problem.shape_of_setting(self, name: Str) -> Shape {
+  var values: List<Value> = [@target.get(name) else fail BadProblem.not_in_target(name)]
+  if @permits.get(name) is some(permit) {
+    if permit is :range(range) and (range.low > range.high or range.max_step < 1) {
+      fail BadProblem.empty_range(name)
+    }
+
+    values.append(permit.named_values())
+  }
+
+  var shape = typing.shape_of_value(@start[name])
+  for value in values {
+    if value.kind() != shape.kind { fail BadProblem.mixed_kinds(name) }
+    shape.magnitude = max(shape.magnitude, typing.shape_of_value(value).magnitude)
+  }
+
+  shape
+}
+
+fn check_rule(rule: Rule, shapes: Map<Text, Shape>) {
+  slots = rule.settings.map(name => {
+    shapes.get(name) else fail BadRule { rule: rule.name, reason: "no setting is named {name}" }
+  })
+
+  if rule.condition is :formula(expression) {
+    typing.check_condition(expression, slots) catch e {
+      fail BadRule { rule: rule.name, reason: "{e}" }
+    }
+  }
+}

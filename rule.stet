@@ -1,0 +1,50 @@
+// A named condition that every configuration has to meet.
+
+import ./values { Configuration, Value }
+import ./formula/expression { Expression }
+import ./formula/parser
+
+internal type Condition = formula(Expression) | function(fn([Value]) -> Bool)
+
+// A condition sees the values of its rule's settings and no others, so a change to any other
+// setting can't affect it.
+pub type Rule {
+  pub readonly name: Text,
+  pub readonly settings: List<Text>,
+  internal condition: Condition,
+}
+
+pub data BadRule { rule: Text, reason: Text }
+
+pub BadRule is Shown {
+  fn text(self) -> Text { "the rule \"{@rule}\" can't be used: {@reason}" }
+}
+
+// Makes a rule from a formula, such as `old_pool + new_pool >= 4`.
+pub fn Rule.new(name: Str, formula: Str) -> Rule fails BadRule {
+  parsed = parser.parse(formula) catch e { fail BadRule { rule: name, reason: "{e}" } }
+  Rule { name, settings: parsed.settings, condition: :formula(parsed.expression) }
+}
+
+// Makes a rule from a function, which gets the values of these settings in this order.
+pub fn Rule.custom(name: Str, settings: [Text], take holds: fn([Value]) -> Bool) -> Rule
+    fails BadRule {
+  if Set.of(settings).size < settings.size {
+    fail BadRule { rule: name, reason: "it lists a setting twice" }
+  }
+
+  Rule { name, settings: copy settings, condition: :function(holds) }
+}
+
+// values has a value for each of the rule's settings.
+internal fn Rule.accepts(self, values: [Value]) -> Bool {
+  match @condition {
+    :formula(expression) => expression.is_true(values)
+    :function(holds) => holds(values)
+  }
+}
+
+// Picks out the values of the rule's settings.
+internal fn Rule.view(self, configuration: Configuration) -> List<Value> {
+  @settings.map(name => configuration[name])
+}
