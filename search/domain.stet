@@ -1,0 +1,148 @@
+// The values that one setting can pass through, and the moves between them.
+
+import graph { Network }
+import ../permits { Permit, Range, gap }
+import ../values { Value }
+
+// Stands for one of a setting's values. In a range it's the number itself, and otherwise it's an
+// index. It's the same in both directions.
+pub type Position = Int
+
+// A number of changes. Crossing a range can take more than an Int holds.
+pub type Distance = i128
+
+// A backward search begins at the target, and makes each permitted change in reverse.
+pub type Direction = forward | backward
+
+// The goal can be reached from the origin, and from every position that a move leads to.
+pub type Domain { pub readonly origin: Position, pub readonly goal: Position, layout: Layout }
+
+type Layout = free(Free) | linked(Linked) | range(Range)
+
+// A move goes from any source to any destination. Position 0 is the start, which a permit needn't
+// list. In that case it can be left but not entered, or the reverse when going backward.
+data Free { values: List<Value>, first_source: Position, first_destination: Position }
+
+// A distance is none where the goal is out of reach.
+data Linked { values: List<Value>, links: Network, distances: List<Int?> }
+
+// Returns none if no series of permitted changes leads from start to target.
+pub fn Domain.new(start: Value, target: Value, permit: Permit?, direction: Direction) -> Domain? {
+  match permit {
+    some(:one_of(listed)) if listed.has(target) => free(start, target, listed, direction)
+    some(:moves(pairs)) => linked(start, target, pairs, direction)
+    some(:range(range))
+        if start is :number(a) and target is :number(b) and range.has(a) and range.has(b) => {
+      (origin, goal) = directed(a, b, direction)
+      Domain { origin, goal, layout: :range(range) }
+    }
+    // The setting could never get to its target after a change, so it has to be there already.
+    else => if start == target { free(start, target, [], direction) } else { none }
+  }
+}
+
+fn free(start: Value, target: Value, listed: [Value], direction: Direction) -> Domain {
+  var values = Set.of([start])
+  values.extend(listed)
+  (origin, goal) = directed(0, position_in(values, target), direction)
+  (first_source, first_destination) = directed(0, if listed.has(start) { 0 } else { 1 }, direction)
+  Domain {
+    origin,
+    goal,
+    layout: :free(Free { values: values.keys(), first_source, first_destination }),
+  }
+}
+
+fn linked(start: Value, target: Value, pairs: [(Value, Value)], direction: Direction) -> Domain? {
+  var values = Set.of([start, target])
+  for (from, to) in pairs { values.extend([from, to]) }
+  (origin, goal) = directed(0, position_in(values, target), direction)
+  edges = pairs.map(((from, to)) => {
+    directed(position_in(values, from), position_in(values, to), direction)
+  })
+
+  links = Network.from_edges(values.size, edges) else panic("each edge joins two of the values")
+  routes = links.reversed().shortest_paths([goal], List.filled(edges.size, u32(1)))
+  distances = List.filled_by(values.size, position => routes.cost(position))
+  if distances[origin] is none { return none }
+  Domain { origin, goal, layout: :linked(Linked { values: values.keys(), links, distances }) }
+}
+
+fn directed(from: Int, to: Int, direction: Direction) -> (Int, Int) {
+  match direction {
+    :forward => (from, to)
+    :backward => (to, from)
+  }
+}
+
+fn position_in(values: Set<Value>, value: Value) -> Position {
+  values.position(value) else panic("the value was added")
+}
+
+pub fn Domain.value(self, position: Position) -> Value {
+  match @layout {
+    :free(free) => free.values[position]
+    :linked(linked) => linked.values[position]
+    :range(_) => :number(position)
+  }
+}
+
+// The fewest changes that would take the setting to its goal, if there were no rules.
+pub fn Domain.distance(self, from: Position) -> Distance {
+  match @layout {
+    :free(_) => if from == @goal { 0 } else { 1 }
+    :linked(linked) => linked.distances[from] else panic("no move leads to a dead end")
+    :range(range) => (gap(from, @goal) + range.max_step - 1) / range.max_step
+  }
+}
+
+// A move that shortens the distance, or none at the goal.
+pub fn Domain.direct_move(self, from: Position) -> Position? {
+  if from == @goal { return none }
+  match @layout {
+    :free(_) => @goal
+    :linked(_) => @moves(from).min_by(to => @distance(to))
+    :range(range) => {
+      (low, high) = one_step_around(range, from)
+      @goal.clamp(low, high)
+    }
+  }
+}
+
+// A bound on the size of `moves`, which for a range may be too many to list.
+pub fn Domain.most_moves(self, from: Position) -> i128 {
+  match @layout {
+    :free(free) => free.values.size
+    :linked(linked) => linked.links.successors(from).size
+    :range(range) => {
+      (low, high) = one_step_around(range, from)
+      gap(low, high)
+    }
+  }
+}
+
+pub fn Domain.moves(self, from: Position) -> List<Position> {
+  var moves = List<Position>()
+  match @layout {
+    :free(free) => if from >= free.first_source {
+      for to in free.first_destination..free.values.size { moves.push(to) }
+    }
+    :linked(linked) => for to in linked.links.successors(from) {
+      if linked.distances[to] is not none { moves.push(to) }
+    }
+    :range(range) => {
+      (low, high) = one_step_around(range, from)
+      for to in low..=high { moves.push(to) }
+    }
+  }
+
+  moves.retain(to => to != from)
+  moves
+}
+
+// The lowest and the highest number that one change can lead to.
+fn one_step_around(range: Range, from: Int) -> (Int, Int) {
+  low = max(i128(from) - range.max_step, range.low)
+  high = min(i128(from) + range.max_step, range.high)
+  (Int(low), Int(high))
+}

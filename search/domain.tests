@@ -1,0 +1,78 @@
+type Small = Int where 0 <= it <= 4
+
+type SmallPermit =
+  | fixed
+  | one_of(List<Small>)
+  | moves(List<(Small, Small)>)
+  | range(Small, Small, Small)
+
+fn SmallPermit.permit(self) -> Permit? {
+  match self {
+    :fixed => none
+    :one_of(numbers) => Permit.one_of(numbers.map(n => Value.number(n)))
+    :moves(pairs) => Permit.moves(pairs.map(((a, b)) => (Value.number(a), Value.number(b))))
+    :range(a, b, step) =>
+      Permit.range(Range { low: min(a, b), high: max(a, b), max_step: step + 1 })
+  }
+}
+
+fn is_link(permit: Permit?, from: Int, to: Int, direction: Direction) -> Bool {
+  (a, b) = if direction is :forward { (from, to) } else { (to, from) }
+  permit is some(given) and given.allows(:number(a), :number(b))
+}
+
+fn plain_distance(permit: Permit?, from: Int, goal: Int, direction: Direction) -> Int? {
+  var reached: List<Int> = [from]
+  for steps in 0..5 {
+    if reached.has(goal) { return steps }
+    reached = [0, 1, 2, 3, 4].filter(to => reached.any(at => is_link(permit, at, to, direction)))
+  }
+
+  none
+}
+
+fn Domain.number(self, position: Position) -> Int {
+  :number(number) = @value(position) else panic("these tests use numbers")
+  number
+}
+
+test "moves and distances follow the permit" (small: SmallPermit, start: Small, target: Small) {
+  permit = small.permit()
+  direction = each(Direction.all)
+  (origin, goal) = if direction is :forward { (start, target) } else { (target, start) }
+  domain = Domain.new(:number(start), :number(target), permit, direction) else {
+    expect plain_distance(permit, origin, goal, direction) is none
+    return
+  }
+
+  expect domain.number(domain.origin) == origin and domain.number(domain.goal) == goal
+  for position in graph.reachable([domain.origin], at => domain.moves(at)) {
+    from = domain.number(position)
+    moves = domain.moves(position)
+    expect Int(domain.distance(position)) == plain_distance(permit, from, goal, direction)
+    expect moves.size <= domain.most_moves(position)
+    expect moves.all(to => is_link(permit, from, domain.number(to), direction))
+
+    // A move may be left out only if no route from the origin to the goal uses it.
+    for to in 0..=4 {
+      if is_link(permit, from, to, direction)
+          and plain_distance(permit, to, goal, direction) is not none {
+        expect moves.any(move => domain.number(move) == to)
+      }
+    }
+
+    if domain.direct_move(position) is some(to) {
+      expect moves.has(to) and domain.distance(to) == domain.distance(position) - 1
+    } else {
+      expect from == goal
+    }
+  }
+}
+
+test "the widest range doesn't overflow" {
+  (low, high) = (Int.min_value(), Int.max_value())
+  permit = Permit.range(Range { low, high, max_step: 1 })
+  domain = Domain.new(:number(high), :number(low), permit, :forward) else panic("it has a route")
+  expect domain.distance(high) == (i128(1) << 64) - 1
+  expect domain.moves(high) == [high - 1] and domain.moves(low) == [low + 1]
+}
