@@ -86,3 +86,8 @@ fn check_rule(rule: Rule, shapes: Map<Text, Shape>) {
     }
   }
 }
+
+// The setting's position in the start.
+internal fn Problem.index_of(self, setting: Str) -> Size {
+  @start.position(setting) else panic("a validated problem only names its own settings")
+}

@@ -1,0 +1,57 @@
+// One configuration of a problem, kept in the form that its rules read, so that trying a change
+// only costs the rules that it touches.
+//
+// Settings are numbered in the order of the problem's start, and rules in their own order.
+
+import ./plans { Change }
+import ./problem { Problem }
+import ./values { Configuration, Value }
+
+// A rule that reads a setting, and the setting's place in that rule's view.
+pub data Reader { rule: Size, slot: Size }
+
+pub type Board {
+  pub readonly problem: read Problem,
+  // For each setting, with the cheapest rule first.
+  pub readonly readers: List<List<Reader>>,
+  // For each rule, the values of its settings.
+  pub readonly views: List<List<Value>>,
+}
+
+pub fn Board.new(problem: Problem, configuration: Configuration) -> Board {
+  var readers = List.filled(problem.start.size, List<Reader>())
+  for index, rule in problem.rules {
+    for slot, name in rule.settings {
+      readers[problem.index_of(name)].push(Reader { rule: index, slot })
+    }
+  }
+
+  for edit some_readers in readers {
+    some_readers.sort_by(reader => problem.rules[reader.rule].settings.size)
+  }
+
+  Board { problem, readers, views: problem.rules.map(rule => rule.view(configuration)) }
+}
+
+pub fn Board.set(edit self, setting: Size, value: Value) {
+  for reader in @readers[setting] { @views[reader.rule][reader.slot] = value }
+}
+
+pub fn Board.apply(edit self, changes: [Change]) {
+  for change in changes { @set(@problem.index_of(change.setting), change.to) }
+}
+
+pub fn Board.undo(edit self, changes: [Change]) {
+  for change in reverse changes { @set(@problem.index_of(change.setting), change.from) }
+}
+
+pub fn Board.holds(self, rule: Size) -> Bool { @problem.rules[rule].accepts(@views[rule]) }
+
+// Returns a rule that reads this setting, and is broken.
+pub fn Board.broken_rule(self, setting: Size) -> Size? {
+  @readers[setting].first_where(reader => not @holds(reader.rule))?.rule
+}
+
+pub fn Board.reads(self, rule: Size, setting: Size) -> Bool {
+  @readers[setting].any(reader => reader.rule == rule)
+}

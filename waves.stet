@@ -1,0 +1,126 @@
+// Gathers a safe series of changes into waves.
+//
+// Each change begins in a wave of its own, and moves to the wave before for as long as that stays
+// safe. The wave that it leaves needs no new check, since that now only passes through some of the
+// configurations that it did before. Whatever stops the change in the end is its reason to wait.
+
+import ./board { Board }
+import ./plans { Change, Conflict, Wait, Wave }
+import ./problem { Problem }
+
+// A wave of n changes has 2^n subsets, and a rule that reads them all is checked on each.
+pub type WaveSize = Int where 1 <= it <= 16
+
+// The board is at the configuration in which the waves end.
+type Schedule { board: Board, max_size: WaveSize, waves: List<Wave> = [] }
+
+// Made one at a time from the start, the changes have to keep every rule.
+pub fn gather(problem: Problem, changes: [Change], max_size: WaveSize) -> List<Wave> {
+  var waves: List<Wave> = changes.map(change => [change]), has_moved = true
+
+  // One change's move can clear the way for another that was tried earlier.
+  while has_moved {
+    var schedule = Schedule { board: Board(problem, problem.start), max_size }
+    has_moved = false
+    for wave in waves {
+      if schedule.add(wave) { has_moved = true }
+    }
+
+    waves = take schedule.waves
+  }
+
+  explain_waits(problem, edit waves)
+  mark_temporary(edit waves)
+  waves
+}
+
+// Adds a wave at the end, but moves what it can of it to earlier ones. Returns whether any moved.
+fn Schedule.add(edit self, wave: [Change]) -> Bool {
+  var waiting = List<Change>()
+  for change in wave {
+    if not @move_earlier(change) { waiting.push(change) }
+  }
+
+  has_moved = waiting.size < wave.size
+  @board.apply(waiting)
+  if not waiting.is_empty() { @waves.push(waiting) }
+  has_moved
+}
+
+// Puts the change in the earliest wave that it can get to, and returns false if there's none.
+fn Schedule.move_earlier(edit self, change: Change) -> Bool {
+  var earliest = @waves.size
+  while earliest > 0 and @waves[earliest - 1].size < @max_size {
+    wave = @waves[earliest - 1]
+    @board.undo(wave)
+    if hindrance(edit @board, wave, change) is not none {
+      @board.apply(wave)
+      break
+    }
+
+    earliest -= 1
+  }
+
+  if earliest == @waves.size { return false }
+  @waves[earliest].push(change)
+  for wave in @waves[earliest..] { @board.apply(wave) }
+  true
+}
+
+// Says why the change can't join a safe wave, whatever its size. The board is at the wave's start.
+fn hindrance(edit board: Board, wave: [Change], change: Change) -> Wait? {
+  if wave.any(other => other.setting == change.setting) { return :same_setting }
+
+  board.apply([change])
+  conflict = find_conflict(edit board, wave, board.problem.index_of(change.setting))
+  board.undo([change])
+  :rule(try conflict)
+}
+
+// Looks for a subset of the wave that breaks one of the rules that read this setting.
+fn find_conflict(edit board: Board, wave: [Change], setting: Size) -> Conflict? {
+  for reader in copy board.readers[setting] {
+    relevant =
+      wave.filter(change => board.reads(reader.rule, board.problem.index_of(change.setting)))
+
+    // Counting in binary tries each subset before any that contains it.
+    for mask in 0..(1 << relevant.size) {
+      var subset = List<Change>()
+      for bit, change in relevant {
+        if ((mask >> bit) & 1) == 1 { subset.push(change) }
+      }
+
+      board.apply(subset)
+      holds = board.holds(reader.rule)
+      board.undo(subset)
+      if not holds {
+        return Conflict {
+          rule: board.problem.rules[reader.rule].name,
+          along_with: subset.map(change => change.setting),
+        }
+      }
+    }
+  }
+
+  none
+}
+
+// No change can move any more, so if nothing else hinders one, the wave before it is full.
+fn explain_waits(problem: Problem, edit waves: List<Wave>) {
+  var board = Board(problem, problem.start)
+  for at in 1..waves.size {
+    before = copy waves[at - 1]
+    for edit change in waves[at] {
+      change.wait = hindrance(edit board, before, change) else Wait.wave_full
+    }
+
+    board.apply(before)
+  }
+}
+
+fn mark_temporary(edit waves: List<Wave>) {
+  var changed_later = Set<Text>()
+  for edit wave in reverse waves {
+    for edit change in wave { change.is_temporary = not changed_later.add(change.setting) }
+  }
+}

@@ -1,0 +1,63 @@
+import ./rule { Rule }
+
+// Each step is a setting and its new number. All settings start at 0, and a rule is named by its
+// formula.
+fn gathered(steps: [(Str, Int)], formulas: [Str], max_size: WaveSize = 8) -> List<Wave> {
+  var problem = Problem { start: Map(), target: Map(), permits: Map(), rules: [] }
+  var changes = List<Change>()
+  for (setting, number) in steps {
+    problem.start[setting] = :number(0)
+    from = problem.target.get(setting) else problem.start[setting]
+    changes.push(Change { setting, from, to: :number(number) })
+    problem.target[setting] = :number(number)
+  }
+
+  for formula in formulas { problem.rules.push(Rule(formula, formula)) }
+  gather(problem, changes, max_size)
+}
+
+fn outline(waves: [Wave]) -> Text {
+  waves.map(wave => wave.map(change => change.setting).join(" ")).join(" | ")
+}
+
+test "changes that can't interfere share a wave, up to its size" {
+  steps = [("a", 1), ("b", 1), ("c", 1)]
+  expect outline(gathered(steps, ["a + b + c <= 3"])) == "a b c"
+
+  small = gathered(steps, [], 2)
+  expect outline(small) == "a b | c"
+  expect small[0][0].wait is none and small[1][0].wait == :wave_full
+}
+
+test "a change waits for a rule, and a later one can pass it" {
+  waves = gathered([("a", 1), ("b", 1), ("c", 1)], ["c < 5", "a >= b"])
+  expect outline(waves) == "a c | b"
+  expect waves[1][0].wait == :rule(Conflict { rule: "a >= b", along_with: [] })
+}
+
+test "changes that are safe alone, and all together, may still not share a wave" {
+  formula = "b + c <= 1 + a"
+  waves = gathered([("a", 1), ("b", 1), ("c", 1)], [formula])
+  expect outline(waves) == "a b | c"
+  expect waves[1][0].wait == :rule(Conflict { rule: formula, along_with: ["b"] })
+}
+
+test "a rule is named even if the wave before is full too" {
+  waves = gathered([("a", 1), ("b", 1)], ["a >= b"], 1)
+  expect waves[1][0].wait is some(:rule(_))
+}
+
+test "a setting's changes stay in order, and all but the last are temporary" {
+  waves = gathered([("a", 5), ("a", 1), ("b", 1)], [])
+  expect outline(waves) == "a b | a"
+  expect waves[0].map(change => change.is_temporary) == [true, false]
+  expect waves[1][0].wait == :same_setting and not waves[1][0].is_temporary
+}
+
+test "a change moves up once a later one has cleared its way" {
+  // c has to follow b until d has come first.
+  waves = gathered([("a", 1), ("b", 1), ("c", 1), ("d", 1)], ["a >= b", "c <= b + d"])
+  expect outline(waves) == "a d | b c"
+}
+
+test "no changes need no waves" { expect gathered([], []).is_empty() }
