@@ -16,6 +16,8 @@ pub type Board {
   pub readonly readers: List<List<Reader>>,
   // For each rule, the values of its settings.
   pub readonly views: List<List<Value>>,
+  // Counts the values that have been written to views, or read from them by rules.
+  pub readonly effort: Int = 0,
 }
 
 pub fn Board.new(problem: Problem, configuration: Configuration) -> Board {
@@ -35,6 +37,7 @@ pub fn Board.new(problem: Problem, configuration: Configuration) -> Board {
 
 pub fn Board.set(edit self, setting: Size, value: Value) {
   for reader in @readers[setting] { @views[reader.rule][reader.slot] = value }
+  @effort += 1 + @readers[setting].size
 }
 
 pub fn Board.apply(edit self, changes: [Change]) {
@@ -45,11 +48,19 @@ pub fn Board.undo(edit self, changes: [Change]) {
   for change in reverse changes { @set(@problem.index_of(change.setting), change.from) }
 }
 
-pub fn Board.holds(self, rule: Size) -> Bool { @problem.rules[rule].accepts(@views[rule]) }
+pub fn Board.holds(edit self, rule: Size) -> Bool {
+  @effort += @views[rule].size
+  @problem.rules[rule].accepts(@views[rule])
+}
 
 // Returns a rule that reads this setting, and is broken.
-pub fn Board.broken_rule(self, setting: Size) -> Size? {
-  @readers[setting].first_where(reader => not @holds(reader.rule))?.rule
+pub fn Board.broken_rule(edit self, setting: Size) -> Size? {
+  for at in 0..@readers[setting].size {
+    rule = @readers[setting][at].rule
+    if not @holds(rule) { return rule }
+  }
+
+  none
 }
 
 pub fn Board.reads(self, rule: Size, setting: Size) -> Bool {

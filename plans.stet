@@ -26,3 +26,34 @@ pub type Wait =
 // If the change joined the wave before, the rule would be broken once it had finished along with
 // that wave's changes to just these settings. No smaller part of them would break that rule.
 pub data Conflict { rule: Text, along_with: List<Text> }
+
+pub data Plan {
+  waves: List<Wave>,
+  // True if no plan has fewer changes. If it's false, one may have.
+  is_known_shortest: Bool,
+}
+
+pub type NoPlan =
+  // This setting's permit has no way from its start to its target.
+  | no_route(Text)
+  // Every way to the target breaks a rule.
+  | impossible(List<Obstacle>)
+  // There may be a plan, but the search reached max_effort.
+  | gave_up(List<Obstacle>)
+
+// Where the search got furthest, this rule held back this setting.
+pub data Obstacle { setting: Text, rule: Text }
+
+pub NoPlan is Shown {
+  fn text(self) -> Text {
+    match self {
+      :no_route(setting) => "no permitted changes take {setting} to its target"
+      :impossible(obstacles) => "every way to the target breaks a rule{listed(obstacles)}"
+      :gave_up(obstacles) => "the search reached max_effort without a plan{listed(obstacles)}"
+    }
+  }
+}
+
+fn listed(obstacles: [Obstacle]) -> Text {
+  obstacles.map(obstacle => "; \"{obstacle.rule}\" holds back {obstacle.setting}").join("")
+}

@@ -4,15 +4,56 @@
 pub module
 
 import ./permits
-import ./problem
+import ./plans
+import ./problem as problems
 import ./rule
+import ./safety
+import ./search/search { OutOfEffort, Route, Search }
+import ./search/shortest
 import ./values
+import ./waves
 
 pub type Value = values.Value
 pub type Configuration = values.Configuration
 pub type Permit = permits.Permit
 pub type Range = permits.Range
 pub type Rule = rule.Rule
-pub type Problem = problem.Problem
+pub type Problem = problems.Problem
 pub type BadRule = rule.BadRule
-pub type BadProblem = problem.BadProblem
+pub type BadProblem = problems.BadProblem
+pub type Plan = plans.Plan
+pub type Wave = plans.Wave
+pub type Change = plans.Change
+pub type Wait = plans.Wait
+pub type Conflict = plans.Conflict
+pub type NoPlan = plans.NoPlan
+pub type Obstacle = plans.Obstacle
+pub type WaveSize = waves.WaveSize
+
+pub data Options {
+  max_wave_size: WaveSize = 8,
+  // Limits the search's time and memory, both of which grow in proportion to it. It doesn't depend
+  // on the machine, so a problem always gets the same answer.
+  max_effort: Size = 1_000_000_000,
+}
+
+// Returns waves of permitted changes that lead from the problem's start to its target.
+pub fn plan(problem: Problem, options: Options = Options {}) -> Plan
+    fails BadProblem | BadRule | NoPlan {
+  claim if succeeds { safety.keeps_every_rule(problem, result.waves) }
+  claim if succeeds { safety.ends_at_target(problem, result.waves) }
+  claim if succeeds { safety.is_permitted(problem, result.waves) }
+
+  problem.validate()
+  route = find_route(problem, options.max_effort)
+  gathered = waves.gather(problem, route.changes, options.max_wave_size)
+  if not safety.is_safe(problem, gathered) { panic("safesteps made a plan that isn't safe") }
+  Plan { waves: gathered, is_known_shortest: route.is_known_shortest }
+}
+
+fn find_route(problem: Problem, max_effort: Size) -> Route {
+  var search = Search(problem, max_effort)
+  shortest.find(edit search) catch OutOfEffort(_) {
+    fail NoPlan.gave_up(search.tree(:forward).obstacles())
+  }
+}

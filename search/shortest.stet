@@ -1,0 +1,61 @@
+// Looks for the route with the fewest changes, by an A* search from each end.
+//
+// A direct move leaves a node's bound as it was, and any other raises it. So every order of direct
+// changes is tried before a temporary value is built on.
+
+import ../plans { NoPlan }
+import ./domain { Direction, Distance }
+import ./search { OutOfEffort, Route, Search }
+import ./tree { root }
+
+// No route through the node is shorter than bound.
+data Entry { bound: Distance, depth: Size, node: Size }
+
+fn comes_first(a: Entry, b: Entry) -> Bool {
+  (a.bound, b.depth, a.node) < (b.bound, a.depth, b.node)
+}
+
+pub fn find(edit search: Search) -> Route fails NoPlan | OutOfEffort {
+  var queues =
+    Direction.all.map(direction => { Heap.of([entry_for(search, direction, root)], comes_first) })
+
+  loop {
+    for direction in Direction.all {
+      edit queue = queues[Int(direction)]
+      next = queue.pop(comes_first)
+      if search.meeting is some(meeting)
+          and (next is not some(entry) or meeting.length <= entry.bound) {
+        return search.route(meeting, is_known_shortest: true)
+      }
+
+      entry = next else fail NoPlan.impossible(search.tree(direction).obstacles())
+      expand(edit search, direction, entry.node, edit queue)
+    }
+  }
+}
+
+fn expand(edit search: Search, direction: Direction, index: Size, edit queue: Heap<Entry>) {
+  // A shorter way to this configuration may have been found since it was queued.
+  if search.tree(direction).find(search.tree(direction).nodes[index].fingerprint) != index {
+    return
+  }
+
+  search.tree(direction).go_to(index)
+  for setting in 0..search.tree(direction).domains.size {
+    for move in search.moves(direction, setting) {
+      tree = search.tree(direction)
+      node = tree.child(move)
+      if tree.find(node.fingerprint) is some(known) and tree.nodes[known].depth <= node.depth {
+        continue
+      }
+
+      child = search.add(direction, node) else continue
+      queue.push(entry_for(search, direction, child), comes_first)
+    }
+  }
+}
+
+fn entry_for(search: Search, direction: Direction, index: Size) -> Entry {
+  node = search.tree(direction).nodes[index]
+  Entry { bound: node.depth + node.remaining, depth: node.depth, node: index }
+}

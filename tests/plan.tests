@@ -1,0 +1,103 @@
+import safesteps { BadProblem, Conflict, NoPlan, Obstacle, Options, Problem, Range, plan }
+import ./helpers { add_flag, add_number, add_rule, add_setting, count_changes, empty, outline }
+
+fn port_swap(highest_port: Int) -> Problem {
+  var problem = empty()
+  add_number(edit problem, "a", 80, 81, Range { low: 80, high: highest_port })
+  add_number(edit problem, "b", 81, 80, Range { low: 80, high: highest_port })
+  add_rule(edit problem, "a != b")
+  problem
+}
+
+test "a start that is the target needs no waves" {
+  var problem = empty()
+  expect plan(problem).waves.is_empty()
+  add_flag(edit problem, "a", true, true)
+  expect plan(problem).waves.is_empty()
+}
+
+test "direct changes are put in a safe order" {
+  var problem = empty()
+  for name in ["app", "schema", "logo"] { add_flag(edit problem, name, false, true) }
+  add_rule(edit problem, "app implies schema")
+  found = plan(problem)
+  expect outline(found) == "schema=true logo=true | app=true"
+  expect found.waves[1][0].wait == :rule(Conflict { rule: "app implies schema", along_with: [] })
+}
+
+test "a swap goes through a temporary value" {
+  found = plan(port_swap(82))
+  expect outline(found) == "a=82 | b=80 | a=81"
+  expect found.waves.map(wave => wave[0].is_temporary) == [true, false, false]
+  expect found.is_known_shortest
+}
+
+test "a setting that's already at its target can step aside and come back" {
+  var problem = empty()
+  add_flag(edit problem, "serving", true, true)
+  add_setting(
+    edit problem,
+    "version",
+    :word("v1"),
+    :word("v2"),
+    :moves([(:word("v1"), :word("installing")), (:word("installing"), :word("v2"))]),
+  )
+
+  add_rule(edit problem, "version == 'installing' implies not serving")
+  expect outline(plan(problem))
+    == "serving=false | version='installing' | version='v2' | serving=true"
+}
+
+test "a swap with no spare value is impossible, and the rule is named" {
+  expect plan(port_swap(81)) fails NoPlan.impossible([
+    Obstacle { setting: "a", rule: "a != b" },
+    Obstacle { setting: "b", rule: "a != b" },
+  ])
+}
+
+test "a setting with no permit can't change" {
+  var problem = port_swap(82)
+  problem.permits.swap_remove("b")
+  expect plan(problem) fails NoPlan.no_route("b")
+}
+
+test "running out of effort isn't reported as impossible" {
+  expect plan(port_swap(82), Options { max_effort: 0 }) fails NoPlan.gave_up(_)
+}
+
+test "a problem is validated first" {
+  var problem = port_swap(82)
+  add_rule(edit problem, "a < b")
+  expect plan(problem) fails BadProblem.target_breaks("a < b")
+}
+
+test "a target that's walled in is noticed, however much room the start has" {
+  var problem = empty()
+  names = List.filled_by(60, i => "f{i}")
+  for name in names { add_flag(edit problem, name, false, true) }
+  add_rule(edit problem, "count({names.join(", ")}) != 59")
+  expect plan(problem) fails NoPlan.impossible(_)
+}
+
+test "the Towers of Hanoi take the fewest moves" {
+  var problem = empty()
+  for disk in 0..5 {
+    // A disk passes through a number such as 12 on its way between pegs 1 and 2.
+    links = [(1, 12), (2, 12), (1, 13), (3, 13), (2, 23), (3, 23)]
+    add_setting(
+      edit problem,
+      "d{disk}",
+      :number(1),
+      :number(3),
+      :moves(links.flat_map(((a, b)) => { [(:number(a), :number(b)), (:number(b), :number(a))] })),
+    )
+
+    for smaller in 0..disk {
+      for (way, spare) in [(12, 3), (13, 2), (23, 1)] {
+        add_rule(edit problem, "d{disk} == {way} implies d{smaller} == {spare}")
+      }
+    }
+  }
+
+  expect count_changes(plan(problem)) == 2 * 31
+}
