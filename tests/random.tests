@@ -1,0 +1,28 @@
+import safesteps { NoPlan, Options, WaveSize, plan }
+import ./helpers { count_changes }
+import ./model { World }
+
+type Outcome = planned | no_route | impossible
+
+fn compare_with_model(world: World, max_wave_size: WaveSize) -> Outcome {
+  found = plan(world.problem(), Options { max_wave_size }) catch NoPlan(reason) {
+    expect world.fewest_changes() is none and reason is not :gave_up(_)
+    expect reason is not :impossible(obstacles) or not obstacles.is_empty()
+    return if reason is :no_route(_) { :no_route } else { :impossible }
+  }
+
+  world.expect_safe(found.waves)
+  world.expect_explained(found, max_wave_size)
+  expect found.is_known_shortest and count_changes(found) == world.fewest_changes()
+  :planned
+}
+
+test "a small problem gets the shortest plan, or truly has none" (seed: Int, size: WaveSize) {
+  _ = compare_with_model(World(seed), size)
+}
+
+test "so do 2,000 fixed ones, among which each outcome is common" {
+  set_time_limit(120s)
+  outcomes = List.filled_by(2000, seed => compare_with_model(World(seed), 1 + seed % 4))
+  for outcome in Outcome.all { expect outcomes.count(each => each == outcome) >= 100 }
+}
