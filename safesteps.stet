@@ -8,8 +8,7 @@ import ./plans
 import ./problem as problems
 import ./rule
 import ./safety
-import ./search/search { OutOfEffort, Route, Search }
-import ./search/shortest
+import ./search/routes
 import ./values
 import ./waves
 
@@ -45,15 +44,8 @@ pub fn plan(problem: Problem, options: Options = Options {}) -> Plan
   claim if succeeds { safety.is_permitted(problem, result.waves) }
 
   problem.validate()
-  route = find_route(problem, options.max_effort)
+  route = routes.find(problem, options.max_effort)
   gathered = waves.gather(problem, route.changes, options.max_wave_size)
   if not safety.is_safe(problem, gathered) { panic("safesteps made a plan that isn't safe") }
   Plan { waves: gathered, is_known_shortest: route.is_known_shortest }
-}
-
-fn find_route(problem: Problem, max_effort: Size) -> Route {
-  var search = Search(problem, max_effort)
-  shortest.find(edit search) catch OutOfEffort(_) {
-    fail NoPlan.gave_up(search.tree(:forward).obstacles())
-  }
 }

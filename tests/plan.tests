@@ -101,3 +101,39 @@ test "the Towers of Hanoi take the fewest moves" {
 
   expect count_changes(plan(problem)) == 2 * 31
 }
+
+fn many_swaps(count: Int) -> Problem {
+  var problem = empty()
+  problem.start["top"] = :number(3)
+  problem.target["top"] = :number(3)
+  for i in 0..count {
+    add_number(edit problem, "a{i}", 1, 2, Range { low: 1, high: 9 })
+    add_number(edit problem, "b{i}", 2, 1, Range { low: 1, high: 9 })
+    add_rule(edit problem, "a{i} != b{i} and a{i} <= top and b{i} <= top")
+  }
+
+  problem
+}
+
+test "parts that only share a fixed setting are solved apart, and share waves" {
+  found = plan(many_swaps(40))
+  expect found.is_known_shortest and count_changes(found) == 120
+  expect found.waves.size == 120 / 8
+}
+
+test "one impossible part among many is the one that's reported" {
+  var problem = many_swaps(40)
+  add_rule(edit problem, "a20 < 3 and b20 < 3")
+  expect plan(problem) fails NoPlan.impossible([
+    Obstacle { setting: "a20", rule: "a20 != b20 and a20 <= top and b20 <= top" },
+    Obstacle { setting: "b20", rule: "a20 != b20 and a20 <= top and b20 <= top" },
+  ])
+}
+
+test "the longest series of changes begins first" {
+  var problem = empty()
+  for name in ["a", "b", "c"] { add_flag(edit problem, name, false, true) }
+  add_number(edit problem, "n", 0, 3, Range { low: 0, high: 3, max_step: 1 })
+  expect outline(plan(problem, Options { max_wave_size: 2 }))
+    == "n=1 a=true | n=2 b=true | n=3 c=true"
+}
