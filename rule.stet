@@ -2,6 +2,7 @@
 
 import ./values { Configuration, Value }
 import ./formula/expression { Expression }
+import ./formula/hints
 import ./formula/parser
 
 internal type Condition = formula(Expression) | function(fn([Value]) -> Bool)
@@ -47,4 +48,20 @@ internal fn Rule.accepts(self, values: [Value]) -> Bool {
 // Picks out the values of the rule's settings.
 internal fn Rule.view(self, configuration: Configuration) -> List<Value> {
   @settings.map(name => configuration[name])
+}
+
+// How far the values are from being accepted. A function can only say whether they are.
+internal fn Rule.shortfall(self, values: [Value]) -> F64 {
+  match @condition {
+    :formula(expression) => hints.shortfall(expression, true, values)
+    :function(holds) => if holds(values) { 0.0 } else { 1.0 }
+  }
+}
+
+// Returns the settings whose change may help, given values that the rule doesn't accept.
+internal fn Rule.suspects(self, values: [Value]) -> List<Text> {
+  :formula(expression) = @condition else return @settings
+  var slots = Set<Size>()
+  hints.blame(expression, true, values, edit slots)
+  slots.map(slot => @settings[slot])
 }

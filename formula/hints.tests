@@ -1,0 +1,40 @@
+import ./parser
+
+// Each setting is named for its value, such as n3 or m3 for 3.
+fn values_of(settings: [Text]) -> List<Value> {
+  settings.map(name => :number(name[1..].to_int() else panic("not a number: {name}")))
+}
+
+fn shortfall_of(text: Str) -> F64 {
+  formula = parser.parse(text)
+  shortfall(formula.expression, true, values_of(formula.settings))
+}
+
+fn blamed(text: Str) -> List<Text> {
+  formula = parser.parse(text)
+  var slots = Set<Size>()
+  blame(formula.expression, true, values_of(formula.settings), edit slots)
+  slots.map(slot => formula.settings[slot])
+}
+
+test "a condition that holds has no shortfall, and nothing to blame" {
+  text = each("n1 < n2 < n3", "not (n1 == n2)", "n1 > 5 or n2 == 2", "not distinct(n1, m1)")
+  expect shortfall_of(text) == 0.0 and blamed(text).is_empty()
+}
+
+test "the shortfall shrinks as a condition comes closer to holding" {
+  expect shortfall_of("n1 + n2 >= 9") > shortfall_of("n1 + n5 >= 9") > 0.0
+  expect shortfall_of("n1 == 0 and m1 == 0") > shortfall_of("n0 == 0 and m1 == 0") > 0.0
+  expect shortfall_of("not (n1 == 1 or m1 == 1)") > shortfall_of("not (n0 == 1 or m1 == 1)") > 0.0
+  expect shortfall_of("distinct(n1, m1, k1)") > shortfall_of("distinct(n1, m1, k2)") > 0.0
+}
+
+test "of several ways to hold, the nearest counts" {
+  expect shortfall_of("n1 > 90 or n2 > 3") == shortfall_of("n2 > 3")
+}
+
+test "only the parts that fail are blamed" {
+  expect blamed("n1 == 1 and n2 + n3 == 0") == ["n2", "n3"]
+  expect blamed("not (n1 == 1 or n2 == 1)") == ["n1"]
+  expect blamed("distinct(n1, n2, m1)") == ["n1", "m1"]
+}
