@@ -53,6 +53,15 @@ pub fn Board.holds(edit self, rule: Size) -> Bool {
   @problem.rules[rule].accepts(@views[rule])
 }
 
+pub fn Board.shortfall(edit self, rule: Size) -> F64 {
+  @effort += @views[rule].size
+  @problem.rules[rule].shortfall(@views[rule])
+}
+
+pub fn Board.suspects(self, rule: Size) -> List<Size> {
+  @problem.rules[rule].suspects(@views[rule]).map(name => @problem.index_of(name))
+}
+
 // Returns a rule that reads this setting, and is broken.
 pub fn Board.broken_rule(edit self, setting: Size) -> Size? {
   for at in 0..@readers[setting].size {

@@ -38,7 +38,7 @@ pub type NoPlan =
   | no_route(Text)
   // Every way to the target breaks a rule.
   | impossible(List<Obstacle>)
-  // There may be a plan, but the search reached max_effort.
+  // There may be a plan, but looking further would take more than max_effort.
   | gave_up(List<Obstacle>)
 
 // Where the search got furthest, this rule held back this setting.
@@ -49,7 +49,7 @@ pub NoPlan is Shown {
     match self {
       :no_route(setting) => "no permitted changes take {setting} to its target"
       :impossible(obstacles) => "every way to the target breaks a rule{listed(obstacles)}"
-      :gave_up(obstacles) => "the search reached max_effort without a plan{listed(obstacles)}"
+      :gave_up(obstacles) => "no plan was found within max_effort{listed(obstacles)}"
     }
   }
 }

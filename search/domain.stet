@@ -26,6 +26,9 @@ data Free { values: List<Value>, first_source: Position, first_destination: Posi
 // A distance is none where the goal is out of reach.
 data Linked { values: List<Value>, links: Network, distances: List<Int?> }
 
+// Up to this many moves, a sample would save little over trying them all.
+const long_range = 256
+
 // Returns none if no series of permitted changes leads from start to target.
 pub fn Domain.new(start: Value, target: Value, permit: Permit?, direction: Direction) -> Domain? {
   match permit {
@@ -138,6 +141,22 @@ pub fn Domain.moves(self, from: Position) -> List<Position> {
 
   moves.retain(to => to != from)
   moves
+}
+
+// Returns the same as `moves`, except that in a long range it picks a few strides of every scale.
+pub fn Domain.sample_moves(self, from: Position) -> List<Position> {
+  :range(range) = @layout else return @moves(from)
+  if @most_moves(from) <= long_range { return @moves(from) }
+
+  (low, high) = one_step_around(range, from)
+  var moves = Set.of([@goal.clamp(low, high), low, high]), stride: i128 = 1
+  while stride < gap(low, high) {
+    if from - stride > low { moves.add(Int(from - stride)) }
+    if from + stride < high { moves.add(Int(from + stride)) }
+    stride *= 2
+  }
+
+  moves.keys().filter(to => to != from)
 }
 
 // The lowest and the highest number that one change can lead to.

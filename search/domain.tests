@@ -76,3 +76,16 @@ test "the widest range doesn't overflow" {
   expect domain.distance(high) == (i128(1) << 64) - 1
   expect domain.moves(high) == [high - 1] and domain.moves(low) == [low + 1]
 }
+
+test "a sample of a range's moves is short, and has only permitted ones" (
+  from: Int,
+  to: Int,
+  step: Int,
+) {
+  permit =
+    Permit.range(Range { low: Int.min_value(), high: Int.max_value(), max_step: max(step, 1) })
+  domain = Domain.new(:number(from), :number(to), permit, :forward) else panic("it has a route")
+  moves = domain.sample_moves(from)
+  expect moves.size <= long_range and moves.all(move => is_link(permit, from, move, :forward))
+  expect domain.direct_move(from) is not some(direct) or moves.has(direct)
+}

@@ -3,19 +3,26 @@
 import ../plans { NoPlan }
 import ../problem { Problem }
 import ./groups
+import ./guided
 import ./search { OutOfEffort, Route, Search }
 import ./shortest
 
+// One part in this many of the effort may go to looking for the shortest routes.
+const shortest_share = 20
+
 // The problem has to have been validated.
 pub fn find(problem: Problem, max_effort: Size) -> Route fails NoPlan {
-  var effort_left: Int = max_effort, routes = List<Route>()
-  for part in groups.split(problem) {
-    var search = Search(part, effort_left)
-    routes.push(shortest.find(edit search) catch OutOfEffort(_) {
-      fail NoPlan.gave_up(search.tree(:forward).obstacles())
-    })
+  var effort_left: Int = max_effort, patience_left = max_effort / shortest_share
 
+  // Each part gets an even share of the patience that's left, so large ones gain by going last.
+  var parts = groups.split(problem), routes = List<Route>()
+  parts.sort_by(part => part.start.size)
+  for done, part in parts {
+    var search = Search(part, min(patience_left / (parts.size - done), effort_left))
+    best: Route? = shortest.find(edit search) catch OutOfEffort(_) { none }
+    patience_left -= search.effort()
     effort_left -= search.effort()
+    routes.push(best else any_route(part, edit effort_left))
   }
 
   // Earlier changes get the first places in the waves, and the longest route needs them most.
@@ -24,4 +31,11 @@ pub fn find(problem: Problem, max_effort: Size) -> Route fails NoPlan {
     changes: routes.flat_map(route => route.changes),
     is_known_shortest: routes.all(route => route.is_known_shortest),
   }
+}
+
+fn any_route(part: Problem, edit effort_left: Int) -> Route {
+  var search = Search(part, effort_left)
+  route = guided.find(edit search) catch OutOfEffort(_) { fail NoPlan.gave_up(search.obstacles()) }
+  effort_left -= search.effort()
+  route
 }

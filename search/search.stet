@@ -1,7 +1,7 @@
 // Two trees that grow toward each other, one from the start and one from the target, and the effort
 // that has gone into them. What to try next is up to the caller.
 
-import ../plans { Change, NoPlan }
+import ../plans { Change, NoPlan, Obstacle }
 import ../problem { Problem }
 import ./domain { Direction }
 import ./tree { Move, Node, Tree }
@@ -14,15 +14,16 @@ pub data Meeting { forward: Size, backward: Size, length: Size }
 pub data OutOfEffort {}
 
 // Effort stands for both time and memory. A unit is about the work of reading one setting in a
-// rule, and a node is priced so that the default limit keeps them to a few hundred megabytes.
-const effort_per_move = 10
-const effort_per_node = 500
+// rule, and what's stored is priced so that the default limit keeps it to a few hundred megabytes.
+pub const effort_per_move = 10
+pub const effort_per_entry = 150
+const effort_per_node = 350
 
 pub type Search {
   trees: [Tree; 2],
   pub readonly meeting: Meeting?,
   limit: Int,
-  listed_moves: Int = 0,
+  charges: [Int; 2] = [0, 0],
 }
 
 pub fn Search.new(problem: Problem, limit: Int) -> Search fails NoPlan {
@@ -39,31 +40,30 @@ pub fn Search.new(problem: Problem, limit: Int) -> Search fails NoPlan {
 
 pub fn Search.tree(self, direction: Direction) -> edit Tree { @trees[Int(direction)] }
 
-pub fn Search.effort(self) -> Int {
-  @listed_moves * effort_per_move
-    + @trees.sum(tree => tree.board.effort + tree.nodes.size * effort_per_node)
+pub fn Search.effort_of(self, direction: Direction) -> Int {
+  tree = @tree(direction)
+  @charges[Int(direction)] + tree.board.effort + tree.nodes.size * effort_per_node
 }
 
-pub fn Search.check_effort(self) fails OutOfEffort {
+pub fn Search.effort(self) -> Int { @effort_of(:forward) + @effort_of(:backward) }
+
+// Counts work that the trees don't see.
+pub fn Search.charge(edit self, direction: Direction, effort: Size) fails OutOfEffort {
+  @charges[Int(direction)] += effort
   if @effort() > @limit { fail OutOfEffort {} }
 }
 
-// Returns every move of one setting from a tree's current node.
-pub fn Search.moves(edit self, direction: Direction, setting: Size) -> List<Move>
-    fails OutOfEffort {
-  from = @tree(direction).positions[setting]
-  count = @tree(direction).domains[setting].most_moves(from)
-
-  // A range can have more moves than memory holds, so they're paid for first.
-  if count * effort_per_node > @limit { fail OutOfEffort {} }
-  @listed_moves += Int(count)
-  @check_effort()
-  @tree(direction).domains[setting].moves(from).map(to => Move { setting, to })
+// Returns every move of one setting from a tree's current node. Returns none for a range so long
+// that its moves alone would take more than this direction's half of the limit.
+pub fn Search.moves(self, direction: Direction, setting: Size) -> List<Move>? {
+  tree = @tree(direction)
+  from = tree.positions[setting]
+  if tree.domains[setting].most_moves(from) * effort_per_node > @limit / 2 { return none }
+  tree.domains[setting].moves(from).map(to => Move { setting, to })
 }
 
 // Adds a child of a tree's current node, unless it breaks a rule, and looks for it in the other.
-pub fn Search.add(edit self, direction: Direction, node: Node) -> Size? fails OutOfEffort {
-  @check_effort()
+pub fn Search.add(edit self, direction: Direction, node: Node) -> Size? {
   index = try @tree(direction).add(node)
   other = @trees[1 - Int(direction)]
   if other.find(node.fingerprint) is some(twin) {
@@ -82,4 +82,12 @@ pub fn Search.add(edit self, direction: Direction, node: Node) -> Size? fails Ou
 pub fn Search.route(self, meeting: Meeting, is_known_shortest: Bool) -> Route {
   changes = @tree(:forward).changes(meeting.forward) + @tree(:backward).changes(meeting.backward)
   Route { changes, is_known_shortest }
+}
+
+// Says what held the search back, in the direction that came closer.
+pub fn Search.obstacles(edit self) -> List<Obstacle> {
+  direction = Direction.all.min_by(each => @tree(each).nodes[@tree(each).closest_node()].remaining)
+    else panic("there are two directions")
+
+  @tree(direction).obstacles()
 }

@@ -5,7 +5,7 @@
 
 import ../plans { NoPlan }
 import ./domain { Direction, Distance }
-import ./search { OutOfEffort, Route, Search }
+import ./search { OutOfEffort, Route, Search, effort_per_entry, effort_per_move }
 import ./tree { root }
 
 // No route through the node is shorter than bound.
@@ -42,7 +42,9 @@ fn expand(edit search: Search, direction: Direction, index: Size, edit queue: He
 
   search.tree(direction).go_to(index)
   for setting in 0..search.tree(direction).domains.size {
-    for move in search.moves(direction, setting) {
+    moves = search.moves(direction, setting) else fail OutOfEffort {}
+    for move in moves {
+      search.charge(direction, effort_per_move)
       tree = search.tree(direction)
       node = tree.child(move)
       if tree.find(node.fingerprint) is some(known) and tree.nodes[known].depth <= node.depth {
@@ -50,6 +52,7 @@ fn expand(edit search: Search, direction: Direction, index: Size, edit queue: He
       }
 
       child = search.add(direction, node) else continue
+      search.charge(direction, effort_per_entry)
       queue.push(entry_for(search, direction, child), comes_first)
     }
   }

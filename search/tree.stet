@@ -21,6 +21,9 @@ pub data Node {
   depth: Size,
   // The fewest changes that would reach the other end, if there were no rules.
   remaining: Distance,
+  // Counts the moves since the root that took a setting closer to its goal than it had yet been.
+  // Unlike remaining, it isn't set back by a temporary change.
+  progress: Size = 0,
   fingerprint: Fingerprint,
 }
 
@@ -34,6 +37,8 @@ pub type Tree {
   shallowest: Map<Fingerprint, Size>,
   pub readonly current: Size = root,
   pub readonly positions: List<Position>,
+  // Each setting's least distance on the way to the current node.
+  closest: List<Distance>,
   pub readonly board: Board,
 }
 
@@ -53,6 +58,7 @@ pub fn Tree.new(problem: Problem, direction: Direction) -> Tree fails NoPlan {
   Tree {
     direction,
     positions: domains.map(domain => domain.origin),
+    closest: domains.map(domain => domain.distance(domain.origin)),
     domains,
     nodes: [Node { parent: root, move: no_move, from: 0, depth: 0, remaining, fingerprint }],
     shallowest: Map.of_pairs([(fingerprint, root)]),
@@ -84,6 +90,7 @@ pub fn Tree.child(self, move: Move) -> Node {
     from,
     depth: parent.depth + 1,
     remaining: parent.remaining - domain.distance(from) + domain.distance(move.to),
+    progress: parent.progress + Int(domain.distance(move.to) < @closest[move.setting]),
     fingerprint: toggled(toggled(parent.fingerprint, move.setting, from), move.setting, move.to),
   }
 }
@@ -98,11 +105,23 @@ pub fn Tree.add(edit self, node: Node) -> Size? {
 
 // Returns a rule that a move from the current node would break.
 pub fn Tree.blocker(edit self, move: Move) -> Size? {
+  @suppose(move, (edit tree) => tree.board.broken_rule(move.setting))
+}
+
+// Asks a question about the configuration that a move would lead to, which may break rules.
+pub fn Tree.suppose<Answer: Owned>(edit self, move: Move, ask: fn(edit Tree) -> Answer) -> Answer {
   from = @positions[move.setting]
   @place(move.setting, move.to)
-  rule = @board.broken_rule(move.setting)
+  answer = ask(edit self)
   @place(move.setting, from)
-  rule
+  answer
+}
+
+pub fn Tree.shortfall(edit self, rule: Size) -> F64 { @board.shortfall(rule) }
+
+// Returns every rule that reads this setting and is broken.
+pub fn Tree.broken_rules(edit self, setting: Size) -> List<Size> {
+  @board.readers[setting].map(reader => reader.rule).filter(rule => not @board.holds(rule))
 }
 
 fn Tree.place(edit self, setting: Size, position: Position) {
@@ -117,6 +136,7 @@ pub fn Tree.go_to(edit self, destination: Size) {
     node = @nodes[@current]
     if node.depth >= @nodes[ancestor].depth {
       @place(node.move.setting, node.from)
+      @closest[node.move.setting] += node.progress - @nodes[node.parent].progress
       @current = node.parent
     } else {
       descent.push(ancestor)
@@ -125,8 +145,9 @@ pub fn Tree.go_to(edit self, destination: Size) {
   }
 
   for index in reverse descent {
-    move = @nodes[index].move
-    @place(move.setting, move.to)
+    node = @nodes[index]
+    @place(node.move.setting, node.move.to)
+    @closest[node.move.setting] -= node.progress - @nodes[node.parent].progress
   }
 
   @current = destination
@@ -156,9 +177,17 @@ pub fn Tree.direct_move(self, setting: Size) -> Move? {
   Move { setting, to: try @domains[setting].direct_move(@positions[setting]) }
 }
 
+pub fn Tree.closest_node(self) -> Size {
+  @nodes.find_min_by(node => node.remaining) else panic("a tree has a root")
+}
+
+pub fn Tree.sample_moves(self, setting: Size) -> List<Move> {
+  @domains[setting].sample_moves(@positions[setting]).map(to => Move { setting, to })
+}
+
 // Says what blocks each direct move, at the node that came closest to the other end.
 pub fn Tree.obstacles(edit self) -> List<Obstacle> {
-  @go_to(@nodes.find_min_by(node => node.remaining) else panic("a tree has a root"))
+  @go_to(@closest_node())
   var obstacles = List<Obstacle>()
   for setting in 0..@domains.size {
     move = @direct_move(setting) else continue

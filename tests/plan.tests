@@ -137,3 +137,13 @@ test "the longest series of changes begins first" {
   expect outline(plan(problem, Options { max_wave_size: 2 }))
     == "n=1 a=true | n=2 b=true | n=3 c=true"
 }
+
+test "a range that's too long to try in full is never called impossible" {
+  var problem = empty()
+  range = Range { low: 0, high: 1_000_000_000_000 }
+  add_number(edit problem, "key", 0, 0, range)
+  add_number(edit problem, "stage", 0, 2, Range { low: 0, high: 2, max_step: 1 })
+  add_rule(edit problem, "key == 0 or key == 123456789")
+  add_rule(edit problem, "stage == 1 implies key != 0")
+  expect plan(problem) fails NoPlan.gave_up(_)
+}

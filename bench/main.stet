@@ -1,0 +1,34 @@
+// Times the package on one large problem, as in `bench upgrade 1000`.
+
+import safesteps { NoPlan, plan }
+import ./scenarios
+
+fn main() -> u8 {
+  [name, number] = Env.args() else return usage()
+  size = Size.of(number.to_int() else return usage()) else return usage()
+  problem = match name {
+    "upgrade" => scenarios.rolling_upgrade(size)
+    "swaps" => scenarios.address_swaps(size)
+    "shift" => scenarios.load_shift(size)
+    "borrow" => scenarios.borrowed_room(size)
+    "deadlock" => scenarios.hidden_deadlock(size)
+    else => return usage()
+  }
+
+  began = Clock.monotonic()
+  outcome = {
+    waves = plan(problem).waves
+    "{waves.sum(wave => wave.size)} changes in {waves.size} waves"
+  } catch NoPlan(reason) {
+    "{reason}"
+  }
+
+  Console.print(outcome)
+  Log.line("{problem.start.size} settings took {Clock.monotonic() - began}")
+  0
+}
+
+fn usage() -> u8 {
+  Log.line("usage: bench upgrade|swaps|shift|borrow|deadlock SIZE")
+  2
+}

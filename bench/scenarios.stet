@@ -1,0 +1,104 @@
+// Large problems of the kinds that operators have. Each is a single part, so it can't be split.
+
+import safesteps { Permit, Problem, Range, Rule, Value }
+
+// Each server has to be taken out of service, silenced and backed up before it's upgraded, and
+// nine in ten have to be serving at all times.
+pub fn rolling_upgrade(servers: Size) -> Problem {
+  var problem = empty()
+  install = Permit.moves([(:word("v1"), :word("installing")), (:word("installing"), :word("v2"))])
+  for i in 0..servers {
+    add(edit problem, "version{i}", :word("v1"), :word("v2"), install)
+    for name in ["serving{i}", "alarms{i}", "writable{i}"] {
+      add_flag(edit problem, name, true, true)
+    }
+
+    add_rule(edit problem, "version{i} == 'installing' implies not (serving{i} or writable{i})")
+    add_rule(edit problem, "alarms{i} implies serving{i}")
+  }
+
+  add_rule(edit problem, "count({listed("serving", servers, ", ")}) >= {servers * 9 / 10}")
+  problem
+}
+
+// Pairs of hosts swap their addresses, with one spare among them all.
+pub fn address_swaps(pairs: Size) -> Problem {
+  var problem = empty()
+  addresses =
+    Permit.one_of(List.filled_by(2 * pairs + 1, i => Value.word("10.0.{i / 256}.{i % 256}")))
+  for i in 0..2 * pairs {
+    j = i ^ 1
+    add(
+      edit problem,
+      "host{i}",
+      :word("10.0.{i / 256}.{i % 256}"),
+      :word("10.0.{j / 256}.{j % 256}"),
+      addresses,
+    )
+  }
+
+  add_rule(edit problem, "distinct({listed("host", 2 * pairs, ", ")})")
+  problem
+}
+
+// Load moves from one pool to another, and their total has to stay within 1% of what it was.
+pub fn load_shift(total: Int) -> Problem {
+  var problem = empty()
+  permit = Permit.range(Range { low: 0, high: total })
+  add(edit problem, "blue", :number(total), :number(0), permit)
+  add(edit problem, "green", :number(0), :number(total), permit)
+  add_rule(edit problem, "{total - total / 100} <= blue + green <= {total + total / 100}")
+  problem
+}
+
+// A migration needs room that only several of the other services together can lend it.
+pub fn borrowed_room(services: Size) -> Problem {
+  var problem = empty()
+  for i in 0..services {
+    add(
+      edit problem,
+      "size{i}",
+      :number(3),
+      :number(3),
+      :range(Range { low: 2, high: 4, max_step: 1 }),
+    )
+  }
+
+  add(edit problem, "stage", :number(0), :number(2), :range(Range { low: 0, high: 2, max_step: 1 }))
+  add_rule(
+    edit problem,
+    "{listed("size", services, " + ")} + 10 * count(stage == 1) <= {3 * services}",
+  )
+  problem
+}
+
+// Many changes are free, but one pair has no safe order, so the search can't rule everything out.
+pub fn hidden_deadlock(flags: Size) -> Problem {
+  var problem = empty()
+  for i in 0..flags { add_flag(edit problem, "flag{i}", false, true) }
+  add_rule(edit problem, "count({listed("flag", flags, ", ")}) >= 0")
+  add_rule(edit problem, "flag0 == flag1")
+  problem
+}
+
+fn empty() -> Problem {
+  Problem { start: Map(), target: Map(), permits: Map(), rules: [] }
+}
+
+fn add(edit problem: Problem, name: Str, start: Value, target: Value, permit: Permit) {
+  problem.start[name] = start
+  problem.target[name] = target
+  problem.permits[name] = permit
+}
+
+fn add_flag(edit problem: Problem, name: Str, start: Bool, target: Bool) {
+  add(edit problem, name, :flag(start), :flag(target), :one_of([:flag(false), :flag(true)]))
+}
+
+fn add_rule(edit problem: Problem, formula: Str) {
+  problem.rules.push(Rule("rule {problem.rules.size}", formula))
+}
+
+fn listed(prefix: Str, count: Size, separator: Str) -> Text {
+  List.filled_by(count, i => "{prefix}{i}").join(separator)
+}

@@ -1,0 +1,211 @@
+// Looks for any route, in a problem that's too large for the shortest to be found.
+//
+// From each end it follows a guide: make a direct change if one is safe, and otherwise focus on one
+// setting and clear its way with temporary changes. Where the guide leads nowhere, the search
+// strays from it, as few times as it can. It may try every move in the end, so it can also find
+// that there's no route.
+
+import ../plans { NoPlan }
+import ./domain { Direction, Distance }
+import ./remedies { Remedy }
+import ./search { OutOfEffort, Route, Search, effort_per_entry, effort_per_move }
+import ./tree { Move, Tree, root }
+
+// What to do from a node. `clear_way` holds the setting that's in focus.
+type Task = advance | clear_way(Size) | stray
+
+data Entry { rank: Rank, node: Size, task: Task }
+
+// The lowest comes first, by these fields in order.
+data Rank {
+  strays: Size,
+  negated_progress: Int,
+  // What remained when the focus was chosen, so that clearing its way doesn't count against it.
+  remaining_at_focus: Distance,
+  // How far the focus's direct move is from being safe.
+  shortfall: F64 = 0.0,
+  remaining: Distance,
+}
+
+fn comes_first(a: Entry, b: Entry) -> Bool { a.order() < b.order() }
+
+fn Entry.order(self) -> (Int, Int, Distance, F64, Distance, Int) {
+  (
+    @rank.strays,
+    @rank.negated_progress,
+    @rank.remaining_at_focus,
+    @rank.shortfall,
+    @rank.remaining,
+    @node,
+  )
+}
+
+type Side {
+  direction: Direction,
+  queue: Heap<Entry> = Heap(),
+  ever_queued: Set<(Size, Task)> = Set(),
+  // If a long range was only sampled, an empty queue doesn't show that there's no route.
+  has_skipped_moves: Bool = false,
+}
+
+pub fn find(edit search: Search) -> Route fails NoPlan | OutOfEffort {
+  var sides = Direction.all.map(direction => Side { direction })
+  for edit side in sides { _ = side.enqueue(edit search, root, :advance, strays: 0) }
+
+  loop {
+    if search.meeting is some(meeting) { return search.route(meeting, is_known_shortest: false) }
+
+    // The side that has had less effort goes next, so that a costly one can't starve the other.
+    direction = Direction.all
+        .filter(each => not sides[Int(each)].is_spent())
+        .min_by(each => search.effort_of(each))
+      else fail OutOfEffort {}
+
+    edit side = sides[Int(direction)]
+    entry =
+      side.queue.pop(comes_first) else fail NoPlan.impossible(search.tree(direction).obstacles())
+    search.tree(direction).go_to(entry.node)
+    match entry.task {
+      :advance => side.advance(edit search, entry.rank)
+      :clear_way(focus) => side.clear_way(edit search, focus, entry.rank)
+      :stray => side.stray(edit search, entry.rank)
+    }
+  }
+}
+
+fn Side.is_spent(self) -> Bool { @queue.is_empty() and @has_skipped_moves }
+
+// Makes the first direct move that's safe, or else focuses on the first that's blocked.
+fn Side.advance(edit self, edit search: Search, rank: Rank) {
+  var focus: Size? = none
+  for setting in 0..search.tree(@direction).domains.size {
+    move = search.tree(@direction).direct_move(setting) else continue
+    node = @reach(edit search, move) else {
+      focus = focus else setting
+      continue
+    }
+
+    if @enqueue(edit search, node, :advance, rank.strays) { return }
+  }
+
+  if focus is some(setting) { @clear_way(edit search, setting, rank) }
+}
+
+// Makes the focus's direct move if it's safe by now. Otherwise it makes moves that may help, and if
+// those are all blocked, moves that may help them.
+fn Side.clear_way(edit self, edit search: Search, focus: Size, rank: Rank) {
+  wanted = search.tree(@direction).direct_move(focus) else {
+    _ = @enqueue(edit search, search.tree(@direction).current, :advance, rank.strays)
+    return
+  }
+
+  if @reach(edit search, wanted) is some(node) {
+    _ = @enqueue(edit search, node, :advance, rank.strays)
+    return
+  }
+
+  var blocked: List<Move> = [wanted], ever_blocked = Set.of([wanted]), has_helped = false
+  while not has_helped and not blocked.is_empty() {
+    for move in replace(edit blocked, []) {
+      for remedy in remedies.find(edit search, @direction, move) {
+        if @try_remedy(edit search, remedy, focus, rank) {
+          has_helped = true
+        } else if remedy.moves.first_where(each => not ever_blocked.has(each)) is some(best) {
+          ever_blocked.add(best)
+          blocked.push(best)
+        }
+      }
+    }
+  }
+}
+
+// Queues the remedy's best move that's safe, or if there's no telling which is best, all of them.
+fn Side.try_remedy(
+  edit self,
+  edit search: Search,
+  remedy: Remedy,
+  focus: Size,
+  rank: Rank,
+) -> Bool {
+  var has_queued = false
+  for move in remedy.moves {
+    node = @reach(edit search, move) else continue
+    shortfall = search.tree(@direction).suppose(move, (edit tree) => shortfall_of(edit tree, focus))
+    focused = Rank {
+      ..rank_of(search.tree(@direction), node, rank.strays),
+      remaining_at_focus: rank.remaining_at_focus,
+      shortfall,
+    }
+
+    if @push(edit search, Entry { rank: focused, node, task: :clear_way(focus) }) {
+      has_queued = true
+      if not remedy.is_neutral { break }
+    }
+  }
+
+  has_queued
+}
+
+fn shortfall_of(edit tree: Tree, focus: Size) -> F64 {
+  wanted = tree.direct_move(focus) else return 0.0
+  tree.suppose(wanted, (edit after) => {
+    var total = 0.0
+    for rule in after.broken_rules(focus) { total += after.shortfall(rule) }
+    total
+  })
+}
+
+// Queues every move, and every other choice of focus.
+fn Side.stray(edit self, edit search: Search, rank: Rank) {
+  for setting in 0..search.tree(@direction).domains.size {
+    moves = search.moves(@direction, setting) else {
+      @has_skipped_moves = true
+      search.tree(@direction).sample_moves(setting)
+    }
+
+    for move in moves {
+      node = @reach(edit search, move) else continue
+      _ = @enqueue(edit search, node, :advance, rank.strays)
+    }
+
+    if search.tree(@direction).direct_move(setting) is not none {
+      _ = @enqueue(edit search, search.tree(@direction).current, :clear_way(setting), rank.strays)
+    }
+  }
+}
+
+// Returns the node that a move from the current one leads to, or none if that breaks a rule.
+fn Side.reach(self, edit search: Search, move: Move) -> Size? {
+  search.charge(@direction, effort_per_move)
+  child = search.tree(@direction).child(move)
+  search.tree(@direction).find(child.fingerprint) else search.add(@direction, child)
+}
+
+fn Side.enqueue(edit self, edit search: Search, node: Size, task: Task, strays: Size) -> Bool {
+  @push(edit search, Entry { rank: rank_of(search.tree(@direction), node, strays), node, task })
+}
+
+// Returns false if the entry's task has been queued for its node before. Any node that's queued can
+// be strayed from, which is what makes the search complete.
+fn Side.push(edit self, edit search: Search, entry: Entry) -> Bool {
+  if not @ever_queued.add((entry.node, entry.task)) { return false }
+  search.charge(@direction, effort_per_entry)
+  @queue.push(entry, comes_first)
+  if @ever_queued.add((entry.node, :stray)) {
+    search.charge(@direction, effort_per_entry)
+    rank = rank_of(search.tree(@direction), entry.node, entry.rank.strays + 1)
+    @queue.push(Entry { rank, node: entry.node, task: :stray }, comes_first)
+  }
+
+  true
+}
+
+fn rank_of(tree: Tree, index: Size, strays: Size) -> Rank {
+  node = tree.nodes[index]
+  Rank {
+    strays,
+    negated_progress: -node.progress,
+    remaining_at_focus: node.remaining,
+    remaining: node.remaining,
+  }
+}

@@ -1,0 +1,23 @@
+import ../tests/model { World }
+
+fn compare_with_model(world: World) {
+  problem = world.problem()
+  route = {
+    var search = Search(problem, 1_000_000_000)
+    find(edit search)
+  } catch NoPlan(_) {
+    expect world.fewest_changes() is none
+    return
+  }
+
+  world.expect_safe(route.changes.map(change => [change]))
+}
+
+test "by itself, the guided search finds a route exactly if there is one" (seed: Int) {
+  compare_with_model(World(seed))
+}
+
+test "it does so in 2,000 fixed problems" {
+  set_time_limit(120s)
+  for seed in 0..2000 { compare_with_model(World(seed)) }
+}

@@ -1,0 +1,53 @@
+// Works out which other moves may clear the way for one that's blocked.
+
+import ./domain { Direction }
+import ./search { OutOfEffort, Search, effort_per_move }
+import ./tree { Move, Tree }
+
+// Moves of one setting, best first. If is_neutral, they only leave the broken rule no worse, which
+// may be the first of several steps. Otherwise they bring it closer to holding.
+pub data Remedy { moves: List<Move>, is_neutral: Bool }
+
+data Scored { move: Move, shortfall: F64 }
+
+// The remedies are moves from the tree's current node, and may be blocked themselves.
+pub fn find(edit search: Search, direction: Direction, blocked: Move) -> List<Remedy>
+    fails OutOfEffort {
+  var remedies = List<Remedy>()
+  for rule in search.tree(direction)
+      .suppose(blocked, (edit tree) => tree.broken_rules(blocked.setting)) {
+    remedies.append(for_rule(edit search, direction, blocked, rule))
+  }
+
+  remedies
+}
+
+fn for_rule(edit search: Search, direction: Direction, blocked: Move, rule: Size) -> List<Remedy> {
+  (shortfall, suspects) = search.tree(direction)
+    .suppose(blocked, (edit tree) => { (tree.shortfall(rule), tree.board.suspects(rule)) })
+
+  var helpful = List<Remedy>(), neutral = List<Remedy>()
+  for setting in suspects {
+    if setting == blocked.setting { continue }
+    scores =
+      search.tree(direction).suppose(blocked, (edit tree) => score_moves(edit tree, setting, rule))
+    search.charge(direction, scores.size * effort_per_move)
+
+    better = scores.filter(each => each.shortfall < shortfall).map(each => each.move)
+    no_worse = scores.filter(each => each.shortfall == shortfall).map(each => each.move)
+    if not better.is_empty() { helpful.push(Remedy { moves: better, is_neutral: false }) }
+    if not no_worse.is_empty() { neutral.push(Remedy { moves: no_worse, is_neutral: true }) }
+  }
+
+  if helpful.is_empty() { neutral } else { helpful }
+}
+
+// Sorts by the rule's shortfall after each move, and then by the distance that it leaves.
+fn score_moves(edit tree: Tree, setting: Size, rule: Size) -> List<Scored> {
+  var scores = tree.sample_moves(setting).map(move => {
+    Scored { move, shortfall: tree.suppose(move, (edit after) => after.shortfall(rule)) }
+  })
+
+  scores.sort_by(each => (each.shortfall, tree.domains[setting].distance(each.move.to)))
+  scores
+}
