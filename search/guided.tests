@@ -1,4 +1,5 @@
 import ../tests/model { World }
+import ./tidy { tidy }
 
 fn compare_with_model(world: World) {
   problem = world.problem()
@@ -11,9 +12,16 @@ fn compare_with_model(world: World) {
   }
 
   world.expect_safe(route.changes.map(change => [change]))
+
+  var effort_left = 1_000_000_000
+  tidied = tidy(problem, route.changes, edit effort_left)
+  world.expect_safe(tidied.map(change => [change]))
+  expect tidied.size <= route.changes.size
 }
 
-test "by itself, the guided search finds a route exactly if there is one" (seed: Int) {
+test "by itself, the guided search finds a route exactly if there is one, and tidying keeps it safe" (
+  seed: Int,
+) {
   compare_with_model(World(seed))
 }
 

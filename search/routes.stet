@@ -6,6 +6,7 @@ import ./groups
 import ./guided
 import ./search { OutOfEffort, Route, Search }
 import ./shortest
+import ./tidy { tidy }
 
 // One part in this many of the effort may go to looking for the shortest routes.
 const shortest_share = 20
@@ -23,6 +24,13 @@ pub fn find(problem: Problem, max_effort: Size) -> Route fails NoPlan {
     patience_left -= search.effort()
     effort_left -= search.effort()
     routes.push(best else any_route(part, edit effort_left))
+  }
+
+  // This comes last, so that it only uses effort that no search needed.
+  for index, edit route in routes {
+    if not route.is_known_shortest {
+      route.changes = tidy(parts[index], route.changes, edit effort_left)
+    }
   }
 
   // Earlier changes get the first places in the waves, and the longest route needs them most.
