@@ -12,6 +12,7 @@ fn main() -> u8 {
     "shift" => scenarios.load_shift(size)
     "borrow" => scenarios.borrowed_room(size)
     "deadlock" => scenarios.hidden_deadlock(size)
+    "hopeless" => scenarios.hopeless_count(size)
     else => return usage()
   }
 
@@ -29,6 +30,6 @@ fn main() -> u8 {
 }
 
 fn usage() -> u8 {
-  Log.line("usage: bench upgrade|swaps|shift|borrow|deadlock SIZE")
+  Log.line("usage: bench upgrade|swaps|shift|borrow|deadlock|hopeless SIZE")
   2
 }

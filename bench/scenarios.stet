@@ -72,12 +72,20 @@ pub fn borrowed_room(services: Size) -> Problem {
   problem
 }
 
-// Many changes are free, but one pair has no safe order, so the search can't rule everything out.
+// Many changes are free, but one pair has no safe order, and there are too many orders to try.
 pub fn hidden_deadlock(flags: Size) -> Problem {
   var problem = empty()
   for i in 0..flags { add_flag(edit problem, "flag{i}", false, true) }
   add_rule(edit problem, "count({listed("flag", flags, ", ")}) >= 0")
   add_rule(edit problem, "flag0 == flag1")
+  problem
+}
+
+// The count of flags has to skip a number, which no search of its orders can rule out in time.
+pub fn hopeless_count(flags: Size) -> Problem {
+  var problem = empty()
+  for i in 0..flags { add_flag(edit problem, "flag{i}", false, true) }
+  add_rule(edit problem, "count({listed("flag", flags, ", ")}) != {flags / 2}")
   problem
 }
 

@@ -23,9 +23,20 @@ test "room is borrowed from no more services than it takes" {
   expect count_changes(quick_plan(borrowed_room(50))) == 22
 }
 
-test "a search that gives up says what held it back" {
-  expect quick_plan(hidden_deadlock(40)) fails NoPlan.gave_up([
+test "a deadlock is found among many free changes" {
+  expect quick_plan(hidden_deadlock(40)) fails NoPlan.impossible([
     Obstacle { setting: "flag0", rule: "rule 1" },
     Obstacle { setting: "flag1", rule: "rule 1" },
   ])
+}
+
+test "a search that gives up says what held it back" {
+  _ = quick_plan(hopeless_count(40)) catch NoPlan(reason) {
+    expect reason is :gave_up(obstacles)
+      and obstacles.size == 21
+      and obstacles.all(obstacle => obstacle.rule == "rule 0")
+    return
+  }
+
+  panic("it has no plan")
 }

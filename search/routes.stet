@@ -1,6 +1,6 @@
 // Finds a series of single changes that solves a whole problem.
 
-import ../plans { NoPlan }
+import ../plans { NoPlan, Obstacle }
 import ../problem { Problem }
 import ./groups
 import ./guided
@@ -10,6 +10,9 @@ import ./tidy { tidy }
 
 // One part in this many of the effort may go to looking for the shortest routes.
 const shortest_share = 20
+
+// One part in this many is kept for finding out why a search failed.
+const diagnosis_share = 10
 
 // The problem has to have been validated.
 pub fn find(problem: Problem, max_effort: Size) -> Route fails NoPlan {
@@ -42,8 +45,31 @@ pub fn find(problem: Problem, max_effort: Size) -> Route fails NoPlan {
 }
 
 fn any_route(part: Problem, edit effort_left: Int) -> Route {
-  var search = Search(part, effort_left)
-  route = guided.find(edit search) catch OutOfEffort(_) { fail NoPlan.gave_up(search.obstacles()) }
+  reserve = effort_left / diagnosis_share
+  var search = Search(part, effort_left - reserve)
+  route = guided.find(edit search) catch OutOfEffort(_) {
+    fail diagnose(part, search.obstacles(), reserve)
+  }
+
   effort_left -= search.effort()
   route
+}
+
+// A few settings that are deadlocked can hide among many that are free. With only the rules that
+// held the search back, they fall into a small part of their own. If that has no route, then more
+// rules can't give it one.
+fn diagnose(problem: Problem, obstacles: List<Obstacle>, effort: Int) -> NoPlan {
+  names = Set.of(obstacles.map(obstacle => obstacle.rule))
+  parts =
+    groups.split(Problem { ..problem, rules: problem.rules.filter(rule => names.has(rule.name)) })
+  for part in parts {
+    {
+      var search = Search(part, effort / parts.size)
+      _ = guided.find(edit search)
+    } catch e {
+      if e is NoPlan(reason) { return reason }
+    }
+  }
+
+  :gave_up(obstacles)
 }

@@ -26,3 +26,23 @@ test "so do 2,000 fixed ones, among which each outcome is common" {
   outcomes = List.filled_by(2000, seed => compare_with_model(World(seed), 1 + seed % 4))
   for outcome in Outcome.all { expect outcomes.count(each => each == outcome) >= 100 }
 }
+
+// A limit makes the searches hand over to each other, or stop, at any point.
+test "with little effort, an answer is still true or else is to give up" {
+  set_time_limit(120s)
+  var found_unproven = 0
+  for seed in 0..2000 {
+    world = World(seed)
+    found = plan(world.problem(), Options { max_effort: 100 * seed }) catch NoPlan(reason) {
+      expect reason is :gave_up(_) or world.fewest_changes() is none
+      continue
+    }
+
+    world.expect_safe(found.waves)
+    world.expect_explained(found, 8)
+    expect not found.is_known_shortest or count_changes(found) == world.fewest_changes()
+    if not found.is_known_shortest { found_unproven += 1 }
+  }
+
+  expect found_unproven >= 100
+}
