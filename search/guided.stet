@@ -2,7 +2,7 @@
 //
 // From each end it follows a guide: make a direct change if one is safe, and otherwise focus on one
 // setting and clear its way with temporary changes. Where the guide leads nowhere, the search
-// strays from it, as few times as it can. It may try every move in the end, so it can also find
+// strays from it, as little as it can. It may try every move in the end, so it can also find
 // that there's no route.
 
 import ../plans { NoPlan }
@@ -16,10 +16,9 @@ type Task = advance | clear_way(Size) | stray
 
 data Entry { rank: Rank, node: Size, task: Task }
 
-// The lowest comes first, by these fields in order.
 data Rank {
   strays: Size,
-  negated_progress: Int,
+  progress: Size,
   // What remained when the focus was chosen, so that clearing its way doesn't count against it.
   remaining_at_focus: Distance,
   // How far the focus's direct move is from being safe.
@@ -29,15 +28,10 @@ data Rank {
 
 fn comes_first(a: Entry, b: Entry) -> Bool { a.order() < b.order() }
 
-fn Entry.order(self) -> (Int, Int, Distance, F64, Distance, Int) {
-  (
-    @rank.strays,
-    @rank.negated_progress,
-    @rank.remaining_at_focus,
-    @rank.shortfall,
-    @rank.remaining,
-    @node,
-  )
+// Progress makes up for straying. Otherwise each new obstacle would send the search back to try
+// every other way around the earlier ones.
+fn Entry.order(self) -> (Int, Distance, F64, Distance, Int) {
+  (@rank.strays - @rank.progress, @rank.remaining_at_focus, @rank.shortfall, @rank.remaining, @node)
 }
 
 type Side {
@@ -204,7 +198,7 @@ fn rank_of(tree: Tree, index: Size, strays: Size) -> Rank {
   node = tree.nodes[index]
   Rank {
     strays,
-    negated_progress: -node.progress,
+    progress: node.progress,
     remaining_at_focus: node.remaining,
     remaining: node.remaining,
   }
