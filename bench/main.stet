@@ -7,6 +7,7 @@ fn main() -> u8 {
   [name, number] = Env.args() else return usage()
   size = Size.of(number.to_int() else return usage()) else return usage()
   problem = match name {
+    "services" => scenarios.separate_services(size)
     "upgrade" => scenarios.rolling_upgrade(size)
     "swaps" => scenarios.address_swaps(size)
     "shift" => scenarios.load_shift(size)
@@ -30,6 +31,6 @@ fn main() -> u8 {
 }
 
 fn usage() -> u8 {
-  Log.line("usage: bench upgrade|swaps|shift|borrow|deadlock|hopeless SIZE")
+  Log.line("usage: bench services|upgrade|swaps|shift|borrow|deadlock|hopeless SIZE")
   2
 }

@@ -1,6 +1,18 @@
-// Large problems of the kinds that operators have. Each is a single part, so it can't be split.
+// Large problems of the kinds that operators have. All but the first are a single part, which
+// can't be split.
 
 import safesteps { Permit, Problem, Range, Rule, Value }
+
+// Each service gets a new schema and then a new app, whatever the others do.
+pub fn separate_services(services: Size) -> Problem {
+  var problem = empty()
+  for i in 0..services {
+    for name in ["app{i}", "schema{i}"] { add_flag(edit problem, name, false, true) }
+    add_rule(edit problem, "app{i} implies schema{i}")
+  }
+
+  problem
+}
 
 // Each server has to be taken out of service, silenced and backed up before it's upgraded, and
 // nine in ten have to be serving at all times.
