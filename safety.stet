@@ -12,6 +12,8 @@ pub spec fn value_after(start: Configuration, waves: [Wave], setting: Text) -> V
 }
 
 spec fn value_after_wave(before: Value?, wave: [Change], setting: Text) -> Value? {
+  claim if every change in wave { change.setting != setting } { result == before }
+
   last = wave.last() else return before
   if last.setting == setting { return last.to }
   value_after_wave(before, wave[..wave.size - 1], setting)
@@ -41,14 +43,16 @@ pub spec fn obeys(configuration: Configuration, rule: Rule) -> Bool {
   }
 }
 
-pub spec fn keeps_every_rule(problem: Problem, waves: [Wave]) -> Bool {
-  every at in 0..waves.size {
-    every configuration: Configuration {
-      if arises_during(configuration, problem.start, waves, at) {
-        every rule in problem.rules { obeys(configuration, rule) }
-      }
+spec fn keeps_rules_during(problem: Problem, waves: [Wave], at: Int) -> Bool {
+  every configuration: Configuration {
+    if arises_during(configuration, problem.start, waves, at) {
+      every rule in problem.rules { obeys(configuration, rule) }
     }
   }
+}
+
+pub spec fn keeps_every_rule(problem: Problem, waves: [Wave]) -> Bool {
+  every at in 0..waves.size { keeps_rules_during(problem, waves, at) }
 }
 
 pub spec fn ends_at_target(problem: Problem, waves: [Wave]) -> Bool {
@@ -59,15 +63,20 @@ pub spec fn ends_at_target(problem: Problem, waves: [Wave]) -> Bool {
 
 // Each change is permitted, starts from the value that its setting has by then, and is the only
 // one to that setting in its wave.
-pub spec fn is_permitted(problem: Problem, waves: [Wave]) -> Bool {
-  every at, wave in waves {
-    every position, change in wave {
-      problem.permits.get(change.setting) is some(permit)
-        and permit.allows(change.from, change.to)
-        and value_after(problem.start, waves[..at], change.setting) == change.from
-        and every other in wave[..position] { other.setting != change.setting }
-    }
+spec fn is_permitted_after(problem: Problem, earlier: [Wave], wave: [Change]) -> Bool {
+  every position, change in wave {
+    is_allowed(problem, change)
+      and value_after(problem.start, earlier, change.setting) == change.from
+      and every other in wave[..position] { other.setting != change.setting }
   }
+}
+
+spec fn is_allowed(problem: Problem, change: Change) -> Bool {
+  problem.permits.get(change.setting) is some(permit) and permit.allows(change.from, change.to)
+}
+
+pub spec fn is_permitted(problem: Problem, waves: [Wave]) -> Bool {
+  every at, wave in waves { is_permitted_after(problem, waves[..at], wave) }
 }
 
 // The problem has to have been validated.
@@ -76,25 +85,39 @@ pub fn is_safe(problem: Problem, waves: [Wave]) -> Bool {
   claim if result { ends_at_target(problem, waves) }
   claim if result { is_permitted(problem, waves) }
 
-  var before = copy problem.start
-  for at, wave in waves {
-    invariant every setting: Text {
-      before.get(setting) == value_after(problem.start, waves[..at], setting)
-    }
+  leads_to_target(problem, waves) and is_safe_throughout(problem, waves)
+}
 
-    if not may_begin(problem, before, wave) { return false }
-    after = finished(before, wave)
-    for rule in problem.rules {
-      if not holds_between(rule, before, after) { return false }
-    }
-
-    before = after
+fn leads_to_target(problem: Problem, waves: [Wave]) -> Bool {
+  claim if result {
+    ends_at_target(problem, waves) and is_permitted(problem, waves)
   }
 
-  before == problem.target
+  var current = copy problem.start
+  for at, wave in waves {
+    invariant every setting: Text {
+      current.get(setting) == value_after(problem.start, waves[..at], setting)
+    }
+
+    invariant every done in 0..at { is_permitted_after(problem, waves[..done], waves[done]) }
+
+    if not may_begin(problem, current, wave) { return false }
+    prove is_permitted_after(problem, waves[..at], wave)
+    finish(edit current, wave)
+  }
+
+  current == problem.target
 }
 
 fn may_begin(problem: Problem, before: Configuration, wave: [Change]) -> Bool {
+  claim if result {
+    every position, change in wave {
+      is_allowed(problem, change)
+        and before.get(change.setting) == change.from
+        and every other in wave[..position] { other.setting != change.setting }
+    }
+  }
+
   for position, change in wave {
     permit = problem.permits.get(change.setting) else return false
     if not permit.allows(change.from, change.to) { return false }
@@ -105,9 +128,116 @@ fn may_begin(problem: Problem, before: Configuration, wave: [Change]) -> Bool {
   true
 }
 
-fn finished(take configuration: Configuration, wave: [Change]) -> Configuration {
+fn is_safe_throughout(problem: Problem, waves: [Wave]) -> Bool {
+  claim if result { keeps_every_rule(problem, waves) }
+
+  var before = copy problem.start, after = copy problem.start
+  for rule in problem.rules {
+    if not holds_between(rule, before, before) { return false }
+  }
+
+  readers = readers_by_setting(problem.rules)
+  for at, wave in waves {
+    invariant every setting: Text {
+      before.get(setting) == value_after(problem.start, waves[..at], setting)
+        and after.get(setting) == before.get(setting)
+    }
+
+    invariant every rule in problem.rules { obeys(before, rule) }
+    invariant every done in 0..at { keeps_rules_during(problem, waves, done) }
+
+    finish(edit after, wave)
+    if not wave_keeps_rules(problem.rules, readers, wave, before, after) { return false }
+    prove keeps_rules_during(problem, waves, at)
+    spec earlier = before
+    finish(edit before, wave)
+    prove is_between(before, earlier, after)
+  }
+
+  true
+}
+
+spec fn lists_all_readers(readers: Map<Text, List<Size>>, rules: [Rule]) -> Bool {
+  every index, rule in rules {
+    every setting in rule.settings { readers.get(setting) is some(listed) and listed.has(index) }
+  }
+}
+
+// Returns the positions of the rules that read each setting.
+fn readers_by_setting(rules: [Rule]) -> Map<Text, List<Size>> {
+  claim lists_all_readers(result, rules)
+
+  var readers = Map<Text, List<Size>>()
+  for index, rule in rules {
+    invariant lists_all_readers(readers, rules[..index])
+
+    for slot, setting in rule.settings {
+      invariant lists_all_readers(readers, rules[..index])
+      invariant every done in rule.settings[..slot] {
+        readers.get(done) is some(listed) and listed.has(index)
+      }
+
+      readers.get_or_insert(setting, []).push(index)
+    }
+  }
+
+  readers
+}
+
+// A rule that held before the wave, and reads nothing that it changes, needs no check.
+fn wave_keeps_rules(
+  rules: [Rule],
+  readers: Map<Text, List<Size>>,
+  wave: [Change],
+  before: Configuration,
+  after: Configuration,
+) -> Bool {
+  proved require lists_all_readers(readers, rules)
+  proved require every rule in rules { obeys(before, rule) }
+  proved require every setting: Text {
+    after.get(setting) == value_after_wave(before.get(setting), wave, setting)
+  }
+
+  claim if result {
+    every rule in rules { holds_everywhere_between(rule, before, after) }
+  }
+
+  touched = rules_touched(readers, wave)
+  for index in touched {
+    if not holds_between(rules[index], before, after) { return false }
+  }
+
+  prove every index, rule in rules { holds_everywhere_between(rule, before, after) } by {
+    if not touched.has(index) {
+      prove every setting in rule.settings {
+        every change in wave { change.setting != setting }
+      }
+
+      prove every setting in rule.settings { after.get(setting) == before.get(setting) }
+    }
+  }
+
+  true
+}
+
+fn rules_touched(readers: Map<Text, List<Size>>, wave: [Change]) -> Set<Size> {
+  claim every change in wave {
+    if readers.get(change.setting) is some(listed) {
+      every index in listed { result.has(index) }
+    }
+  }
+
+  var touched = Set<Size>()
+  for change in wave {
+    if readers.get(change.setting) is some(listed) { touched.extend(listed) }
+  }
+
+  touched
+}
+
+fn finish(edit configuration: Configuration, wave: [Change]) {
   claim every setting: Text {
-    result.get(setting) == value_after_wave((old configuration).get(setting), wave, setting)
+    configuration.get(setting) == value_after_wave((old configuration).get(setting), wave, setting)
   }
 
   for at, change in wave {
@@ -118,22 +248,28 @@ fn finished(take configuration: Configuration, wave: [Change]) -> Configuration 
 
     configuration[change.setting] = change.to
   }
+}
 
-  configuration
+spec fn is_between(
+  configuration: Configuration,
+  before: Configuration,
+  after: Configuration,
+) -> Bool {
+  every setting: Text {
+    configuration.get(setting) == before.get(setting)
+      or configuration.get(setting) == after.get(setting)
+  }
+}
+
+spec fn holds_everywhere_between(rule: Rule, before: Configuration, after: Configuration) -> Bool {
+  every configuration: Configuration {
+    if is_between(configuration, before, after) { obeys(configuration, rule) }
+  }
 }
 
 // Only the changes that a rule reads matter to it, so only their subsets are tried.
 fn holds_between(rule: Rule, before: Configuration, after: Configuration) -> Bool {
-  claim if result {
-    every configuration: Configuration {
-      if every setting: Text {
-        configuration.get(setting) == before.get(setting)
-          or configuration.get(setting) == after.get(setting)
-      } {
-        obeys(configuration, rule)
-      }
-    }
-  }
+  claim if result { holds_everywhere_between(rule, before, after) }
 
   var values = rule.view(before)
   accepts_every_mix(rule, edit values, rule.view(after), 0)
