@@ -240,14 +240,7 @@ fn finish(edit configuration: Configuration, wave: [Change]) {
     configuration.get(setting) == value_after_wave((old configuration).get(setting), wave, setting)
   }
 
-  for at, change in wave {
-    invariant every setting: Text {
-      configuration.get(setting)
-        == value_after_wave((old configuration).get(setting), wave[..at], setting)
-    }
-
-    configuration[change.setting] = change.to
-  }
+  for change in wave { configuration[change.setting] = change.to }
 }
 
 spec fn is_between(
