@@ -33,6 +33,40 @@ pub data Plan {
   is_known_shortest: Bool,
 }
 
+pub Change is Shown {
+  fn text(self) -> Text {
+    var text = "{@setting}: {@from} -> {@to}"
+    if @is_temporary { text.add(" (temporary)") }
+    if @wait is some(wait) { text.add(", {wait}") }
+    text
+  }
+}
+
+pub Wait is Shown {
+  fn text(self) -> Text {
+    match self {
+      :same_setting => "waits for its earlier change"
+      :rule(conflict) if conflict.along_with.is_empty() => "waits for \"{conflict.rule}\""
+      :rule(conflict) => "waits for \"{conflict.rule}\" (with {conflict.along_with.join(", ")})"
+      :wave_full => "waits for room in a wave"
+    }
+  }
+}
+
+// Writes a line for each wave, and below it a line for each of its changes.
+pub Plan is Shown {
+  fn text(self) -> Text {
+    if @waves.is_empty() { return "nothing to change" }
+    var lines = List<Text>()
+    for at, wave in @waves {
+      lines.push("wave {at + 1}")
+      for change in wave { lines.push("  {change}") }
+    }
+
+    lines.join("\n")
+  }
+}
+
 pub type NoPlan =
   // This setting's permit has no way from its start to its target.
   | no_route(Text)

@@ -147,3 +147,19 @@ test "a range that's too long to try in full is never called impossible" {
   add_rule(edit problem, "stage == 1 implies key != 0")
   expect plan(problem) fails NoPlan.gave_up(_)
 }
+
+test "a plan prints each change, and why it waits" {
+  var problem = empty()
+  expect "{plan(problem)}" == "nothing to change"
+
+  add_number(edit problem, "n", 0, 2, Range { low: 0, high: 2, max_step: 1 })
+  add_flag(edit problem, "a", false, true)
+  expect "{plan(problem, Options { max_wave_size: 1 })}" == """
+    wave 1
+      n: 0 -> 1 (temporary)
+    wave 2
+      n: 1 -> 2, waits for its earlier change
+    wave 3
+      a: false -> true, waits for room in a wave
+    """
+}
