@@ -11,3 +11,13 @@
 3. I'm only told to make changes that I permitted, each from the value that the setting has by then.
 4. The reason given for a wait is true: the change really couldn't join the wave before it.
 5. I'm told that there is no plan only if there is none.
+
+## Other rules
+- The same problem and options always give the same answer, on any machine.
+- A rule that compares values of different kinds is refused, since it could never fail. One that names a word that its setting never has is accepted, so that rules can be reused between migrations.
+- A formula's parentheses nest at most 100 deep, and its numbers fit in 64 bits.
+- A setting that starts outside its range can't change.
+- A change is marked temporary whenever a later one replaces its value, even if it's a step on the straight way to the target.
+- If several rules force a wait, the one that reads the fewest settings is named.
+- A range too long to try in full within the effort is only sampled, and a search that finds nothing there gives up. It never calls the problem impossible on that ground.
+- If several parts of a problem have no plan, the failure is about one of them.

@@ -1,2 +1,99 @@
 # safesteps
-Finds an order of small changes from one valid configuration to another that keeps every rule true along the way.
+A Stet package that finds an order of small changes from one valid configuration to another, and keeps every rule true along the way. It adds temporary changes where direct ones are blocked, gathers the changes into small waves, and says why each one waits. Run a wave's changes in any order or all at once, and let them all finish before you begin the next.
+
+Add it to a project with `stet add PATH_TO_THIS_FOLDER ops/safesteps`. This program swaps two ports:
+
+```stet
+import ops/safesteps { Permit, Problem, Range, Rule, plan }
+
+fn main() {
+  ports = Permit.range(Range { low: 80, high: 82 })
+  problem = Problem {
+    start: Map.of_pairs([("web", :number(80)), ("api", :number(81))]),
+    target: Map.of_pairs([("web", :number(81)), ("api", :number(80))]),
+    permits: Map.of_pairs([("web", ports), ("api", ports)]),
+    rules: [Rule("ports don't clash", "web != api")],
+  }
+
+  Console.print("{plan(problem)}")
+}
+```
+```text
+wave 1
+  web: 80 -> 82 (temporary)
+wave 2
+  api: 81 -> 80, waits for "ports don't clash"
+wave 3
+  web: 82 -> 81, waits for "ports don't clash"
+```
+demo/main.stet plans a rolling upgrade. Try it with `stet run demo/main.stet`.
+
+## The problem
+`start` and `target` give a value to the same settings. A setting's values are all `:number(80)`, all `:word("blue")` or all `:flag(true)`. For something that's added or removed, use a word such as `absent`.
+
+| Permit | The setting may change |
+|-|-|
+| `:one_of([a, b])` | to a listed value, from any. List the target too. |
+| `:moves([(a, b), (b, c)])` | from a to b and from b to c, but not back. |
+| `:range(Range { low, high, max_step })` | between numbers in the range, by at most `max_step` if that's given. |
+| none | not at all. |
+
+`Rule(name, formula)` makes a rule. Formulas have these parts, with the loosest binding first:
+
+| Part | Example |
+|-|-|
+| `implies`, `or`, `and`, `not` | `app == 'v2' implies schema >= 2 and not frozen` |
+| `==` `!=` `<` `<=` `>` `>=`, which chain | `9 <= blue + green <= 11` |
+| `+` `-`, and then `*`, on whole numbers | `2 * large + small <= quota` |
+| `count(…)`: how many conditions hold | `count(a == 'up', b == 'up', c == 'up') >= 2` |
+| `distinct(…)`: no two are equal | `distinct(web, api, admin)` |
+
+A word goes in single or double quotes. A name has ASCII letters, digits, `_` and `.`, and any other name goes in backticks, as in `` `web-1` ``.
+
+For any other rule, write `Rule.custom(name, settings, holds)`, where `holds` is a named function from those settings' values, as a `[Value]`, to a Bool. It has to answer for any mix of their values, even one that other rules forbid. A formula guides the search better.
+
+## The answer
+`plan(problem).waves` is a list of waves, each a list of changes. A change has a `setting`, `from`, `to`, `is_temporary`, and after the first wave a `wait`:
+
+| Wait | The change isn't in the wave before, because |
+|-|-|
+| `:same_setting` | that wave changes the same setting. |
+| `:rule(Conflict { rule, along_with })` | the rule would break once it had finished along with that wave's changes to just the settings in `along_with`, which may be none. |
+| `:wave_full` | that wave is full, and no rule is in the way. |
+
+If the plan's `is_known_shortest` is true, no plan has fewer changes. That's usual for small problems. The number of waves isn't always the least possible.
+
+| `plan` fails with | When |
+|-|-|
+| `BadRule` | a formula names an unknown setting, mixes kinds or could overflow, or two rules share a name. `Rule(…)` fails with it too, for a formula that it can't read. |
+| `BadProblem` | the settings or permits don't fit together, or either end breaks a rule. |
+| `NoPlan.no_route(setting)` | a permit can't take its setting to the target. |
+| `NoPlan.impossible(obstacles)` | every way breaks a rule. Each obstacle names a setting, and a rule that held it back. |
+| `NoPlan.gave_up(obstacles)` | the search stopped at its limit. There may still be a plan. |
+
+## Options and size
+`plan(problem, Options { max_wave_size: 4, max_effort: 5_000_000_000 })` changes the defaults.
+- `max_wave_size` is from 1 to 16, and 8 by default. Each extra change in a wave doubles the time to check a rule that reads them all.
+- `max_effort` limits the search, but not the gathering and checking of waves. At the default of 1,000,000,000, a hopeless search takes some 5 to 15 seconds and up to 400 MB.
+
+Settings that share no rule are searched separately. Each part gets a short search from both ends for the fewest changes, and then, if need be, a search from both ends that follows what blocks a change. These times are from bench/:
+
+| Problem | Settings | Changes | Time |
+|-|-:|-:|-:|
+| 100,000 separate services | 200,000 | 200,000 | 2 s |
+| A rolling upgrade of 1,000 servers under one capacity rule | 4,000 | 8,000 | 1 s |
+| 100 swaps that share one spare address | 200 | 300 | 2 s |
+
+A maze is much harder. With 40 settings tangled in 400 random rules, the search usually gives up even where there is a plan.
+
+## What's proved
+These hold for every plan that `plan` returns. They're checked on every call, by a check that's proved to let no other plan through (safety.stet). If the search ever proposed a bad one, `plan` would panic.
+- While any wave is under way, with any subset of its changes finished, every rule accepts the configuration.
+- The last wave ends exactly at the target.
+- Each change is permitted, starts from the value that its setting has by then, and is the only one to that setting in its wave.
+
+## What's only tested
+- That a formula is read and evaluated as this page says, and that bad problems are refused. The proofs take a rule's verdict as given.
+- That a plan is found, that `impossible` and `no_route` are true, and that a plan called shortest is. These are compared with a brute-force search on thousands of small problems. The search tells configurations apart by 128-bit hashes, so a collision could in theory make it miss a plan.
+- That waves keep to their size, and that each `wait` and `is_temporary` is true, on the same problems.
+- That large problems are solved within the default effort (test/large.sh).

@@ -1,0 +1,23 @@
+#!/bin/sh
+# Plans large problems with the default options, in an optimized build.
+set -e
+
+folder=$(mktemp -d)
+trap 'rm -r "$folder"' EXIT
+stet build bench/main.stet -o "$folder/bench"
+
+# Takes a scenario, its size, and a pattern for the outcome.
+expect() {
+  outcome=$("$folder/bench" "$1" "$2")
+  case "$outcome" in
+    $3) ;;
+    *) echo "$1 $2: expected $3, but got $outcome"; exit 1 ;;
+  esac
+}
+
+expect services 50000 '100000 changes in 12500 waves'
+expect upgrade 1000 '8000 changes in 1205 waves'
+expect swaps 100 '300 changes in 300 waves'
+expect borrow 1000 '22 changes in 6 waves'
+expect deadlock 100 'every way to the target breaks a rule; *'
+expect hopeless 100 'no plan was found within max_effort; *'
