@@ -33,9 +33,9 @@ pub spec fn arises_during(
   }
 }
 
-// The rule accepts the values that the configuration gives to its settings.
+// The configuration has a value for each of the rule's settings, and the rule accepts those values.
 pub spec fn obeys(configuration: Configuration, rule: Rule) -> Bool {
-  every values: List<Value> {
+  (every setting in rule.settings { configuration.has(setting) }) and every values: List<Value> {
     if values.size == rule.settings.size
         and every slot, setting in rule.settings { configuration.get(setting) == values[slot] } {
       rule.accepts(values)
@@ -51,8 +51,10 @@ spec fn keeps_rules_during(problem: Problem, waves: [Wave], at: Int) -> Bool {
   }
 }
 
+// The two ends are named too, since a plan may have no waves.
 pub spec fn keeps_every_rule(problem: Problem, waves: [Wave]) -> Bool {
-  every at in 0..waves.size { keeps_rules_during(problem, waves, at) }
+  (every rule in problem.rules { obeys(problem.start, rule) and obeys(problem.target, rule) })
+    and every at in 0..waves.size { keeps_rules_during(problem, waves, at) }
 }
 
 pub spec fn ends_at_target(problem: Problem, waves: [Wave]) -> Bool {
@@ -129,6 +131,7 @@ fn may_begin(problem: Problem, before: Configuration, wave: [Change]) -> Bool {
 }
 
 fn is_safe_throughout(problem: Problem, waves: [Wave]) -> Bool {
+  proved require ends_at_target(problem, waves)
   claim if result { keeps_every_rule(problem, waves) }
 
   var before = copy problem.start, after = copy problem.start

@@ -44,3 +44,9 @@ test "a change has to be permitted, and to start from its setting's value" {
   problem.permits.swap_remove("a")
   expect not is_safe(problem, [others, [change("a")]])
 }
+
+test "with no waves, the start still has to obey the rules" {
+  (valid, broken) = (sample("a == 0"), sample("a == 1"))
+  expect is_safe(Problem { ..valid, target: valid.start }, [])
+  expect not is_safe(Problem { ..broken, target: broken.start }, [])
+}

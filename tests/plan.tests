@@ -16,6 +16,13 @@ test "a start that is the target needs no waves" {
   expect plan(problem).waves.is_empty()
 }
 
+test "a start that is the target is still refused if it breaks a rule" {
+  var problem = empty()
+  add_flag(edit problem, "a", true, true)
+  add_rule(edit problem, "not a")
+  expect plan(problem) fails BadProblem.start_breaks("not a")
+}
+
 test "direct changes are put in a safe order" {
   var problem = empty()
   for name in ["app", "schema", "logo"] { add_flag(edit problem, name, false, true) }
