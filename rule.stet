@@ -3,6 +3,7 @@
 import ./values { Configuration, Value }
 import ./formula/expression { Expression }
 import ./formula/hints
+import ./formula/meaning
 import ./formula/parser
 
 internal type Condition = formula(Expression) | function(fn([Value]) -> Bool)
@@ -37,8 +38,18 @@ pub fn Rule.custom(name: Str, settings: [Text], take holds: fn([Value]) -> Bool)
   Rule { name, settings: copy settings, condition: :function(holds) }
 }
 
+// Whether these values of the rule's settings make its formula true, or its function return true.
+internal spec fn Rule.is_met_by(self, values: [Value]) -> Bool {
+  match @condition {
+    :formula(expression) => meaning.is_yes(meaning.of(expression, values))
+    :function(holds) => holds(values)
+  }
+}
+
 // values has a value for each of the rule's settings.
 internal fn Rule.accepts(self, values: [Value]) -> Bool {
+  claim result == @is_met_by(values)
+
   match @condition {
     :formula(expression) => expression.is_true(values)
     :function(holds) => holds(values)

@@ -33,12 +33,12 @@ pub spec fn arises_during(
   }
 }
 
-// The configuration has a value for each of the rule's settings, and the rule accepts those values.
+// The configuration has a value for each of the rule's settings, and those values meet the rule.
 pub spec fn obeys(configuration: Configuration, rule: Rule) -> Bool {
   (every setting in rule.settings { configuration.has(setting) }) and every values: List<Value> {
     if values.size == rule.settings.size
         and every slot, setting in rule.settings { configuration.get(setting) == values[slot] } {
-      rule.accepts(values)
+      rule.is_met_by(values)
     }
   }
 }
@@ -286,7 +286,7 @@ fn accepts_every_mix(rule: Rule, edit values: List<Value>, after: [Value], first
   claim values == old values
   claim if result {
     every mix: List<Value> {
-      if is_mix(mix, old values, after, first) { rule.accepts(mix) }
+      if is_mix(mix, old values, after, first) { rule.is_met_by(mix) }
     }
   }
 

@@ -1,9 +1,10 @@
-// The formulas that rules are written in, and what they mean.
+// The formulas that rules are written in, and how they're evaluated.
 //
 // A formula doesn't name its settings. It refers to them by slot, which is a position in the list
 // of values that it's given.
 
 import ../values { Value }
+import ./meaning { Meaning }
 
 pub table Relation | symbol: Str {
   equal            | "=="
@@ -31,6 +32,14 @@ pub type Expression =
 // for sums and products of settings.
 pub type Scalar = number(i128) | word(Str) | flag(Bool)
 
+spec fn meaning_of(outcome: Scalar) -> Meaning {
+  match outcome {
+    :number(number) => :number(number)
+    :word(word) => :word(word)
+    :flag(flag) => :flag(flag)
+  }
+}
+
 pub fn Scalar.as_number(self) -> i128 {
   :number(number) = self else panic("the type check found this to be a number")
   number
@@ -45,6 +54,8 @@ fn scalar(value: Value) -> Scalar {
 }
 
 pub fn Relation.holds(self, left: Scalar, right: Scalar) -> Bool {
+  claim result == meaning.are_related(meaning_of(left), self, meaning_of(right))
+
   match self {
     :equal => left == right
     :unequal => left != right
@@ -57,6 +68,8 @@ pub fn Relation.holds(self, left: Scalar, right: Scalar) -> Bool {
 
 // The expression has to have passed the type check for values like these.
 pub fn Expression.evaluate(self, values: [Value]) -> Scalar {
+  claim meaning_of(result) == meaning.of(self, values)
+
   match self {
     :constant(value) => scalar(value)
     :setting(slot) => scalar(values[slot])
@@ -80,11 +93,15 @@ pub fn Expression.evaluate(self, values: [Value]) -> Scalar {
 }
 
 pub fn Expression.is_true(self, values: [Value]) -> Bool {
+  claim result == meaning.is_yes(meaning.of(self, values))
+
   :flag(flag) = @evaluate(values) else panic("the type check found this to be a flag")
   flag
 }
 
 fn chain_holds(operands: [Expression], relations: [Relation], values: [Value]) -> Bool {
+  claim result == meaning.is_chain(operands.map(operand => meaning.of(operand, values)), relations)
+
   var left = operands[0].evaluate(values)
   for at, relation in relations {
     right = operands[at + 1].evaluate(values)
@@ -97,5 +114,16 @@ fn chain_holds(operands: [Expression], relations: [Relation], values: [Value]) -
 
 // Counts the parts whose result an earlier part has too.
 pub fn count_repeats(parts: [Expression], values: [Value]) -> Int {
-  parts.size - Set.of(parts.map(part => part.evaluate(values))).size
+  claim (result == 0) == meaning.are_different(parts.map(part => meaning.of(part, values)))
+
+  results = parts.map(part => part.evaluate(values))
+  spec meanings = parts.map(part => meaning.of(part, values))
+  prove every at in 0..parts.size { meanings[at] == meaning_of(results[at]) }
+  prove every later in 0..parts.size {
+    every earlier in 0..later {
+      (results[earlier] == results[later]) == (meanings[earlier] == meanings[later])
+    }
+  }
+
+  parts.size - Set.of(results).size
 }
