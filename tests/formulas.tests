@@ -1,8 +1,10 @@
-// Evaluating a formula takes its types for granted, so this tries those that a caller could write.
+// Tries the formulas that a caller could write. The proofs begin once a formula has been read, and
+// evaluating it takes its types for granted.
 
 import random { Rng }
-import safesteps { BadRule, Options, Range, plan }
+import safesteps { BadProblem, BadRule, Options, Range, plan }
 import ./helpers { add_flag, add_number, add_rule, add_setting, empty }
+import ./terms { Kind, Variable, random_code, random_term }
 
 const operands: List<Text> = [
   "n", "big", "w", "f", "g", "1", "'a'", "true", "count()", "distinct()",
@@ -43,4 +45,46 @@ test "a formula of any types is refused or used, and never causes a panic" {
   }
 
   expect refused >= 100 and planned >= 100
+}
+
+// Some of these names are alike, and some begin with a keyword or are one.
+const spellings: List<Text> = [
+  "a", "A", "a.b", "a_2", "notes", "order", "android", "count", "trueish", "`web-1`", "` a`",
+  "`and`", "`true`", "`7`",
+]
+
+// Returns whether the formula held.
+fn compare_with_model(seed: Int) -> Bool {
+  var rng = random.new(seed), problem = empty(), state = List<Int>()
+  variables = rng.sample(spellings, 6)
+    .map(spelling => { Variable { spelling, kind: Kind.all[rng.below(3)] } })
+
+  for variable in variables {
+    code = random_code(edit rng, variable.kind)
+    state.push(if variable.kind is :number and rng.chance(0.3) { -code } else { code })
+    problem.start[variable.spelling.trim_chars("`")] = variable.kind.value(state[state.size - 1])
+  }
+
+  problem.target = problem.start
+  term = random_term(edit rng, variables, :flag, rng.between(1, 4))
+  formula = term.spell(variables, gap: ["", " ", "\n\t"][rng.below(3)])
+  add_rule(edit problem, formula)
+
+  holds = term.result(state) == 1
+  if holds {
+    expect plan(problem) succeeds
+  } else {
+    expect plan(problem) fails BadProblem.start_breaks(formula)
+  }
+
+  holds
+}
+
+test "a formula whose kinds fit is accepted, and means what the model says" (seed: Int) {
+  _ = compare_with_model(seed)
+}
+
+test "so do 20,000 fixed ones, about half of which hold" {
+  set_time_limit(120s)
+  expect 8000 <= List.filled_by(20_000, compare_with_model).count(holds => holds) <= 12_000
 }
