@@ -1,4 +1,4 @@
-import ../tests/model { World }
+import ../tests/model { World, assorted_world }
 import ./tidy { tidy }
 
 fn compare_with_model(world: World) {
@@ -22,10 +22,10 @@ fn compare_with_model(world: World) {
 test "by itself, the guided search finds a route exactly if there is one, and tidying keeps it safe" (
   seed: Int,
 ) {
-  compare_with_model(World(seed))
+  compare_with_model(assorted_world(seed))
 }
 
-test "it does so in 2,000 fixed problems" {
+test "it does so in 4,000 fixed problems" {
   set_time_limit(120s)
-  for seed in 0..2000 { compare_with_model(World(seed)) }
+  for seed in 0..4000 { compare_with_model(assorted_world(seed)) }
 }

@@ -3,16 +3,28 @@
 
 import random { Rng }
 import safesteps { Change, Permit, Plan, Problem, Range, Rule, Value }
+import ./terms { Kind, Term, Variable, random_term }
 
-// A number from 0 to 3 for each setting.
+// A code from 0 to 3 for each setting, which stands for a value of that setting's kind.
 pub type State = List<Int>
 
 type Freedom = fixed | one_of(List<Int>) | moves(List<(Int, Int)>) | steps(Int)
 
-type Law = forbids(List<(Size, Int)>) | sum_within(List<Size>, Int, Int) | different(List<Size>)
+type Law =
+  | forbids(List<(Size, Int)>)
+  | sum_within(List<Size>, Int, Int)
+  | different(List<Size>)
+  | formula(Term)
 
-pub type World { start: State, target: State, freedoms: List<Freedom>, laws: List<Law> }
+pub type World {
+  kinds: List<Kind>,
+  start: State,
+  target: State,
+  freedoms: List<Freedom>,
+  laws: List<Law>,
+}
 
+// Its settings are numbers, and its rules are of a few shapes that often block a change.
 pub fn World.new(seed: Int) -> World {
   var rng = random.new(seed)
   size = rng.between(2, 4)
@@ -21,15 +33,45 @@ pub fn World.new(seed: Int) -> World {
   freedoms = List.filled_by(size, setting => random_freedom(edit rng, target[setting]))
   var laws = List.filled_by(rng.between(1, 20), _ => random_law(edit rng, size))
   laws.retain(law => law.holds(start) and law.holds(target))
-  World { start, target, freedoms, laws }
+  World { kinds: List.filled(size, Kind.number), start, target, freedoms, laws }
 }
 
-fn random_freedom(edit rng: Rng, target: Int) -> Freedom {
+// Its settings are of any kind, and its rules are any formulas.
+pub fn World.mixed(seed: Int) -> World {
+  var rng = random.new(seed)
+  kinds = List.filled_by(rng.between(2, 5), _ => Kind.all[rng.below(3)])
+  start = kinds.map(kind => rng.below(code_count(kind)))
+  target = kinds.map(kind => rng.below(code_count(kind)))
+  freedoms = List.filled_by(kinds.size, at => random_freedom(edit rng, target[at], kinds[at]))
+  var laws = List.filled_by(rng.between(1, 40), _ => {
+    Law.formula(random_term(edit rng, variables(kinds), :flag, rng.between(2, 3)))
+  })
+
+  laws.retain(law => law.holds(start) and law.holds(target))
+  World { kinds, start, target, freedoms, laws }
+}
+
+// Both sorts of world, half and half.
+pub fn assorted_world(seed: Int) -> World {
+  if seed % 2 == 0 { World(seed / 2) } else { World.mixed(seed / 2) }
+}
+
+fn code_count(kind: Kind) -> Int {
+  if kind is :flag { 2 } else { 4 }
+}
+
+fn variables(kinds: [Kind]) -> List<Variable> {
+  List.filled_by(kinds.size, at => Variable { spelling: "s{at}", kind: kinds[at] })
+}
+
+fn random_freedom(edit rng: Rng, target: Int, kind: Kind = :number) -> Freedom {
+  count = code_count(kind)
   match rng.below(20) {
     0 => :fixed
-    1..=7 => :one_of([target, rng.below(4), rng.below(4)])
-    8..=13 => :moves(List.filled_by(9, _ => (rng.below(4), rng.below(4))))
-    else => :steps(rng.between(1, 3))
+    1..=7 => :one_of([target, rng.below(count), rng.below(count)])
+    8..=13 => :moves(List.filled_by(9, _ => (rng.below(count), rng.below(count))))
+    _ if kind is :number => :steps(rng.between(1, 3))
+    else => :one_of(List.filled_by(count, code => code))
   }
 }
 
@@ -51,13 +93,14 @@ fn Law.holds(self, state: State) -> Bool {
     :forbids(pairs) => pairs.any(((setting, number)) => state[setting] != number)
     :sum_within(settings, low, high) => low <= settings.sum(setting => state[setting]) <= high
     :different(settings) => settings.all(a => settings.all(b => a == b or state[a] != state[b]))
+    :formula(term) => term.result(state) == 1
   }
 }
 
 fn Freedom.allows(self, from: Int, to: Int) -> Bool {
   from != to and match self {
     :fixed => false
-    :one_of(numbers) => numbers.has(to)
+    :one_of(codes) => codes.has(to)
     :moves(pairs) => pairs.has((from, to))
     :steps(most) => 0 <= to <= 3 and (to - from).abs() <= most
   }
@@ -67,24 +110,25 @@ pub fn World.problem(self) -> Problem {
   var problem = Problem { start: Map(), target: Map(), permits: Map(), rules: [] }
   for setting, freedom in @freedoms {
     name = "s{setting}"
-    problem.start[name] = :number(@start[setting])
-    problem.target[name] = :number(@target[setting])
+    kind = @kinds[setting]
+    problem.start[name] = kind.value(@start[setting])
+    problem.target[name] = kind.value(@target[setting])
     problem.permits[name] = match freedom {
       :fixed => continue
-      :one_of(numbers) => :one_of(numbers.map(number => Value.number(number)))
-      :moves(pairs) => :moves(pairs.map(((a, b)) => (Value.number(a), Value.number(b))))
+      :one_of(codes) => :one_of(codes.map(code => kind.value(code)))
+      :moves(pairs) => :moves(pairs.map(((a, b)) => (kind.value(a), kind.value(b))))
       :steps(max_step) => :range(Range { low: 0, high: 3, max_step })
     }
   }
 
   for index, law in @laws {
-    problem.rules.push(law.rule("{index}", is_custom: index % 3 == 2))
+    problem.rules.push(law.rule("{index}", @kinds, is_custom: index % 3 == 2))
   }
 
   problem
 }
 
-fn Law.rule(self, name: Str, is_custom: Bool) -> Rule {
+fn Law.rule(self, name: Str, kinds: [Kind], is_custom: Bool) -> Rule {
   match self {
     :forbids(pairs) if is_custom => {
       banned = pairs.map(pair => Value.number(pair.1))
@@ -95,6 +139,7 @@ fn Law.rule(self, name: Str, is_custom: Bool) -> Rule {
     :sum_within(settings, low, high) =>
       Rule(name, "{low} <= {names(settings).join(" + ")} <= {high}")
     :different(settings) => Rule(name, "distinct({names(settings).join(", ")})")
+    :formula(term) => Rule(name, term.spell(variables(kinds)))
   }
 }
 
@@ -133,13 +178,17 @@ fn index_of(name: Str) -> Int {
   name.trim_prefix("s").to_int() else panic("not a name: {name}")
 }
 
-fn number_of(value: Value) -> Int {
-  :number(number) = value else panic("not a number: {value}")
-  number
+fn World.code_of(self, setting: Int, value: Value) -> Int {
+  [0, 1, 2, 3].find_where(code => @kinds[setting].value(code) == value)
+    else panic("s{setting} has no such value: {value}")
 }
 
-fn after(take state: State, changes: [Change]) -> State {
-  for change in changes { state[index_of(change.setting)] = number_of(change.to) }
+fn World.after(self, take state: State, changes: [Change]) -> State {
+  for change in changes {
+    setting = index_of(change.setting)
+    state[setting] = @code_of(setting, change.to)
+  }
+
   state
 }
 
@@ -150,7 +199,7 @@ fn subsets(changes: [Change]) -> List<List<Change>> {
 }
 
 fn World.survives(self, state: State, wave: [Change]) -> Bool {
-  subsets(wave).all(subset => @is_valid(after(state, subset)))
+  subsets(wave).all(subset => @is_valid(@after(state, subset)))
 }
 
 // Expects the waves to be permitted and safe, and to end at the target.
@@ -161,11 +210,11 @@ pub fn World.expect_safe(self, waves: [List<Change>]) {
     for change in wave {
       setting = index_of(change.setting)
       expect wave.count(other => other.setting == change.setting) == 1
-      expect number_of(change.from) == state[setting]
-      expect @freedoms[setting].allows(state[setting], number_of(change.to))
+      expect @code_of(setting, change.from) == state[setting]
+      expect @freedoms[setting].allows(state[setting], @code_of(setting, change.to))
     }
 
-    state = after(state, wave)
+    state = @after(state, wave)
   }
 
   expect state == @target
@@ -181,7 +230,7 @@ pub fn World.expect_explained(self, plan: Plan, max_size: Int) {
       if at == 0 {
         expect change.wait is none
       } else {
-        state = after(@start, plan.waves[..at - 1].join([]))
+        state = @after(@start, plan.waves[..at - 1].join([]))
         @expect_true_wait(state, plan.waves[at - 1], change, max_size)
       }
     }
@@ -199,7 +248,7 @@ fn World.expect_true_wait(self, state: State, before: List<Change>, change: Chan
       along = before.filter(other => conflict.along_with.has(other.setting))
       expect along.size == conflict.along_with.size
       for subset in subsets(along) {
-        expect law.holds(after(state, subset + [change])) == (subset.size < along.size)
+        expect law.holds(@after(state, subset + [change])) == (subset.size < along.size)
       }
     }
   }

@@ -1,6 +1,6 @@
 import safesteps { NoPlan, Options, WaveSize, plan }
 import ./helpers { count_changes }
-import ./model { World }
+import ./model { World, assorted_world }
 
 type Outcome = planned | no_route | impossible
 
@@ -18,7 +18,7 @@ fn compare_with_model(world: World, max_wave_size: WaveSize) -> Outcome {
 }
 
 test "a small problem gets the shortest plan, or truly has none" (seed: Int, size: WaveSize) {
-  _ = compare_with_model(World(seed), size)
+  _ = compare_with_model(assorted_world(seed), size)
 }
 
 test "so do 2,000 fixed ones, among which each outcome is common" {
@@ -27,13 +27,19 @@ test "so do 2,000 fixed ones, among which each outcome is common" {
   for outcome in Outcome.all { expect outcomes.count(each => each == outcome) >= 100 }
 }
 
+test "so do 2,000 with words, flags and formulas of every sort" {
+  set_time_limit(120s)
+  outcomes = List.filled_by(2000, seed => compare_with_model(World.mixed(seed), 1 + seed % 4))
+  for outcome in Outcome.all { expect outcomes.count(each => each == outcome) >= 100 }
+}
+
 // A limit makes the searches hand over to each other, or stop, at any point.
 test "with little effort, an answer is still true or else is to give up" {
   set_time_limit(120s)
   var found_unproven = 0
-  for seed in 0..2000 {
-    world = World(seed)
-    found = plan(world.problem(), Options { max_effort: 100 * seed }) catch NoPlan(reason) {
+  for seed in 0..4000 {
+    world = assorted_world(seed)
+    found = plan(world.problem(), Options { max_effort: 100 * (seed / 2) }) catch NoPlan(reason) {
       expect reason is :gave_up(_) or world.fewest_changes() is none
       continue
     }
