@@ -16,6 +16,9 @@ const diagnosis_share = 10
 
 // The problem has to have been validated.
 pub fn find(problem: Problem, max_effort: Size) -> Route fails NoPlan {
+  // A route isn't called shortest if any part of it came from the guided search.
+  claim if succeeds and result.is_known_shortest { guided.find never called }
+
   var effort_left: Int = max_effort, patience_left = max_effort / shortest_share
 
   // Each part gets an even share of the patience that's left, so large ones gain by going last.

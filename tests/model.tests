@@ -15,6 +15,8 @@ type Law =
   | sum_within(List<Size>, Int, Int)
   | different(List<Size>)
   | formula(Term)
+  // The law counts its settings from this one.
+  | shifted(Size, Law)
 
 pub type World {
   kinds: List<Kind>,
@@ -56,6 +58,17 @@ pub fn assorted_world(seed: Int) -> World {
   if seed % 2 == 0 { World(seed / 2) } else { World.mixed(seed / 2) }
 }
 
+// Makes one world of two that share no rule.
+pub fn World.beside(self, other: World) -> World {
+  World {
+    kinds: @kinds + other.kinds,
+    start: @start + other.start,
+    target: @target + other.target,
+    freedoms: @freedoms + other.freedoms,
+    laws: @laws + other.laws.map(law => Law.shifted(@kinds.size, law)),
+  }
+}
+
 fn code_count(kind: Kind) -> Int {
   if kind is :flag { 2 } else { 4 }
 }
@@ -94,6 +107,7 @@ fn Law.holds(self, state: State) -> Bool {
     :sum_within(settings, low, high) => low <= settings.sum(setting => state[setting]) <= high
     :different(settings) => settings.all(a => settings.all(b => a == b or state[a] != state[b]))
     :formula(term) => term.result(state) == 1
+    :shifted(first, law) => law.holds(state[first..])
   }
 }
 
@@ -122,28 +136,31 @@ pub fn World.problem(self) -> Problem {
   }
 
   for index, law in @laws {
-    problem.rules.push(law.rule("{index}", @kinds, is_custom: index % 3 == 2))
+    problem.rules.push(law.rule("{index}", variables(@kinds), is_custom: index % 3 == 2))
   }
 
   problem
 }
 
-fn Law.rule(self, name: Str, kinds: [Kind], is_custom: Bool) -> Rule {
+fn Law.rule(self, name: Str, known: [Variable], is_custom: Bool) -> Rule {
   match self {
     :forbids(pairs) if is_custom => {
       banned = pairs.map(pair => Value.number(pair.1))
-      Rule.custom(name, names(pairs.map(pair => pair.0)), differs(_, banned))
+      Rule.custom(name, names(known, pairs.map(pair => pair.0)), differs(_, banned))
     }
     :forbids(pairs) =>
-      Rule(name, "not ({pairs.map(pair => "s{pair.0} == {pair.1}").join(" and ")})")
+      Rule(name, "not ({pairs.map(pair => "{known[pair.0].spelling} == {pair.1}").join(" and ")})")
     :sum_within(settings, low, high) =>
-      Rule(name, "{low} <= {names(settings).join(" + ")} <= {high}")
-    :different(settings) => Rule(name, "distinct({names(settings).join(", ")})")
-    :formula(term) => Rule(name, term.spell(variables(kinds)))
+      Rule(name, "{low} <= {names(known, settings).join(" + ")} <= {high}")
+    :different(settings) => Rule(name, "distinct({names(known, settings).join(", ")})")
+    :formula(term) => Rule(name, term.spell(known))
+    :shifted(first, law) => law.rule(name, known[first..], is_custom)
   }
 }
 
-fn names(settings: [Size]) -> List<Text> { settings.map(setting => "s{setting}") }
+fn names(known: [Variable], settings: [Size]) -> List<Text> {
+  settings.map(setting => known[setting].spelling)
+}
 
 fn differs(values: [Value], banned: [Value]) -> Bool { values != banned }
 

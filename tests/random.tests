@@ -52,3 +52,34 @@ test "with little effort, an answer is still true or else is to give up" {
 
   expect found_unproven >= 100
 }
+
+// Whether, with too little effort to find the shortest plan, the search settles for a longer one.
+fn misleads_search(world: World) -> Bool {
+  found = plan(world.problem(), Options { max_effort: 50_000 }) catch NoPlan(_) { return false }
+  count_changes(found) != world.fewest_changes()
+}
+
+// The efforts are such that the shortest route is often found for some parts and not for others.
+test "a plan of several parts is only called shortest if it is" {
+  set_time_limit(120s)
+  solvable =
+    List.filled_by(3000, assorted_world).filter(world => world.fewest_changes() is not none)
+  var called_shortest = 0, longer = 0
+  for at, hard in solvable.filter(misleads_search) {
+    for others in solvable[20 * at..20 * at + 20].chunks(2) {
+      parts = [others[0], hard, others[1]]
+      world = parts[0].beside(parts[1]).beside(parts[2])
+      fewest = parts.sum(part => part.fewest_changes() else panic("it's solvable"))
+      for max_effort in [100_000, 200_000, 400_000, 1_000_000, 10_000_000] {
+        found = plan(world.problem(), Options { max_effort })
+        world.expect_safe(found.waves)
+        world.expect_explained(found, 8)
+        expect not found.is_known_shortest or count_changes(found) == fewest
+        called_shortest += Int(found.is_known_shortest)
+        longer += Int(count_changes(found) > fewest)
+      }
+    }
+  }
+
+  expect called_shortest >= 50 and longer >= 50
+}
