@@ -42,6 +42,13 @@ test "changes that are safe alone, and all together, may still not share a wave"
   expect waves[1][0].wait == :rule(Conflict { rule: formula, along_with: ["b"] })
 }
 
+test "of several rules that force a wait, the one that reads the fewest settings is named" {
+  var formulas = ["a >= b", "a >= b + c - c", "a + c + d >= b"]
+  formulas.swap(0, each(0..3))
+  waves = gathered([("a", 1), ("b", 1), ("c", 1), ("d", 1)], formulas)
+  expect waves[1][0].wait == :rule(Conflict { rule: "a >= b", along_with: [] })
+}
+
 test "a rule is named even if the wave before is full too" {
   waves = gathered([("a", 1), ("b", 1)], ["a >= b"], 1)
   expect waves[1][0].wait is some(:rule(_))

@@ -2,7 +2,7 @@
 // the package's code, and only `World.problem` builds the package's types.
 
 import random { Rng }
-import safesteps { Change, Permit, Plan, Problem, Range, Rule, Value }
+import safesteps { Change, NoPlan, Permit, Plan, Problem, Range, Rule, Value }
 import ./terms { Kind, Term, Variable, random_term }
 
 // A code from 0 to 3 for each setting, which stands for a value of that setting's kind.
@@ -109,6 +109,19 @@ fn Law.holds(self, state: State) -> Bool {
     :formula(term) => term.result(state) == 1
     :shifted(first, law) => law.holds(state[first..])
   }
+}
+
+fn Law.reads(self, setting: Int) -> Bool {
+  match self {
+    :forbids(pairs) => pairs.any(pair => pair.0 == setting)
+    :sum_within(settings, _, _) | :different(settings) => settings.any(each => each == setting)
+    :formula(term) => term.reads(setting)
+    :shifted(first, law) => law.reads(setting - first)
+  }
+}
+
+fn World.count_read(self, law: Law) -> Int {
+  List.filled_by(@kinds.size, setting => Int(law.reads(setting))).sum()
 }
 
 fn Freedom.allows(self, from: Int, to: Int) -> Bool {
@@ -267,6 +280,55 @@ fn World.expect_true_wait(self, state: State, before: List<Change>, change: Chan
       for subset in subsets(along) {
         expect law.holds(@after(state, subset + [change])) == (subset.size < along.size)
       }
+
+      for other in @laws.filter(other => @count_read(other) < @count_read(law)) {
+        expect subsets(before).all(subset => other.holds(@after(state, subset + [change])))
+      }
     }
   }
+}
+
+// Expects all that a failure says to be true.
+pub fn World.expect_true_failure(self, failure: NoPlan) {
+  match failure {
+    :no_route(name) => expect not @has_route(index_of(name))
+    :impossible(obstacles) | :gave_up(obstacles) => {
+      expect failure is :gave_up(_) or (@fewest_changes() is none and not obstacles.is_empty())
+      for obstacle in obstacles {
+        expect @can_hold_back(@laws[index_of(obstacle.rule)], index_of(obstacle.setting))
+      }
+    }
+  }
+}
+
+// Whether the setting could get to its target if there were no rules.
+fn World.has_route(self, setting: Int) -> Bool {
+  alone = World {
+    kinds: [@kinds[setting]],
+    start: [@start[setting]],
+    target: [@target[setting]],
+    freedoms: [@freedoms[setting]],
+    laws: [],
+  }
+
+  alone.fewest_changes() is not none
+}
+
+// Whether some permitted change to the setting, or the reverse of one, would break the law.
+fn World.can_hold_back(self, law: Law, setting: Int) -> Bool {
+  var states: List<State> = [[]]
+  for kind in @kinds {
+    states = states.flat_map(state => List.filled_by(code_count(kind), code => state + [code]))
+  }
+
+  for state in states {
+    for to in 0..4 {
+      if not @freedoms[setting].allows(state[setting], to) { continue }
+      var next = copy state
+      next[setting] = to
+      if law.holds(next) != law.holds(state) { return true }
+    }
+  }
+
+  false
 }

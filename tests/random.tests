@@ -7,7 +7,7 @@ type Outcome = planned | no_route | impossible
 fn compare_with_model(world: World, max_wave_size: WaveSize) -> Outcome {
   found = plan(world.problem(), Options { max_wave_size }) catch NoPlan(reason) {
     expect world.fewest_changes() is none and reason is not :gave_up(_)
-    expect reason is not :impossible(obstacles) or not obstacles.is_empty()
+    world.expect_true_failure(reason)
     return if reason is :no_route(_) { :no_route } else { :impossible }
   }
 
@@ -40,7 +40,7 @@ test "with little effort, an answer is still true or else is to give up" {
   for seed in 0..4000 {
     world = assorted_world(seed)
     found = plan(world.problem(), Options { max_effort: 100 * (seed / 2) }) catch NoPlan(reason) {
-      expect reason is :gave_up(_) or world.fewest_changes() is none
+      world.expect_true_failure(reason)
       continue
     }
 

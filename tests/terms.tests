@@ -95,6 +95,16 @@ pub fn Term.result(self, state: [Int]) -> Int {
   }
 }
 
+pub fn Term.reads(self, setting: Int) -> Bool {
+  match self {
+    :literal(_, _) => false
+    :variable(at) => at == setting
+    :prefix(_, inner) => inner.reads(setting)
+    :infix(left, _, right) => left.reads(setting) or right.reads(setting)
+    :chain(parts, _) | :call(_, parts) => parts.any(part => part.reads(setting))
+  }
+}
+
 fn apply(a: Int, operator: Str, b: Int) -> Int {
   match operator {
     "+" => a + b
