@@ -42,6 +42,7 @@ pub fn plan(problem: Problem, options: Options = Options {}) -> Plan
   claim if succeeds { safety.keeps_every_rule(problem, result.waves) }
   claim if succeeds { safety.ends_at_target(problem, result.waves) }
   claim if succeeds { safety.is_permitted(problem, result.waves) }
+  claim if succeeds { waves.are_small(result.waves, options.max_wave_size) }
 
   problem.validate()
   route = routes.find(problem, options.max_effort)

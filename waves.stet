@@ -11,15 +11,24 @@ import ./problem { Problem }
 // A wave of n changes has 2^n subsets, and a rule that reads them all is checked on each.
 pub type WaveSize = Int where 1 <= it <= 16
 
+pub spec fn are_small(waves: [Wave], max_size: Int) -> Bool {
+  every wave in waves { 1 <= wave.size <= max_size }
+}
+
 // The board is at the configuration in which the waves end.
 type Schedule { board: Board, max_size: WaveSize, waves: List<Wave> = [] }
+  claim are_small(@waves, @max_size)
 
 // Made one at a time from the start, the changes have to keep every rule.
 pub fn gather(problem: Problem, changes: [Change], max_size: WaveSize) -> List<Wave> {
+  claim are_small(result, max_size)
+
   var waves: List<Wave> = changes.map(change => [change]), has_moved = true
 
   // One change's move can clear the way for another that was tried earlier.
   while has_moved {
+    invariant are_small(waves, max_size)
+
     var schedule = Schedule { board: Board(problem, problem.start), max_size }
     has_moved = false
     for wave in waves {
@@ -36,6 +45,8 @@ pub fn gather(problem: Problem, changes: [Change], max_size: WaveSize) -> List<W
 
 // Adds a wave at the end, but moves what it can of it to earlier ones. Returns whether any moved.
 fn Schedule.add(edit self, wave: [Change]) -> Bool {
+  proved require wave.size <= @max_size
+
   var waiting = List<Change>()
   for change in wave {
     if not @move_earlier(change) { waiting.push(change) }
@@ -107,6 +118,8 @@ fn find_conflict(edit board: Board, wave: [Change], setting: Size) -> Conflict? 
 
 // No change can move any more, so if nothing else hinders one, the wave before it is full.
 fn explain_waits(problem: Problem, edit waves: List<Wave>) {
+  claim have_same_sizes(waves, old waves)
+
   var board = Board(problem, problem.start)
   for at in 1..waves.size {
     before = copy waves[at - 1]
@@ -118,7 +131,13 @@ fn explain_waits(problem: Problem, edit waves: List<Wave>) {
   }
 }
 
+spec fn have_same_sizes(a: [Wave], b: [Wave]) -> Bool {
+  a.size == b.size and every at in 0..a.size { a[at].size == b[at].size }
+}
+
 fn mark_temporary(edit waves: List<Wave>) {
+  claim have_same_sizes(waves, old waves)
+
   var changed_later = Set<Text>()
   for edit wave in reverse waves {
     for edit change in wave { change.is_temporary = not changed_later.add(change.setting) }
