@@ -43,6 +43,7 @@ pub fn plan(problem: Problem, options: Options = Options {}) -> Plan
   claim if succeeds { safety.ends_at_target(problem, result.waves) }
   claim if succeeds { safety.is_permitted(problem, result.waves) }
   claim if succeeds { waves.are_small(result.waves, options.max_wave_size) }
+  claim if succeeds { waves.marks_temporary(result.waves) }
 
   problem.validate()
   route = routes.find(problem, options.max_effort)

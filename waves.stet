@@ -15,6 +15,21 @@ pub spec fn are_small(waves: [Wave], max_size: Int) -> Bool {
   every wave in waves { 1 <= wave.size <= max_size }
 }
 
+// A change is marked temporary exactly if a later wave changes the same setting.
+pub spec fn marks_temporary(waves: [Wave]) -> Bool {
+  every at, wave in waves {
+    every change in wave {
+      change.is_temporary == is_changed_from(waves, at + 1, change.setting)
+    }
+  }
+}
+
+spec fn is_changed_from(waves: [Wave], first: Int, setting: Text) -> Bool {
+  any at in max(first, 0)..waves.size {
+    any change in waves[at] { change.setting == setting }
+  }
+}
+
 // The board is at the configuration in which the waves end.
 type Schedule { board: Board, max_size: WaveSize, waves: List<Wave> = [] }
   claim are_small(@waves, @max_size)
@@ -22,6 +37,7 @@ type Schedule { board: Board, max_size: WaveSize, waves: List<Wave> = [] }
 // Made one at a time from the start, the changes have to keep every rule.
 pub fn gather(problem: Problem, changes: [Change], max_size: WaveSize) -> List<Wave> {
   claim are_small(result, max_size)
+  claim marks_temporary(result)
 
   var waves: List<Wave> = changes.map(change => [change]), has_moved = true
 
@@ -137,9 +153,36 @@ spec fn have_same_sizes(a: [Wave], b: [Wave]) -> Bool {
 
 fn mark_temporary(edit waves: List<Wave>) {
   claim have_same_sizes(waves, old waves)
+  claim marks_temporary(waves)
 
   var changed_later = Set<Text>()
-  for edit wave in reverse waves {
-    for edit change in wave { change.is_temporary = not changed_later.add(change.setting) }
+  for at in reverse 0..waves.size {
+    invariant have_same_sizes(waves, old waves)
+    invariant every setting: Text {
+      changed_later.has(setting) == is_changed_from(waves, at, setting)
+    }
+
+    invariant every done in at..waves.size {
+      every change in waves[done] {
+        change.is_temporary == is_changed_from(waves, done + 1, change.setting)
+      }
+    }
+
+    mark_wave(edit waves[at], edit changed_later)
   }
+}
+
+fn mark_wave(edit wave: Wave, edit changed_later: Set<Text>) {
+  claim wave.size == (old wave).size
+  claim every change in wave {
+    change.is_temporary == (old changed_later).has(change.setting)
+  }
+
+  claim every setting: Text {
+    changed_later.has(setting)
+      == ((old changed_later).has(setting) or any change in wave { change.setting == setting })
+  }
+
+  for edit change in wave { change.is_temporary = changed_later.has(change.setting) }
+  for change in wave { changed_later.add(change.setting) }
 }
