@@ -10,6 +10,7 @@ import ./rule
 import ./safety
 import ./search/routes
 import ./values
+import ./waits
 import ./waves
 
 pub type Value = values.Value
@@ -44,10 +45,15 @@ pub fn plan(problem: Problem, options: Options = Options {}) -> Plan
   claim if succeeds { safety.is_permitted(problem, result.waves) }
   claim if succeeds { waves.are_small(result.waves, options.max_wave_size) }
   claim if succeeds { waves.marks_temporary(result.waves) }
+  claim if succeeds { waits.are_true(problem, result.waves, options.max_wave_size) }
 
   problem.validate()
   route = routes.find(problem, options.max_effort)
   gathered = waves.gather(problem, route.changes, options.max_wave_size)
   if not safety.is_safe(problem, gathered) { panic("safesteps made a plan that isn't safe") }
+  if not waits.check(problem, gathered, options.max_wave_size) {
+    panic("safesteps gave a false reason for a wait")
+  }
+
   Plan { waves: gathered, is_known_shortest: route.is_known_shortest }
 }

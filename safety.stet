@@ -160,14 +160,14 @@ fn is_safe_throughout(problem: Problem, waves: [Wave]) -> Bool {
   true
 }
 
-spec fn lists_all_readers(readers: Map<Text, List<Size>>, rules: [Rule]) -> Bool {
+pub spec fn lists_all_readers(readers: Map<Text, List<Size>>, rules: [Rule]) -> Bool {
   every index, rule in rules {
     every setting in rule.settings { readers.get(setting) is some(listed) and listed.has(index) }
   }
 }
 
 // Returns the positions of the rules that read each setting.
-fn readers_by_setting(rules: [Rule]) -> Map<Text, List<Size>> {
+pub fn readers_by_setting(rules: [Rule]) -> Map<Text, List<Size>> {
   claim lists_all_readers(result, rules)
 
   var readers = Map<Text, List<Size>>()
@@ -238,7 +238,7 @@ fn rules_touched(readers: Map<Text, List<Size>>, wave: [Change]) -> Set<Size> {
   touched
 }
 
-fn finish(edit configuration: Configuration, wave: [Change]) {
+pub fn finish(edit configuration: Configuration, wave: [Change]) {
   claim every setting: Text {
     configuration.get(setting) == value_after_wave((old configuration).get(setting), wave, setting)
   }
@@ -273,13 +273,18 @@ fn holds_between(rule: Rule, before: Configuration, after: Configuration) -> Boo
 
 // Whether each slot of mix has its value from before, or else is at least first and has its value
 // from after.
-spec fn is_mix(mix: [Value], before: [Value], after: [Value], first: Int) -> Bool {
+pub spec fn is_mix(mix: [Value], before: [Value], after: [Value], first: Int) -> Bool {
   mix.size == before.size and after.size == before.size and every slot in 0..mix.size {
     mix[slot] == before[slot] or (slot >= first and mix[slot] == after[slot])
   }
 }
 
-fn accepts_every_mix(rule: Rule, edit values: List<Value>, after: [Value], first: Size) -> Bool {
+pub fn accepts_every_mix(
+  rule: Rule,
+  edit values: List<Value>,
+  after: [Value],
+  first: Size,
+) -> Bool {
   require values.size == after.size, first <= values.size
   decreases values.size - first
   claim terminates
