@@ -29,3 +29,8 @@ test "it does so in 4,000 fixed problems" {
   set_time_limit(120s)
   for seed in 0..4000 { compare_with_model(assorted_world(seed)) }
 }
+
+test "and in 600 mazes" {
+  set_time_limit(120s)
+  for seed in 0..600 { compare_with_model(World.maze(seed)) }
+}

@@ -5,21 +5,25 @@ import random { Rng }
 import safesteps { Change, NoPlan, Permit, Plan, Problem, Range, Rule, Value }
 import ./terms { Kind, Term, Variable, random_term }
 
-// A code from 0 to 3 for each setting, which stands for a value of that setting's kind.
+// A small code for each setting, which stands for a value of that setting's kind.
 pub type State = List<Int>
 
-type Freedom = fixed | one_of(List<Int>) | moves(List<(Int, Int)>) | steps(Int)
+type Freedom = fixed | one_of(List<Int>) | moves(List<(Int, Int)>) | steps(Range)
 
 type Law =
   | forbids(List<(Size, Int)>)
   | sum_within(List<Size>, Int, Int)
   | different(List<Size>)
   | formula(Term)
+  // This many settings, from the first, have to be in one of these states.
+  | among(Set<State>, Size)
   // The law counts its settings from this one.
   | shifted(Size, Law)
 
 pub type World {
   kinds: List<Kind>,
+  // Every code is from 0 to one less than this.
+  span: Int = 4,
   start: State,
   target: State,
   freedoms: List<Freedom>,
@@ -53,7 +57,38 @@ pub fn World.mixed(seed: Int) -> World {
   World { kinds, start, target, freedoms, laws }
 }
 
-// Both sorts of world, half and half.
+// A maze has either many settings or long ranges, and one rule that leaves only two or three safe
+// changes from a state. Its routes wind, and a search that skips any move can miss them.
+pub fn World.maze(seed: Int) -> World {
+  var rng = random.new(seed)
+  (size, span) = [(8, 2), (4, 5), (2, 30)][rng.below(3)]
+  max_step = rng.between(span / 2, span - 1)
+  kinds = List.filled(size, Kind.number)
+  start = List.filled_by(size, _ => rng.below(span))
+  target = List.filled_by(size, _ => rng.below(span))
+  var open = Set.of([start, target])
+  open.extend(all_states(kinds, span).filter(_ => rng.chance(2.5 / F64(size * max_step))))
+  World {
+    kinds,
+    span,
+    start,
+    target,
+    freedoms: List.filled(size, Freedom.steps(Range { low: 0, high: span - 1, max_step })),
+    laws: [:among(open, Size(size))],
+  }
+}
+
+fn all_states(kinds: [Kind], span: Int) -> List<State> {
+  var states: List<State> = [[]]
+  for kind in kinds {
+    states =
+      states.flat_map(state => List.filled_by(code_count(kind, span), code => state + [code]))
+  }
+
+  states
+}
+
+// Half of these come from `World.new`, and half from `World.mixed`.
 pub fn assorted_world(seed: Int) -> World {
   if seed % 2 == 0 { World(seed / 2) } else { World.mixed(seed / 2) }
 }
@@ -62,6 +97,7 @@ pub fn assorted_world(seed: Int) -> World {
 pub fn World.beside(self, other: World) -> World {
   World {
     kinds: @kinds + other.kinds,
+    span: max(@span, other.span),
     start: @start + other.start,
     target: @target + other.target,
     freedoms: @freedoms + other.freedoms,
@@ -69,8 +105,8 @@ pub fn World.beside(self, other: World) -> World {
   }
 }
 
-fn code_count(kind: Kind) -> Int {
-  if kind is :flag { 2 } else { 4 }
+fn code_count(kind: Kind, span: Int = 4) -> Int {
+  if kind is :flag { 2 } else { span }
 }
 
 fn variables(kinds: [Kind]) -> List<Variable> {
@@ -83,7 +119,7 @@ fn random_freedom(edit rng: Rng, target: Int, kind: Kind = :number) -> Freedom {
     0 => :fixed
     1..=7 => :one_of([target, rng.below(count), rng.below(count)])
     8..=13 => :moves(List.filled_by(9, _ => (rng.below(count), rng.below(count))))
-    _ if kind is :number => :steps(rng.between(1, 3))
+    _ if kind is :number => :steps(Range { low: 0, high: 3, max_step: rng.between(1, 3) })
     else => :one_of(List.filled_by(count, code => code))
   }
 }
@@ -107,6 +143,7 @@ fn Law.holds(self, state: State) -> Bool {
     :sum_within(settings, low, high) => low <= settings.sum(setting => state[setting]) <= high
     :different(settings) => settings.all(a => settings.all(b => a == b or state[a] != state[b]))
     :formula(term) => term.result(state) == 1
+    :among(open, size) => open.has(state[..size])
     :shifted(first, law) => law.holds(state[first..])
   }
 }
@@ -116,6 +153,7 @@ fn Law.reads(self, setting: Int) -> Bool {
     :forbids(pairs) => pairs.any(pair => pair.0 == setting)
     :sum_within(settings, _, _) | :different(settings) => settings.any(each => each == setting)
     :formula(term) => term.reads(setting)
+    :among(_, size) => 0 <= setting < size
     :shifted(first, law) => law.reads(setting - first)
   }
 }
@@ -129,7 +167,7 @@ fn Freedom.allows(self, from: Int, to: Int) -> Bool {
     :fixed => false
     :one_of(codes) => codes.has(to)
     :moves(pairs) => pairs.has((from, to))
-    :steps(most) => 0 <= to <= 3 and (to - from).abs() <= most
+    :steps(range) => range.low <= to <= range.high and (to - from).abs() <= range.max_step
   }
 }
 
@@ -144,7 +182,7 @@ pub fn World.problem(self) -> Problem {
       :fixed => continue
       :one_of(codes) => :one_of(codes.map(code => kind.value(code)))
       :moves(pairs) => :moves(pairs.map(((a, b)) => (kind.value(a), kind.value(b))))
-      :steps(max_step) => :range(Range { low: 0, high: 3, max_step })
+      :steps(range) => :range(range)
     }
   }
 
@@ -167,12 +205,18 @@ fn Law.rule(self, name: Str, known: [Variable], is_custom: Bool) -> Rule {
       Rule(name, "{low} <= {names(known, settings).join(" + ")} <= {high}")
     :different(settings) => Rule(name, "distinct({names(known, settings).join(", ")})")
     :formula(term) => Rule(name, term.spell(known))
+    :among(open, size) =>
+      Rule.custom(name, known[..size].map(each => each.spelling), is_among(_, open))
     :shifted(first, law) => law.rule(name, known[first..], is_custom)
   }
 }
 
 fn names(known: [Variable], settings: [Size]) -> List<Text> {
   settings.map(setting => known[setting].spelling)
+}
+
+fn is_among(values: [Value], open: Set<State>) -> Bool {
+  open.has(values.map(value => if value is :number(code) { code } else { panic("not a number") }))
 }
 
 fn differs(values: [Value], banned: [Value]) -> Bool { values != banned }
@@ -187,7 +231,7 @@ pub fn World.fewest_changes(self) -> Int? {
     var next_layer = List<State>()
     for state in layer {
       for setting, freedom in @freedoms {
-        for to in 0..4 {
+        for to in 0..@span {
           var next = copy state
           next[setting] = to
           if freedom.allows(state[setting], to) and @is_valid(next) and seen.add(next) {
@@ -209,8 +253,11 @@ fn index_of(name: Str) -> Int {
 }
 
 fn World.code_of(self, setting: Int, value: Value) -> Int {
-  [0, 1, 2, 3].find_where(code => @kinds[setting].value(code) == value)
-    else panic("s{setting} has no such value: {value}")
+  for code in 0..@span {
+    if @kinds[setting].value(code) == value { return code }
+  }
+
+  panic("s{setting} has no such value: {value}")
 }
 
 fn World.after(self, take state: State, changes: [Change]) -> State {
@@ -305,6 +352,7 @@ pub fn World.expect_true_failure(self, failure: NoPlan) {
 fn World.has_route(self, setting: Int) -> Bool {
   alone = World {
     kinds: [@kinds[setting]],
+    span: @span,
     start: [@start[setting]],
     target: [@target[setting]],
     freedoms: [@freedoms[setting]],
@@ -316,13 +364,8 @@ fn World.has_route(self, setting: Int) -> Bool {
 
 // Whether some permitted change to the setting, or the reverse of one, would break the law.
 fn World.can_hold_back(self, law: Law, setting: Int) -> Bool {
-  var states: List<State> = [[]]
-  for kind in @kinds {
-    states = states.flat_map(state => List.filled_by(code_count(kind), code => state + [code]))
-  }
-
-  for state in states {
-    for to in 0..4 {
+  for state in all_states(@kinds, @span) {
+    for to in 0..@span {
       if not @freedoms[setting].allows(state[setting], to) { continue }
       var next = copy state
       next[setting] = to

@@ -148,8 +148,13 @@ test "the longest series of changes begins first" {
 test "a range that's too long to try in full is never called impossible" {
   var problem = empty()
   range = Range { low: 0, high: 1_000_000_000_000 }
-  add_number(edit problem, "key", 0, 0, range)
-  add_number(edit problem, "stage", 0, 2, Range { low: 0, high: 2, max_step: 1 })
+  for name in each(["key", "stage"], ["stage", "key"]) {
+    match name {
+      "key" => add_number(edit problem, name, 0, 0, range)
+      else => add_number(edit problem, name, 0, 2, Range { low: 0, high: 2, max_step: 1 })
+    }
+  }
+
   add_rule(edit problem, "key == 0 or key == 123456789")
   add_rule(edit problem, "stage == 1 implies key != 0")
   expect plan(problem) fails NoPlan.gave_up(_)

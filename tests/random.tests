@@ -33,6 +33,14 @@ test "so do 2,000 with words, flags and formulas of every sort" {
   for outcome in Outcome.all { expect outcomes.count(each => each == outcome) >= 100 }
 }
 
+test "so do 600 mazes" {
+  set_time_limit(120s)
+  outcomes = List.filled_by(600, seed => compare_with_model(World.maze(seed), 1 + seed % 4))
+  for outcome in [Outcome.planned, :impossible] {
+    expect outcomes.count(each => each == outcome) >= 100
+  }
+}
+
 // A limit makes the searches hand over to each other, or stop, at any point.
 test "with little effort, an answer is still true or else is to give up" {
   set_time_limit(120s)
