@@ -82,3 +82,77 @@ test "a custom rule gets its settings in its own order" {
   expect Problem { ..sample(), rules: [rule] }.validate() fails BadProblem.target_breaks("custom")
   expect Rule.custom("custom", ["size", "size"], is_small_and_red) fails BadRule { .. }
 }
+
+test "every part of a comparison or a call has its kind checked" {
+  formula = each(
+    "size == 1 == color",
+    "1 != size != 'red'",
+    "distinct(size, 1, color)",
+    "0 < size == color",
+    "color == 'red' < 'x'",
+    "size * 2 * color > 0",
+    "size + 1 - color > 0",
+    "-color < 0",
+  )
+
+  expect refusal(formula) == "it has a word where a number is needed"
+
+  mended = formula.replace("color", "size").replace("'red'", "3").replace("'x'", "4")
+  expect refusal("{mended} or true") == "none"
+}
+
+test "every part of a condition has to be a flag" {
+  formula =
+    each("on and on and size", "on or size", "size implies on", "not size", "count(on, size) > 0")
+  expect refusal(formula) == "it has a number where a flag is needed"
+}
+
+test "every value that a permit names has its kind checked" {
+  (good, bad) = (Value.word("red"), Value.number(1))
+  var problem = sample()
+  problem.permits["color"] = each(
+    Permit.one_of([good, good, bad]),
+    Permit.moves([(good, good), (bad, good)]),
+    Permit.moves([(good, good), (good, bad)]),
+    Permit.range(Range { low: 0, high: 1 }),
+  )
+
+  expect problem.validate() fails BadProblem.mixed_kinds("color")
+}
+
+test "a number that could overflow is found wherever it's given, whatever its sign" {
+  (one, huge) = (Value.number(1), each(Int.max_value(), Int.min_value()))
+  var problem = sample("size * size * size != 0")
+  problem.permits["size"] = :one_of([one])
+  expect problem.validate() succeeds
+
+  match each(0..6) {
+    0 => problem.start["size"] = :number(huge)
+    1 => problem.target["size"] = :number(huge)
+    2 => problem.permits["size"] = :one_of([one, one, :number(huge)])
+    3 => problem.permits["size"] = :moves([(:number(huge), one)])
+    4 => problem.permits["size"] = :moves([(one, :number(huge))])
+    else => problem.permits["size"] = :range(Range { low: min(huge, 0), high: max(huge, 0) })
+  }
+
+  expect problem.validate() fails BadRule {
+    reason: "its arithmetic could need more than 128 bits",
+    ..,
+  }
+}
+
+test "a count may be as large as it has conditions" {
+  expect refusal("size * size * count(on, on) >= 0") == "none"
+  expect refusal("size * size * count(on, on, on) >= 0")
+    == "its arithmetic could need more than 128 bits"
+}
+
+test "a range may hold just one number" {
+  var problem = sample()
+  problem.permits["size"] = :range(Range { low: 2, high: 2 })
+  expect problem.validate() succeeds
+}
+
+test "a rule may name a word that its setting never has" {
+  expect refusal("color != 'mauve'") == "none"
+}

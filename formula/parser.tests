@@ -81,3 +81,31 @@ test "nesting is limited" {
 }
 
 test "no text makes the parser panic" (text: Text) { _ = complaint(text) }
+
+type Unsigned = Int where it >= 0
+
+test "a number is read exactly" (number: Unsigned) {
+  expect parse("{number}").expression == :constant(:number(number))
+}
+
+test "no part of the text is passed over" {
+  text = each(
+    "(on",
+    "on)",
+    "on) and off",
+    "count(on",
+    "count(on,)",
+    "count(,on)",
+    "on off",
+    "on, off",
+    "on # off",
+    "on // off",
+    "on && off",
+    "`on",
+    "two =< 3",
+    "two > 1_000",
+    "two > 0x10",
+  )
+
+  expect complaint(text) != "none"
+}

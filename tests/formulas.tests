@@ -88,3 +88,15 @@ test "so do 20,000 fixed ones, about half of which hold" {
   set_time_limit(120s)
   expect 8000 <= List.filled_by(20_000, compare_with_model).count(holds => holds) <= 12_000
 }
+
+test "a formula that's nested as deep as it may be can be planned with" {
+  var problem = empty(), formula = "a implies b"
+  for _ in 0..100 {
+    formula = "true implies false or true and not 1 > 0 - 1 * -count({formula})"
+  }
+
+  add_flag(edit problem, "a", false, true)
+  add_flag(edit problem, "b", false, true)
+  add_rule(edit problem, formula)
+  expect plan(problem, Options { max_effort: each(10_000, 1_000_000) }).waves.size == 2
+}
