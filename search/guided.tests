@@ -23,6 +23,7 @@ test "by itself, the guided search finds a route exactly if there is one, and ti
   seed: Int,
 ) {
   compare_with_model(assorted_world(seed))
+  compare_with_model(World.maze(seed))
 }
 
 test "it does so in 4,000 fixed problems" {

@@ -175,3 +175,57 @@ test "a plan prints each change, and why it waits" {
       a: false -> true, waits for room in a wave
     """
 }
+
+test "a wait prints the settings that it conflicts along with" {
+  var problem = empty()
+  for name in ["a", "b", "c"] { add_flag(edit problem, name, false, true) }
+  add_flag(edit problem, "spare", false, true)
+  add_rule(edit problem, "count(a, b, c) <= 2 or spare")
+  expect "{plan(problem).waves[1][0]}"
+    == "c: false -> true, waits for \"count(a, b, c) <= 2 or spare\" (with a, b)"
+}
+
+fn complaint(problem: Problem, options: Options = Options {}) -> Text {
+  _ = plan(problem, options) catch e { return "{e}" }
+  "none"
+}
+
+test "a failure prints as what it is, and giving up doesn't sound like no plan" {
+  held_back = `; "a != b" holds back a; "a != b" holds back b`
+  expect complaint(port_swap(81)) == "every way to the target breaks a rule{held_back}"
+  expect complaint(port_swap(82), Options { max_effort: 0 })
+    == "no plan was found within max_effort{held_back}"
+  expect complaint(port_swap(80)) == "no permitted changes take a to its target"
+
+  (formula, expected) = each(
+    ("a > b", `the start breaks the rule "a > b"`),
+    ("a < b", `the target breaks the rule "a < b"`),
+    ("a < c", `the rule "a < c" can't be used: no setting is named c`),
+  )
+
+  var problem = port_swap(82)
+  add_rule(edit problem, formula)
+  expect complaint(problem) == expected
+}
+
+test "all the parts of a problem share one limit on effort" {
+  options = Options { max_effort: 100_000 }
+  expect plan(many_swaps(2), options) succeeds
+  expect plan(many_swaps(60), options) fails NoPlan.gave_up(_)
+}
+
+test "two numbers anywhere in 64 bits can be swapped, if there's a third" (
+  a: Int,
+  b: Int,
+  spare: Int,
+) {
+  (low, high) = (min(a, min(b, spare)), max(a, max(b, spare)))
+  if a == b or spare == a or spare == b { return }
+  var problem = empty()
+  add_number(edit problem, "a", a, b, Range { low, high })
+  add_number(edit problem, "b", b, a, Range { low, high })
+  add_rule(edit problem, "a != b")
+  found = plan(problem, Options { max_effort: 10_000_000 })
+  expect count_changes(found) >= 3
+  if found.is_known_shortest { expect count_changes(found) == 3 }
+}

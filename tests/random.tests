@@ -19,6 +19,7 @@ fn compare_with_model(world: World, max_wave_size: WaveSize) -> Outcome {
 
 test "a small problem gets the shortest plan, or truly has none" (seed: Int, size: WaveSize) {
   _ = compare_with_model(assorted_world(seed), size)
+  _ = compare_with_model(World.maze(seed), size)
 }
 
 test "so do 2,000 fixed ones, among which each outcome is common" {
@@ -90,4 +91,24 @@ test "a plan of several parts is only called shortest if it is" {
   }
 
   expect called_shortest >= 50 and longer >= 50
+}
+
+// This effort is often too little to find a maze's shortest route, but enough to tidy another.
+test "no plan changes a setting twice in a row where once would do" {
+  set_time_limit(120s)
+  var tidied = 0
+  for seed in 0..600 {
+    problem = World.maze(seed).problem()
+    options = Options { max_wave_size: 1, max_effort: 500_000 }
+    found = plan(problem, options) catch NoPlan(_) { continue }
+    tidied += Int(not found.is_known_shortest)
+    changes = found.waves.join([])
+    for at in 1..changes.size {
+      (first, second) = (changes[at - 1], changes[at])
+      expect first.setting != second.setting
+        or not problem.permits[first.setting].allows(first.from, second.to)
+    }
+  }
+
+  expect tidied >= 50
 }
