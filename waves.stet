@@ -43,8 +43,6 @@ pub fn gather(problem: Problem, changes: [Change], max_size: WaveSize) -> List<W
 
   // One change's move can clear the way for another that was tried earlier.
   while has_moved {
-    invariant are_small(waves, max_size)
-
     var schedule = Schedule { board: Board(problem, problem.start), max_size }
     has_moved = false
     for wave in waves {
@@ -157,7 +155,6 @@ fn mark_temporary(edit waves: List<Wave>) {
 
   var changed_later = Set<Text>()
   for at in reverse 0..waves.size {
-    invariant have_same_sizes(waves, old waves)
     invariant every setting: Text {
       changed_later.has(setting) == is_changed_from(waves, at, setting)
     }

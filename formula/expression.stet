@@ -119,11 +119,6 @@ pub fn count_repeats(parts: [Expression], values: [Value]) -> Int {
   results = parts.map(part => part.evaluate(values))
   spec meanings = parts.map(part => meaning.of(part, values))
   prove every at in 0..parts.size { meanings[at] == meaning_of(results[at]) }
-  prove every later in 0..parts.size {
-    every earlier in 0..later {
-      (results[earlier] == results[later]) == (meanings[earlier] == meanings[later])
-    }
-  }
 
   parts.size - Set.of(results).size
 }

@@ -25,6 +25,9 @@ pub fn find(problem: Problem, max_effort: Size) -> Route fails NoPlan {
   var parts = groups.split(problem), routes = List<Route>()
   parts.sort_by(part => part.start.size)
   for done, part in parts {
+    // Without this, the proof takes a long search.
+    invariant guided.find never called or any route in routes { not route.is_known_shortest }
+
     var search = Search(part, min(patience_left / (parts.size - done), effort_left))
     best: Route? = shortest.find(edit search) catch OutOfEffort(_) { none }
     patience_left -= search.effort()
@@ -48,6 +51,8 @@ pub fn find(problem: Problem, max_effort: Size) -> Route fails NoPlan {
 }
 
 fn any_route(part: Problem, edit effort_left: Int) -> Route {
+  claim if succeeds { not result.is_known_shortest }
+
   reserve = effort_left / diagnosis_share
   var search = Search(part, effort_left - reserve)
   route = guided.find(edit search) catch OutOfEffort(_) {
