@@ -35,7 +35,7 @@ demo/main.stet plans a rolling upgrade. Try it with `stet run demo/main.stet`.
 |-|-|
 | `:one_of([a, b])` | to a listed value, from any. List the target too. |
 | `:moves([(a, b), (b, c)])` | from a to b and from b to c, but not back. |
-| `:range(Range { low, high, max_step })` | between numbers in the range, by at most `max_step` if that's given. |
+| `:range(Range { low, high, max_step })` | between numbers in the range, by at most `max_step`, which by default is the largest Int. |
 | none | not at all. |
 
 `Rule(name, formula)` makes a rule. Formulas have these parts, with the loosest binding first:
@@ -87,13 +87,24 @@ Settings that share no rule are searched separately. Each part gets a short sear
 A maze is much harder. With 40 settings tangled in 400 random rules, the search usually gives up even where there is a plan.
 
 ## What's proved
-These hold for every plan that `plan` returns. They're checked on every call, by a check that's proved to let no other plan through (safety.stet). If the search ever proposed a bad one, `plan` would panic.
-- While any wave is under way, with any subset of its changes finished, every rule accepts the configuration.
-- The last wave ends exactly at the target.
+All of this is about the plans that `plan` returns. Nothing is proved about when it fails, or that it ends without a panic.
+
+These are checked on every call, by checks that are proved to let no other plan through (safety.stet and waits.stet). If the search ever proposed a bad one, `plan` would panic.
+- Every rule holds at the start, at the target, and while any wave is under way with any subset of its changes finished. That includes a plan with no waves.
+- The plan ends exactly at the target.
 - Each change is permitted, starts from the value that its setting has by then, and is the only one to that setting in its wave.
+- Each change after the first wave has a `wait`, no change in the first has one, and each is true as the table above gives it. A conflict's rule would hold if any of `along_with` were left out, and no rule that reads fewer settings forces the same wait.
+
+These are proved of the code itself, and need no check.
+- No wave is empty, or has more than `max_wave_size` changes.
+- A change is marked temporary exactly if a later wave changes the same setting.
+- Once a formula has been read, it's evaluated as formula/meaning.stet defines it, with exact arithmetic. That's what "holds" means above. Reading its text is only tested, and for a custom rule, "holds" means that your function returns true.
+- A route isn't marked `is_known_shortest` if any part of it came from the search that follows what blocks a change. That the other search finds the shortest is only tested.
 
 ## What's only tested
-- That a formula is read and evaluated as this page says, and that bad problems are refused. The proofs take a rule's verdict as given.
-- That a plan is found, that `impossible` and `no_route` are true, and that a plan called shortest is. These are compared with a brute-force search on thousands of small problems. The search tells configurations apart by 128-bit hashes, so a collision could in theory make it miss a plan.
-- That waves keep to their size, and that each `wait` and `is_temporary` is true, on the same problems.
+- That a formula's text is read as this page says. 20,000 random formulas, with every part and kind of value, are compared with a plain model.
+- That bad problems are refused and good ones accepted, and that no formula that's accepted mixes kinds or overflows.
+- That a plan is found and passes the checks, that `impossible` and `no_route` are true, and that a plan called shortest is. These are compared with a brute-force search on thousands of small problems, with numbers, words and flags, and on mazes of up to 8 settings or 30 values. The search tells configurations apart by 128-bit hashes, so a collision could in theory make it miss a plan, or a shorter one.
+- That an obstacle's rule can hold back its setting, on the same problems.
+- That plans and failures print as they should, and that the search stops at `max_effort`.
 - That large problems are solved within the default effort (test/large.sh).

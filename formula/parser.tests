@@ -109,3 +109,8 @@ test "no part of the text is passed over" {
 
   expect complaint(text) != "none"
 }
+
+test "a doubled not or minus needs parentheses" {
+  expect holds("not (not on)") and holds("-(-two) == 2")
+  expect complaint("not not on") != "none" and complaint("--two == 2") != "none"
+}
