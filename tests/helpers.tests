@@ -26,3 +26,12 @@ pub fn outline(plan: Plan) -> Text {
 }
 
 pub fn count_changes(plan: Plan) -> Int { plan.waves.sum(wave => wave.size) }
+
+// It has a plan, but the search gives up on it, since no sample of the range has the key.
+pub fn too_hard() -> Problem {
+  var problem = empty()
+  add_number(edit problem, "key", 0, 0, Range { low: 0, high: 1_000_000_000_000 })
+  add_number(edit problem, "stage", 0, 2, Range { low: 0, high: 2, max_step: 1 })
+  add_rule(edit problem, "key == 123456789 or key == 0 and stage != 1")
+  problem
+}

@@ -1,5 +1,7 @@
 import safesteps { BadProblem, Conflict, NoPlan, Obstacle, Options, Problem, Range, plan }
-import ./helpers { add_flag, add_number, add_rule, add_setting, count_changes, empty, outline }
+import ./helpers {
+  add_flag, add_number, add_rule, add_setting, count_changes, empty, outline, too_hard,
+}
 
 fn port_swap(highest_port: Int) -> Problem {
   var problem = empty()
@@ -228,4 +230,14 @@ test "two numbers anywhere in 64 bits can be swapped, if there's a third" (
   found = plan(problem, Options { max_effort: 10_000_000 })
   expect count_changes(found) >= 3
   if found.is_known_shortest { expect count_changes(found) == 3 }
+}
+
+test "a permit with no route is reported, even if a smaller part is too hard" {
+  var problem = too_hard()
+  for name in ["a", "b", "c"] { add_flag(edit problem, name, false, true) }
+  add_rule(edit problem, "count(a, b, c) >= 0")
+  expect plan(problem) fails NoPlan.gave_up(_)
+
+  problem.permits["c"] = :one_of([:flag(false)])
+  expect plan(problem) fails NoPlan.no_route("c")
 }
