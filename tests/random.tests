@@ -1,5 +1,5 @@
 import safesteps { NoPlan, Options, WaveSize, plan }
-import ./helpers { count_changes }
+import ./helpers { count_changes, too_hard }
 import ./model { World, assorted_world }
 
 type Outcome = planned | no_route | impossible
@@ -111,4 +111,27 @@ test "no plan changes a setting twice in a row where once would do" {
   }
 
   expect tidied >= 50
+}
+
+test "a small problem with no plan is still found to have none beside one that's too hard" {
+  set_time_limit(120s)
+  for seed in 0..1000 {
+    world = assorted_world(seed)
+    if world.fewest_changes() is not none { continue }
+
+    small = world.problem()
+    var problem = too_hard()
+    for name, value in small.start { problem.start[name] = value }
+    for name, value in small.target { problem.target[name] = value }
+    for name, permit in small.permits { problem.permits[name] = permit }
+    problem.rules.extend(small.rules)
+
+    _ = plan(problem) catch NoPlan(reason) {
+      expect reason is not :gave_up(_)
+      world.expect_true_failure(reason)
+      continue
+    }
+
+    panic("it has no plan")
+  }
 }
