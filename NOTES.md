@@ -21,4 +21,4 @@
 - A change is marked temporary whenever a later one replaces its value, even if it's a step on the straight way to the target.
 - If several rules force a wait, the one that reads the fewest settings is named.
 - A range too long to try in full within the effort is only sampled, and a search that finds nothing there gives up. It never calls the problem impossible on that ground.
-- If several parts of a problem have no plan, the failure is about one of them.
+- If several parts of a problem have no plan, the failure is about one of them. A part that's too hard never hides a permit with no route, or another part that the short search finds impossible.

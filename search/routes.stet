@@ -19,20 +19,15 @@ pub fn find(problem: Problem, max_effort: Size) -> Route fails NoPlan {
   // A route isn't called shortest if any part of it came from the guided search.
   claim if succeeds and result.is_known_shortest { guided.find never called }
 
-  var effort_left: Int = max_effort, patience_left = max_effort / shortest_share
-
-  // Each part gets an even share of the patience that's left, so large ones gain by going last.
-  var parts = groups.split(problem), routes = List<Route>()
+  var parts = groups.split(problem), routes = List<Route>(), effort_left: Int = max_effort
   parts.sort_by(part => part.start.size)
-  for done, part in parts {
+
+  // Every part gets its short search first, so that a hard one can't hide one that has no route.
+  for index, best in shortest_routes(parts, edit effort_left) {
     // Without this, the proof takes a long search.
     invariant guided.find never called or any route in routes { not route.is_known_shortest }
 
-    var search = Search(part, min(patience_left / (parts.size - done), effort_left))
-    best: Route? = shortest.find(edit search) catch OutOfEffort(_) { none }
-    patience_left -= search.effort()
-    effort_left -= search.effort()
-    routes.push(best else any_route(part, edit effort_left))
+    routes.push(best else any_route(parts[index], edit effort_left))
   }
 
   // This comes last, so that it only uses effort that no search needed.
@@ -48,6 +43,20 @@ pub fn find(problem: Problem, max_effort: Size) -> Route fails NoPlan {
     changes: routes.flat_map(route => route.changes),
     is_known_shortest: routes.all(route => route.is_known_shortest),
   }
+}
+
+// Each part gets an even share of the patience that's left, so large ones gain by going last. Its
+// route is none if that share runs out.
+fn shortest_routes(parts: [Problem], edit effort_left: Int) -> List<Route?> {
+  var routes = List<Route?>(), patience_left = effort_left / shortest_share
+  for done, part in parts {
+    var search = Search(part, patience_left / (parts.size - done))
+    routes.push(shortest.find(edit search) catch OutOfEffort(_) { none })
+    patience_left -= search.effort()
+    effort_left -= search.effort()
+  }
+
+  routes
 }
 
 fn any_route(part: Problem, edit effort_left: Int) -> Route {
