@@ -1,3 +1,4 @@
+import ../tests/helpers { add_flag, empty }
 import ../tests/model { World, assorted_world }
 import ./tidy { tidy }
 
@@ -34,4 +35,11 @@ test "it does so in 4,000 fixed problems" {
 test "and in 600 mazes" {
   set_time_limit(120s)
   for seed in 0..600 { compare_with_model(World.maze(seed)) }
+}
+
+test "a route that's found with the last of the effort is still returned" {
+  var problem = empty()
+  add_flag(edit problem, "a", false, true)
+  var search = Search(problem, 1400)
+  expect find(edit search).changes.size == 1
 }
