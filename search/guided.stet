@@ -43,6 +43,9 @@ type Side {
 }
 
 pub fn find(edit search: Search) -> Route fails NoPlan | OutOfEffort {
+  // Once the two ends have met, the caller gets a route.
+  claim if fails { search.meeting is none }
+
   var sides = Direction.all.map(direction => Side { direction })
   for edit side in sides { _ = side.enqueue(edit search, root, :advance, strays: 0) }
 

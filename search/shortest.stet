@@ -16,6 +16,9 @@ fn comes_first(a: Entry, b: Entry) -> Bool {
 }
 
 pub fn find(edit search: Search) -> Route fails NoPlan | OutOfEffort {
+  // Once the two ends have met, the caller gets a route.
+  claim if fails { search.meeting is none }
+
   var queues =
     Direction.all.map(direction => { Heap.of([entry_for(search, direction, root)], comes_first) })
 
