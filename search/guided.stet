@@ -45,6 +45,15 @@ type Side {
 pub fn find(edit search: Search) -> Route fails NoPlan | OutOfEffort {
   // Once the two ends have met, the caller gets a route.
   claim if fails { search.meeting is none }
+  claim if succeeds { not result.is_known_shortest }
+
+  follow_guide(edit search) catch e {
+    search.route(search.meeting else fail e, is_known_shortest: false)
+  }
+}
+
+fn follow_guide(edit search: Search) -> Route {
+  claim if succeeds { not result.is_known_shortest }
 
   var sides = Direction.all.map(direction => Side { direction })
   for edit side in sides { _ = side.enqueue(edit search, root, :advance, strays: 0) }

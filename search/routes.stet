@@ -46,7 +46,7 @@ pub fn find(problem: Problem, max_effort: Size) -> Route fails NoPlan {
 }
 
 // Each part gets an even share of the patience that's left, so large ones gain by going last. Its
-// route is none if that share runs out.
+// route is none if that share runs out before one is found.
 fn shortest_routes(parts: [Problem], edit effort_left: Int) -> List<Route?> {
   var routes = List<Route?>(), patience_left = effort_left / shortest_share
   for done, part in parts {

@@ -15,10 +15,17 @@ fn comes_first(a: Entry, b: Entry) -> Bool {
   (a.bound, b.depth, a.node) < (b.bound, a.depth, b.node)
 }
 
+// If the effort runs out, this settles for the best route so far.
 pub fn find(edit search: Search) -> Route fails NoPlan | OutOfEffort {
   // Once the two ends have met, the caller gets a route.
   claim if fails { search.meeting is none }
 
+  find_shortest(edit search) catch e {
+    search.route(search.meeting else fail e, is_known_shortest: false)
+  }
+}
+
+fn find_shortest(edit search: Search) -> Route {
   var queues =
     Direction.all.map(direction => { Heap.of([entry_for(search, direction, root)], comes_first) })
 
