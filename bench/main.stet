@@ -14,6 +14,7 @@ fn main() -> u8 {
     "borrow" => scenarios.borrowed_room(size)
     "deadlock" => scenarios.hidden_deadlock(size)
     "hopeless" => scenarios.hopeless_count(size)
+    "table" => scenarios.version_table(size)
     else => return usage()
   }
 
@@ -31,6 +32,6 @@ fn main() -> u8 {
 }
 
 fn usage() -> u8 {
-  Log.line("usage: bench services|upgrade|swaps|shift|borrow|deadlock|hopeless SIZE")
+  Log.line("usage: bench SCENARIO SIZE, with a scenario that bench/main.stet names")
   2
 }

@@ -101,6 +101,19 @@ pub fn hopeless_count(flags: Size) -> Problem {
   problem
 }
 
+// One rule lists the versions of a client and a server that work together, and a row is missing.
+pub fn version_table(versions: Size) -> Problem {
+  var problem = empty()
+  for name in ["client", "server"] {
+    add(edit problem, name, :number(0), :number(versions), :range(Range { low: 0, high: versions }))
+  }
+
+  var rows = List.filled_by(versions + 1, i => "client == {i} and {i} <= server <= {i + 1}")
+  _ = rows.remove(versions / 2)
+  add_rule(edit problem, rows.join(" or "))
+  problem
+}
+
 fn empty() -> Problem {
   Problem { start: Map(), target: Map(), permits: Map(), rules: [] }
 }

@@ -6,9 +6,10 @@ folder=$(mktemp -d)
 trap 'rm -r "$folder"' EXIT
 stet build bench/main.stet -o "$folder/bench"
 
-# Takes a scenario, its size, and a pattern for the outcome.
+# Takes a scenario, its size, and a pattern for the outcome. Each takes a few seconds, and its size
+# is such that work which is uncounted or quadratic would take it far past the time limit.
 expect() {
-  outcome=$("$folder/bench" "$1" "$2")
+  outcome=$(timeout 60 "$folder/bench" "$1" "$2") || outcome="exit code $?, where 124 is a timeout"
   case "$outcome" in
     $3) ;;
     *) echo "$1 $2: expected $3, but got $outcome"; exit 1 ;;
@@ -21,3 +22,4 @@ expect swaps 100 '300 changes in 300 waves'
 expect borrow 1000 '22 changes in 6 waves'
 expect deadlock 100 'every way to the target breaks a rule; *'
 expect hopeless 100 'no plan was found within max_effort; *'
+expect table 3000 'no plan was found within max_effort*'
