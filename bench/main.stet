@@ -15,7 +15,7 @@ fn main() -> u8 {
     "deadlock" => scenarios.hidden_deadlock(size)
     "hopeless" => scenarios.hopeless_count(size)
     "table" => scenarios.version_table(size)
-    else => return usage()
+    else => scenarios.padded(scenarios.Padding.from_name(name) else return usage(), size)
   }
 
   began = Clock.monotonic()

@@ -101,6 +101,49 @@ pub fn hopeless_count(flags: Size) -> Problem {
   problem
 }
 
+// The ways in which a problem can grow and yet give the search no more to try.
+pub type Padding = terms | nesting | rules | words | dead_ends | fixed_settings
+
+// A hopeless problem, in which each step of the search has something large to get past.
+pub fn padded(padding: Padding, size: Size) -> Problem {
+  var problem = hopeless_count(40)
+  match padding {
+    :terms => add_rule(edit problem, "{"count(flag0) + ".repeat(size)}0 >= 0")
+    :nesting => {
+      term = "{"not (".repeat(90)}flag0{")".repeat(90)}"
+      add_rule(edit problem, "count({List.filled(size, term).join(", ")}) >= 0")
+    }
+    :rules => for _ in 0..size { add_rule(edit problem, "flag0 or true") }
+    :words => {
+      (a, b) = (Value.word("a".repeat(size)), Value.word("b".repeat(size)))
+      add(edit problem, "text", a, b, :one_of([a, b]))
+      add_rule(edit problem, "text == '{"a".repeat(size)}' or flag0 or true")
+    }
+    :dead_ends => {
+      var pairs: List<(Int, Int)> = [(0, 1), (1, 0)]
+      for i in 2..size {
+        pairs.extend([(0, i), (1, i), (-i, 0), (-i, 1), (0, 0), (1, 1)])
+      }
+
+      permit = Permit.moves(pairs.map(((from, to)) => (:number(from), :number(to))))
+      add(edit problem, "state", :number(0), :number(1), permit)
+      add_rule(edit problem, "state >= 0 or flag0")
+    }
+    :fixed_settings => {
+      add(edit problem, "hub", :flag(true), :flag(true), :one_of([:flag(true)]))
+      for i in 0..size {
+        problem.start["fixed{i}"] = :flag(true)
+        problem.target["fixed{i}"] = :flag(true)
+      }
+
+      add_rule(edit problem, "hub or flag0")
+      add_rule(edit problem, "hub or {listed("fixed", size, " or ")}")
+    }
+  }
+
+  problem
+}
+
 // One rule lists the versions of a client and a server that work together, and a row is missing.
 pub fn version_table(versions: Size) -> Problem {
   var problem = empty()
