@@ -16,7 +16,9 @@ pub type Board {
   pub readonly readers: List<List<Reader>>,
   // For each rule, the values of its settings.
   pub readonly views: List<List<Value>>,
-  // Counts the values that have been written to views, or read from them by rules.
+  // For each rule, the effort of checking it against its view.
+  prices: List<Int>,
+  // Counts the work of writing to views and of checking rules.
   pub readonly effort: Int = 0,
 }
 
@@ -32,12 +34,20 @@ pub fn Board.new(problem: Problem, configuration: Configuration) -> Board {
     some_readers.sort_by(reader => problem.rules[reader.rule].settings.size)
   }
 
-  Board { problem, readers, views: problem.rules.map(rule => rule.view(configuration)) }
+  views = problem.rules.map(rule => rule.view(configuration))
+  prices = List.filled_by(views.size, rule => problem.rules[rule].effort(views[rule]))
+  Board { problem, readers, views, prices }
 }
 
 pub fn Board.set(edit self, setting: Size, value: Value) {
-  for reader in @readers[setting] { @views[reader.rule][reader.slot] = value }
-  @effort += 1 + @readers[setting].size
+  extra = value.extra_effort()
+  for reader in @readers[setting] {
+    edit held = @views[reader.rule][reader.slot]
+    @prices[reader.rule] += extra - held.extra_effort()
+    held = value
+  }
+
+  @effort += (1 + @readers[setting].size) * (1 + extra)
 }
 
 pub fn Board.apply(edit self, changes: [Change]) {
@@ -49,12 +59,12 @@ pub fn Board.undo(edit self, changes: [Change]) {
 }
 
 pub fn Board.holds(edit self, rule: Size) -> Bool {
-  @effort += @views[rule].size
+  @effort += @prices[rule]
   @problem.rules[rule].accepts(@views[rule])
 }
 
 pub fn Board.shortfall(edit self, rule: Size) -> F64 {
-  @effort += @views[rule].size
+  @effort += @prices[rule]
   @problem.rules[rule].shortfall(@views[rule])
 }
 

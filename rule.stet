@@ -56,6 +56,12 @@ internal fn Rule.accepts(self, values: [Value]) -> Bool {
   }
 }
 
+// The effort that one check takes. There's no telling what a function does besides read its values.
+internal fn Rule.effort(self, values: [Value]) -> Int {
+  own = if @condition is :formula(expression) { expression.effort() } else { values.size }
+  own + values.sum(value => value.extra_effort())
+}
+
 // Picks out the values of the rule's settings.
 internal fn Rule.view(self, configuration: Configuration) -> List<Value> {
   @settings.map(name => configuration[name])

@@ -25,3 +25,8 @@ internal fn Value.kind(self) -> Kind {
     :flag(_) => :flag
   }
 }
+
+// The effort that it takes to copy or compare a long word, beyond what any value takes.
+internal fn Value.extra_effort(self) -> Size {
+  if self is :word(word) { word.size / 64 } else { 0 }
+}

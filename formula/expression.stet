@@ -28,6 +28,22 @@ pub type Expression =
   | product(List<Expression>)
   | count(List<Expression>)
 
+// The effort that evaluating it takes, at a unit for each of its parts.
+pub fn Expression.effort(self) -> Int {
+  1 + match self {
+    :constant(value) => value.extra_effort()
+    :setting(_) => 0
+    :negation(inner) => inner.effort()
+    :all_of(parts)
+      | :any_of(parts)
+      | :comparison(parts, _)
+      | :all_different(parts)
+      | :sum(parts)
+      | :product(parts)
+      | :count(parts) => parts.sum(part => part.effort())
+  }
+}
+
 // The result of an expression. Unlike a Value it owns no memory, and its numbers are wide enough
 // for sums and products of settings.
 pub type Scalar = number(i128) | word(Str) | flag(Bool)

@@ -23,8 +23,14 @@ type Layout = free(Free) | linked(Linked) | range(Range)
 // list. In that case it can be left but not entered, or the reverse when going backward.
 data Free { values: List<Value>, first_source: Position, first_destination: Position }
 
-// A distance is none where the goal is out of reach.
-data Linked { values: List<Value>, links: Network, distances: List<Int?> }
+// A distance is none where the goal is out of reach, and no move leads there. The moves from each
+// position are worked out once, since the search is only charged for those that it tries.
+data Linked {
+  values: List<Value>,
+  distances: List<Int?>,
+  moves: List<List<Position>>,
+  direct_moves: List<Position?>,
+}
 
 // Up to this many moves, a sample would save little over trying them all.
 const long_range = 256
@@ -68,7 +74,17 @@ fn linked(start: Value, target: Value, pairs: [(Value, Value)], direction: Direc
   routes = links.reversed().shortest_paths([goal], List.filled(edges.size, u32(1)))
   distances = List.filled_by(values.size, position => routes.cost(position))
   if distances[origin] is none { return none }
-  Domain { origin, goal, layout: :linked(Linked { values: values.keys(), links, distances }) }
+
+  moves = List.filled_by(values.size, from => {
+    links.successors(from).map(to => Int(to)).filter(to => to != from and distances[to] is not none)
+  })
+
+  direct_moves = moves.map(choices => {
+    choices.min_by(to => distances[to] else panic("no move leads to a dead end"))
+  })
+
+  layout = Layout.linked(Linked { values: values.keys(), distances, moves, direct_moves })
+  Domain { origin, goal, layout }
 }
 
 fn directed(from: Int, to: Int, direction: Direction) -> (Int, Int) {
@@ -104,7 +120,7 @@ pub fn Domain.direct_move(self, from: Position) -> Position? {
   if from == @goal { return none }
   match @layout {
     :free(_) => @goal
-    :linked(_) => @moves(from).min_by(to => @distance(to))
+    :linked(linked) => linked.direct_moves[from]
     :range(range) => {
       (low, high) = one_step_around(range, from)
       @goal.clamp(low, high)
@@ -116,7 +132,7 @@ pub fn Domain.direct_move(self, from: Position) -> Position? {
 pub fn Domain.most_moves(self, from: Position) -> i128 {
   match @layout {
     :free(free) => free.values.size
-    :linked(linked) => linked.links.successors(from).size
+    :linked(linked) => linked.moves[from].size
     :range(range) => {
       (low, high) = one_step_around(range, from)
       gap(low, high)
@@ -130,9 +146,7 @@ pub fn Domain.moves(self, from: Position) -> List<Position> {
     :free(free) => if from >= free.first_source {
       for to in free.first_destination..free.values.size { moves.push(to) }
     }
-    :linked(linked) => for to in linked.links.successors(from) {
-      if linked.distances[to] is not none { moves.push(to) }
-    }
+    :linked(linked) => return linked.moves[from]
     :range(range) => {
       (low, high) = one_step_around(range, from)
       for to in low..=high { moves.push(to) }

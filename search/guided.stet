@@ -8,7 +8,9 @@
 import ../plans { NoPlan }
 import ./domain { Direction, Distance }
 import ./remedies { Remedy }
-import ./search { OutOfEffort, Route, Search, effort_per_entry, effort_per_move }
+import ./search {
+  OutOfEffort, Route, Search, effort_per_entry, effort_per_move, effort_per_setting,
+}
 import ./tree { Move, Tree, root }
 
 // What to do from a node. `clear_way` holds the setting that's in focus.
@@ -83,11 +85,11 @@ fn Side.is_spent(self) -> Bool { @queue.is_empty() and @has_skipped_moves }
 
 // Makes the first direct move that's safe, or else focuses on the first that's blocked.
 fn Side.advance(edit self, edit search: Search, rank: Rank) {
-  var focus: Size? = none
-  for setting in 0..search.tree(@direction).domains.size {
-    move = search.tree(@direction).direct_move(setting) else continue
+  var focus: Size? = none, next: Size = 0
+  while search.tree(@direction).first_direct_move_from(next) is some(move) {
+    next = move.setting + 1
     node = @reach(edit search, move) else {
-      focus = focus else setting
+      focus = focus else move.setting
       continue
     }
 
@@ -164,6 +166,7 @@ fn shortfall_of(edit tree: Tree, focus: Size) -> F64 {
 // Queues every move, and every other choice of focus.
 fn Side.stray(edit self, edit search: Search, rank: Rank) {
   for setting in 0..search.tree(@direction).domains.size {
+    search.charge(@direction, effort_per_setting)
     moves = search.moves(@direction, setting) else {
       @has_skipped_moves = true
       search.tree(@direction).sample_moves(setting)

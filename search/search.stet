@@ -13,9 +13,10 @@ pub data Meeting { forward: Size, backward: Size, length: Size }
 
 pub data OutOfEffort {}
 
-// Effort stands for both time and memory. A unit is about the work of reading one setting in a
-// rule, and what's stored is priced so that the default limit keeps it to a few hundred megabytes.
+// Effort stands for both time and memory. A unit is about the work of evaluating one part of a
+// formula, and what's stored is priced so that the default limit keeps it to a few hundred MB.
 pub const effort_per_move = 10
+pub const effort_per_setting = 3
 pub const effort_per_entry = 150
 const effort_per_node = 350
 

@@ -5,7 +5,9 @@
 
 import ../plans { NoPlan }
 import ./domain { Direction, Distance }
-import ./search { OutOfEffort, Route, Search, effort_per_entry, effort_per_move }
+import ./search {
+  OutOfEffort, Route, Search, effort_per_entry, effort_per_move, effort_per_setting,
+}
 import ./tree { root }
 
 // No route through the node is shorter than bound.
@@ -52,6 +54,7 @@ fn expand(edit search: Search, direction: Direction, index: Size, edit queue: He
 
   search.tree(direction).go_to(index)
   for setting in 0..search.tree(direction).domains.size {
+    search.charge(direction, effort_per_setting)
     moves = search.moves(direction, setting) else fail OutOfEffort {}
     for move in moves {
       search.charge(direction, effort_per_move)

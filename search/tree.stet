@@ -3,6 +3,7 @@
 // A node only stores the move that led to it. The tree has one whole configuration, the current
 // one, and walks it from node to node.
 
+import bitset { BitSet }
 import splitmix
 import ../board { Board }
 import ../plans { Change, NoPlan, Obstacle }
@@ -37,6 +38,8 @@ pub type Tree {
   shallowest: Map<Fingerprint, Size>,
   pub readonly current: Size = root,
   pub readonly positions: List<Position>,
+  // The settings that aren't at their goals.
+  unfinished: BitSet,
   // Each setting's least distance on the way to the current node.
   closest: List<Distance>,
   pub readonly board: Board,
@@ -48,16 +51,18 @@ pub fn Tree.new(problem: Problem, direction: Direction) -> Tree fails NoPlan {
       else fail NoPlan.no_route(name)
   })
 
-  var fingerprint: Fingerprint = (0, 0), remaining: Distance = 0
+  var fingerprint: Fingerprint = (0, 0), remaining: Distance = 0, unfinished = BitSet()
   for setting, domain in domains {
     fingerprint = toggled(fingerprint, setting, domain.origin)
     remaining += domain.distance(domain.origin)
+    if domain.origin != domain.goal { unfinished.add(setting) }
   }
 
   no_move = Move { setting: 0, to: 0 }
   Tree {
     direction,
     positions: domains.map(domain => domain.origin),
+    unfinished,
     closest: domains.map(domain => domain.distance(domain.origin)),
     domains,
     nodes: [Node { parent: root, move: no_move, from: 0, depth: 0, remaining, fingerprint }],
@@ -126,6 +131,12 @@ pub fn Tree.broken_rules(edit self, setting: Size) -> List<Size> {
 
 fn Tree.place(edit self, setting: Size, position: Position) {
   @positions[setting] = position
+  if position == @domains[setting].goal {
+    @unfinished.remove(setting)
+  } else {
+    @unfinished.add(setting)
+  }
+
   @board.set(setting, @domains[setting].value(position))
 }
 
@@ -175,6 +186,11 @@ pub fn Tree.changes(self, destination: Size) -> List<Change> {
 
 pub fn Tree.direct_move(self, setting: Size) -> Move? {
   Move { setting, to: try @domains[setting].direct_move(@positions[setting]) }
+}
+
+// The direct move of this setting, or else of the next that has one.
+pub fn Tree.first_direct_move_from(self, setting: Size) -> Move? {
+  @direct_move(try @unfinished.first_from(setting))
 }
 
 pub fn Tree.closest_node(self) -> Size {
