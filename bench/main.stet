@@ -8,6 +8,8 @@ fn main() -> u8 {
   size = Size.of(number.to_int() else return usage()) else return usage()
   problem = match name {
     "services" => scenarios.separate_services(size)
+    "ramps" => scenarios.separate_ramps(size)
+    "needs" => scenarios.shared_needs(size)
     "upgrade" => scenarios.rolling_upgrade(size)
     "swaps" => scenarios.address_swaps(size)
     "shift" => scenarios.load_shift(size)

@@ -1,4 +1,4 @@
-// Large problems of the kinds that operators have. All but the first are a single part, which
+// Large problems of the kinds that operators have. All but the first two are a single part, which
 // can't be split.
 
 import safesteps { Permit, Problem, Range, Rule, Value }
@@ -9,6 +9,17 @@ pub fn separate_services(services: Size) -> Problem {
   for i in 0..services {
     for name in ["app{i}", "schema{i}"] { add_flag(edit problem, name, false, true) }
     add_rule(edit problem, "app{i} implies schema{i}")
+  }
+
+  problem
+}
+
+// Each of four pools grows by one at a time, whatever the others do.
+pub fn separate_ramps(steps: Size) -> Problem {
+  var problem = empty()
+  permit = Permit.range(Range { low: 0, high: steps, max_step: 1 })
+  for i in 0..4 {
+    add(edit problem, "pool{i}", :number(0), :number(steps), permit)
   }
 
   problem
@@ -30,6 +41,18 @@ pub fn rolling_upgrade(servers: Size) -> Problem {
   }
 
   add_rule(edit problem, "count({listed("serving", servers, ", ")}) >= {servers * 9 / 10}")
+  problem
+}
+
+// Every app has a rule of its own, by which it needs both the new schema and the new name server.
+pub fn shared_needs(apps: Size) -> Problem {
+  var problem = empty()
+  for name in ["schema", "dns"] { add_flag(edit problem, name, false, true) }
+  for i in 0..apps {
+    add_flag(edit problem, "app{i}", false, true)
+    add_rule(edit problem, "app{i} implies schema and dns")
+  }
+
   problem
 }
 

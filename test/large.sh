@@ -17,6 +17,8 @@ expect() {
 }
 
 expect services 50000 '100000 changes in 12500 waves'
+expect ramps 100000 '400000 changes in 100000 waves'
+expect needs 200000 '200002 changes in 25001 waves'
 expect upgrade 1000 '8000 changes in 1205 waves'
 expect swaps 100 '300 changes in 300 waves'
 expect borrow 1000 '22 changes in 6 waves'
