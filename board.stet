@@ -12,7 +12,7 @@ pub data Reader { rule: Size, slot: Size }
 
 pub type Board {
   pub readonly problem: read Problem,
-  // For each setting, with the cheapest rule first.
+  // For each setting, in order of `rank`.
   pub readonly readers: List<List<Reader>>,
   // For each rule, the values of its settings.
   pub readonly views: List<List<Value>>,
@@ -30,14 +30,15 @@ pub fn Board.new(problem: Problem, configuration: Configuration) -> Board {
     }
   }
 
-  for edit some_readers in readers {
-    some_readers.sort_by(reader => problem.rules[reader.rule].settings.size)
-  }
+  for edit some_readers in readers { some_readers.sort_by(reader => rank(problem, reader.rule)) }
 
   views = problem.rules.map(rule => rule.view(configuration))
   prices = List.filled_by(views.size, rule => problem.rules[rule].effort(views[rule]))
   Board { problem, readers, views, prices }
 }
+
+// Rules that read fewer settings come first.
+fn rank(problem: Problem, rule: Size) -> (Size, Size) { (problem.rules[rule].settings.size, rule) }
 
 pub fn Board.set(edit self, setting: Size, value: Value) {
   extra = value.extra_effort()
@@ -82,6 +83,10 @@ pub fn Board.broken_rule(edit self, setting: Size) -> Size? {
   none
 }
 
-pub fn Board.reads(self, rule: Size, setting: Size) -> Bool {
-  @readers[setting].any(reader => reader.rule == rule)
+// The setting's place in the rule's view, or none if the rule doesn't read it.
+pub fn Board.slot_of(self, rule: Size, setting: Size) -> Size? {
+  readers = @readers[setting]
+  at = readers.partition_point(reader => rank(@problem, reader.rule) < rank(@problem, rule))
+  reader = try readers.get(at)
+  if reader.rule == rule { reader.slot } else { none }
 }

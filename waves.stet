@@ -3,10 +3,14 @@
 // Each change begins in a wave of its own, and moves to the wave before for as long as that stays
 // safe. The wave that it leaves needs no new check, since that now only passes through some of the
 // configurations that it did before. Whatever stops the change in the end is its reason to wait.
+//
+// No rule that reads a change's setting can see the changes to other parts of the problem, so it
+// passes those without a check.
 
 import ./board { Board }
 import ./plans { Change, Conflict, Wait, Wave }
 import ./problem { Problem }
+import ./search/groups
 
 // A wave of n changes has 2^n subsets, and a rule that reads them all is checked on each.
 pub type WaveSize = Int where 1 <= it <= 16
@@ -31,19 +35,37 @@ spec fn is_changed_from(waves: [Wave], first: Int, setting: Text) -> Bool {
 }
 
 // The board is at the configuration in which the waves end.
-type Schedule { board: Board, max_size: WaveSize, waves: List<Wave> = [] }
+type Schedule {
+  board: Board,
+  max_size: WaveSize,
+  waves: List<Wave> = [],
+  // The wave after the last full one, which no change can pass.
+  first_open: Size = 0,
+  // For each setting.
+  part_numbers: [Size],
+  // For each part, the waves that have a change to it, in order.
+  waves_of_part: List<List<Size>>,
+}
   claim are_small(@waves, @max_size)
+  claim every at in @first_open..@waves.size { @waves[at].size < @max_size }
 
-// Made one at a time from the start, the changes have to keep every rule.
+// Made one at a time from the start, the changes have to be permitted and keep every rule.
 pub fn gather(problem: Problem, changes: [Change], max_size: WaveSize) -> List<Wave> {
   claim are_small(result, max_size)
   claim marks_temporary(result)
 
+  part_numbers = groups.part_numbers(problem)
   var waves: List<Wave> = changes.map(change => [change]), has_moved = true
 
   // One change's move can clear the way for another that was tried earlier.
   while has_moved {
-    var schedule = Schedule { board: Board(problem, problem.start), max_size }
+    var schedule = Schedule {
+      board: Board(problem, problem.start),
+      max_size,
+      part_numbers,
+      waves_of_part: List.filled(part_numbers.size, List<Size>()),
+    }
+
     has_moved = false
     for wave in waves {
       if schedule.add(wave) { has_moved = true }
@@ -68,28 +90,52 @@ fn Schedule.add(edit self, wave: [Change]) -> Bool {
 
   has_moved = waiting.size < wave.size
   @board.apply(waiting)
+  for change in waiting { @note(@waves.size, @part_of(change)) }
+  if waiting.size == @max_size { @first_open = @waves.size + 1 }
   if not waiting.is_empty() { @waves.push(waiting) }
   has_moved
 }
 
 // Puts the change in the earliest wave that it can get to, and returns false if there's none.
 fn Schedule.move_earlier(edit self, change: Change) -> Bool {
-  var earliest = @waves.size
-  while earliest > 0 and @waves[earliest - 1].size < @max_size {
-    wave = @waves[earliest - 1]
-    @board.undo(wave)
-    if hindrance(edit @board, wave, change) is not none {
-      @board.apply(wave)
+  part = @part_of(change)
+  var earliest = @first_open, passed = List<Size>()
+  while @waves_of_part[part].last() is some(at) and at >= @first_open {
+    related = @changes_in(at, part)
+    @board.undo(related)
+    if hindrance(edit @board, related, change) is not none {
+      @board.apply(related)
+      earliest = at + 1
       break
     }
 
-    earliest -= 1
+    passed.push(at)
+    _ = @waves_of_part[part].pop()
   }
 
   if earliest == @waves.size { return false }
   @waves[earliest].push(change)
-  for wave in @waves[earliest..] { @board.apply(wave) }
+  if @waves[earliest].size == @max_size { @first_open = earliest + 1 }
+  if passed.last() != earliest { passed.push(earliest) }
+  for at in reverse passed {
+    @board.apply(@changes_in(at, part))
+    @note(at, part)
+  }
+
   true
+}
+
+fn Schedule.part_of(self, change: Change) -> Size {
+  @part_numbers[@board.problem.index_of(change.setting)]
+}
+
+fn Schedule.changes_in(self, at: Size, part: Size) -> List<Change> {
+  @waves[at].filter(change => @part_of(change) == part)
+}
+
+// Records that this wave is the part's latest.
+fn Schedule.note(edit self, at: Size, part: Size) {
+  if @waves_of_part[part].last() != at { @waves_of_part[part].push(at) }
 }
 
 // Says why the change can't join a safe wave, whatever its size. The board is at the wave's start.
@@ -97,31 +143,40 @@ fn hindrance(edit board: Board, wave: [Change], change: Change) -> Wait? {
   if wave.any(other => other.setting == change.setting) { return :same_setting }
 
   board.apply([change])
-  conflict = find_conflict(edit board, wave, board.problem.index_of(change.setting))
+  conflict = find_conflict(board, wave, board.problem.index_of(change.setting))
   board.undo([change])
   :rule(try conflict)
 }
 
 // Looks for a subset of the wave that breaks one of the rules that read this setting.
-fn find_conflict(edit board: Board, wave: [Change], setting: Size) -> Conflict? {
-  for reader in copy board.readers[setting] {
-    relevant =
-      wave.filter(change => board.reads(reader.rule, board.problem.index_of(change.setting)))
+fn find_conflict(board: Board, wave: [Change], setting: Size) -> Conflict? {
+  settings = wave.map(change => board.problem.index_of(change.setting))
+  for reader in board.readers[setting] {
+    // Each is the position of a change that the rule reads, and its slot.
+    var relevant = List<(Size, Size)>()
+    for position, other in settings {
+      if board.slot_of(reader.rule, other) is some(slot) { relevant.push((position, slot)) }
+    }
+
+    // Trying a subset on the board would write to every other rule that reads its settings.
+    rule = board.problem.rules[reader.rule]
+    var values = copy board.views[reader.rule]
 
     // Counting in binary tries each subset before any that contains it.
     for mask in 0..(1 << relevant.size) {
-      var subset = List<Change>()
-      for bit, change in relevant {
-        if ((mask >> bit) & 1) == 1 { subset.push(change) }
+      for bit, (position, slot) in relevant {
+        values[slot] = if ((mask >> bit) & 1) == 1 {
+          wave[position].to
+        } else {
+          wave[position].from
+        }
       }
 
-      board.apply(subset)
-      holds = board.holds(reader.rule)
-      board.undo(subset)
-      if not holds {
+      if not rule.accepts(values) {
+        finished = relevant.filter(((position, slot)) => values[slot] == wave[position].to)
         return Conflict {
-          rule: board.problem.rules[reader.rule].name,
-          along_with: subset.map(change => change.setting),
+          rule: rule.name,
+          along_with: finished.map(((position, _)) => wave[position].setting),
         }
       }
     }

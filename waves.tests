@@ -7,6 +7,7 @@ fn gathered(steps: [(Str, Int)], formulas: [Str], max_size: WaveSize = 8) -> Lis
   var changes = List<Change>()
   for (setting, number) in steps {
     problem.start[setting] = :number(0)
+    problem.permits[setting] = :one_of(steps.map(step => :number(step.1)))
     from = problem.target.get(setting) else problem.start[setting]
     changes.push(Change { setting, from, to: :number(number) })
     problem.target[setting] = :number(number)

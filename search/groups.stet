@@ -9,15 +9,10 @@ import ../rule { Rule }
 // so it joins nothing, and each part that reads it gets a copy. Parts with nothing to do are left
 // out.
 pub fn split(problem: Problem) -> List<Problem> {
-  var joined = UnionFind.new()
-  for rule in problem.rules {
-    settings = changeable_settings(problem, rule)
-    for setting in settings { _ = joined.union(settings[0], setting) }
-  }
-
+  numbers = part_numbers(problem)
   var parts = Map<Size, Problem>()
   for name, _ in problem.start {
-    edit part = parts.get_or_insert_by(joined.find(problem.index_of(name)), () => {
+    edit part = parts.get_or_insert_by(numbers[problem.index_of(name)], () => {
       Problem { start: Map(), target: Map(), permits: Map(), rules: [] }
     })
 
@@ -26,7 +21,7 @@ pub fn split(problem: Problem) -> List<Problem> {
 
   for rule in problem.rules {
     member = changeable_settings(problem, rule).first() else continue
-    edit part = parts[joined.find(member)]
+    edit part = parts[numbers[member]]
     part.rules.push(rule)
     for name in rule.settings {
       if not part.start.has(name) { add_setting(edit part, problem, name) }
@@ -35,6 +30,17 @@ pub fn split(problem: Problem) -> List<Problem> {
 
   parts.retain((_, part) => part.start != part.target)
   parts.values()
+}
+
+// Returns a number for each setting's part. It's the position of one of the settings in that part.
+pub fn part_numbers(problem: Problem) -> List<Size> {
+  var joined = UnionFind.new()
+  for rule in problem.rules {
+    settings = changeable_settings(problem, rule)
+    for setting in settings { _ = joined.union(settings[0], setting) }
+  }
+
+  List.filled_by(problem.start.size, setting => joined.find(setting))
 }
 
 fn changeable_settings(problem: Problem, rule: Rule) -> List<Size> {
