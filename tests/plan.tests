@@ -1,4 +1,4 @@
-import safesteps { BadProblem, Conflict, NoPlan, Obstacle, Options, Problem, Range, plan }
+import safesteps { BadProblem, Conflict, NoPlan, Obstacle, Options, Problem, Range, Value, plan }
 import ./helpers {
   add_flag, add_number, add_rule, add_setting, count_changes, empty, outline, too_hard,
 }
@@ -240,4 +240,8 @@ test "a permit with no route is reported, even if a smaller part is too hard" {
 
   problem.permits["c"] = :one_of([:flag(false)])
   expect plan(problem) fails NoPlan.no_route("c")
+}
+
+test "a word with an apostrophe prints as one word" {
+  expect "{Value.word("a' -> 'b")}" == "'a'' -> ''b'"
 }
