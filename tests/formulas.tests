@@ -2,7 +2,7 @@
 // evaluating it takes its types for granted.
 
 import random { Rng }
-import safesteps { BadProblem, BadRule, Options, Range, plan }
+import safesteps { BadProblem, BadRule, Options, Range, Value, plan }
 import ./helpers { add_flag, add_number, add_rule, add_setting, empty }
 import ./terms { Kind, Variable, random_code, random_term }
 
@@ -99,4 +99,22 @@ test "a formula that's nested as deep as it may be can be planned with" {
   add_flag(edit problem, "b", false, true)
   add_rule(edit problem, formula)
   expect plan(problem, Options { max_effort: each(10_000, 1_000_000) }).waves.size == 2
+}
+
+fn expect_read_back(value: Value) {
+  var problem = empty()
+  add_setting(edit problem, "x", value, value, :one_of([]))
+  add_rule(edit problem, "x == {value}")
+  add_rule(edit problem, "not ({value} != x)")
+  expect plan(problem) succeeds
+}
+
+test "a value that's printed in a formula is read as itself" (value: Value) {
+  expect_read_back(value)
+}
+
+test "so are the extreme numbers, and words full of quotes" {
+  for number in [Int.min_value(), -1, Int.max_value()] { expect_read_back(:number(number)) }
+  pieces = ["", "'", "\"", "`", " ", "a"]
+  expect_read_back(:word("{each(pieces)}{each(pieces)}{each(pieces)}"))
 }
