@@ -15,7 +15,7 @@
 ## Other rules
 - The same problem and options always give the same answer, on any machine. Listing the settings or rules in another order may give another plan.
 - A rule that compares values of different kinds is refused, since it could never fail. One that names a word that its setting never has is accepted, so that rules can be reused between migrations.
-- A formula's parentheses nest at most 100 deep, and its numbers fit in 64 bits without their sign.
+- A formula's parentheses nest at most 100 deep, and its numbers fit in an Int.
 - A `not` or a leading `-` can't be doubled without parentheses: `not (not a)` is read, and `not not a` is refused.
 - A setting that starts outside its range can't change.
 - A change is marked temporary whenever a later one replaces its value, even if it's a step on the straight way to the target.

@@ -48,7 +48,7 @@ demo/main.stet plans a rolling upgrade. Try it with `stet run demo/main.stet`.
 | `count(…)`: how many conditions hold | `count(a == 'up', b == 'up', c == 'up') >= 2` |
 | `distinct(…)`: no two are equal | `distinct(web, api, admin)` |
 
-A word goes in single or double quotes. A name has ASCII letters, digits, `_` and `.`, and any other name goes in backticks, as in `` `web-1` ``.
+A word goes in single or double quotes, and doubles that quote to contain it, as in `'it''s'`. A `Value` prints as a formula would write it. A name has ASCII letters, digits, `_` and `.`, doesn't begin with a digit, and isn't `and`, `or`, `not`, `implies`, `true` or `false`. Any other name goes in backticks, as in `` `web-1` ``.
 
 For any other rule, write `Rule.custom(name, settings, holds)`, where `holds` is a named function from those settings' values, as a `[Value]`, to a Bool. It has to answer for any mix of their values, even one that other rules forbid. A formula guides the search better.
 

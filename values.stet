@@ -7,7 +7,7 @@ pub Value is Shown {
   fn text(self) -> Text {
     match self {
       :number(number) => "{number}"
-      :word(word) => "'{word}'"
+      :word(word) => "'{word.replace("'", "''")}'"
       :flag(flag) => "{flag}"
     }
   }

@@ -6,7 +6,6 @@ import ./expression { Expression, Relation }
 // settings has the name of the setting in each of the expression's slots.
 pub data Formula { expression: Expression, settings: List<Text> }
 
-const digits = ascii_set("0123456789")
 const name_bytes = ascii_set_where(c => c.is_letter() or c.is_digit() or c is '_' | '.')
 const keywords: List<Text> = ["and", "or", "not", "implies"]
 
@@ -85,7 +84,17 @@ fn Parser.product(edit self) -> Expression {
 }
 
 fn Parser.signed(edit self) -> Expression {
-  if @input.eat_token("-") { negative(@operand()) } else { @operand() }
+  is_negative = @input.eat_token("-")
+  if @input.skip_to_token() is some(next) and next.is_digit() { return @number(is_negative) }
+  if is_negative { negative(@operand()) } else { @operand() }
+}
+
+// The sign is read with the digits, since the least Int doesn't fit without it.
+fn Parser.number(edit self, is_negative: Bool) -> Expression {
+  start = @input.offset()
+  text = "{if is_negative { "-" } else { "" }}{@input.eat_word(name_bytes)}"
+  number = text.to_int() else fail @input.error_at(start, "expected a whole number of 64 bits")
+  :constant(:number(number))
 }
 
 fn Parser.operand(edit self) -> Expression {
@@ -95,19 +104,14 @@ fn Parser.operand(edit self) -> Expression {
     return inner
   }
 
-  if @input.eat_token("'") { return :constant(:word(@text_until('\''))) }
-  if @input.eat_token("\"") { return :constant(:word(@text_until('"'))) }
+  if @input.eat_token("'") { return :constant(:word(@word_until('\''))) }
+  if @input.eat_token("\"") { return :constant(:word(@word_until('"'))) }
   if @input.eat_token("`") { return @setting(@text_until('`')) }
 
   start = @input.offset()
   word = @input.eat_word(name_bytes)
   if word.is_empty() or keywords.has(word) {
     fail @input.error_at(start, "expected a setting or a value")
-  }
-
-  if digits.has(word[0]) {
-    number = word.to_int() else fail @input.error_at(start, "expected a whole number of 64 bits")
-    return :constant(:number(number))
   }
 
   match word {
@@ -131,6 +135,13 @@ fn Parser.arguments(edit self) -> List<Expression> {
   }
 
   arguments
+}
+
+// Within a word, a doubled quote stands for one.
+fn Parser.word_until(edit self, quote: Ascii) -> Text {
+  var word = @text_until(quote)
+  while @input.eat("{Char(quote)}") { word.add("{Char(quote)}{@text_until(quote)}") }
+  word
 }
 
 fn Parser.text_until(edit self, quote: Ascii) -> Text {
