@@ -61,7 +61,7 @@ For any other rule, write `Rule.custom(name, settings, holds)`, where `holds` is
 | `:rule(Conflict { rule, along_with })` | the rule would break once it had finished along with that wave's changes to just the settings in `along_with`, which may be none. |
 | `:wave_full` | that wave is full, and no rule is in the way. |
 
-If the plan's `is_known_shortest` is true, no plan has fewer changes. That's usual for small problems. The number of waves isn't always the least possible.
+If the plan's `is_known_shortest` is true, no plan has fewer changes. That's usual for small problems. Any other plan may have a temporary change that another order would avoid. The number of waves isn't always the least possible.
 
 | `plan` fails with | When |
 |-|-|
@@ -74,7 +74,7 @@ If the plan's `is_known_shortest` is true, no plan has fewer changes. That's usu
 ## Options and size
 `plan(problem, Options { max_wave_size: 4, max_effort: 5_000_000_000 })` changes the defaults.
 - `max_wave_size` is from 1 to 16, and 8 by default. Each extra change in a wave doubles the time to check a rule that reads them all.
-- `max_effort` limits the search, but not the gathering and checking of waves. At the default of 1,000,000,000, a hopeless search takes some 5 to 15 seconds and up to 400 MB.
+- `max_effort` limits the search, but not the gathering and checking of waves. At the default of 1,000,000,000, a hopeless search takes some 2 to 15 seconds, and up to 400 MB besides a few copies of the problem. A formula is charged by its length, but a custom rule only by the settings that it reads, so a slow function makes the search slow.
 
 Settings that share no rule are searched separately. Each part gets a short search from both ends for the fewest changes, and then, if need be, a search from both ends that follows what blocks a change. These times are from bench/:
 
@@ -84,10 +84,12 @@ Settings that share no rule are searched separately. Each part gets a short sear
 | A rolling upgrade of 1,000 servers under one capacity rule | 4,000 | 8,000 | 1 s |
 | 100 swaps that share one spare address | 200 | 300 | 2 s |
 
+Gathering and checking waves can take time that grows with the square of one part's size. It takes some 30 s for 5,000 changes that one rule reads, or for four settings that share a rule and move in 8,000 steps each.
+
 A maze is much harder. With 40 settings tangled in 400 random rules, the search usually gives up even where there is a plan.
 
 ## What's proved
-All of this is about the plans that `plan` returns. Nothing is proved about when it fails, or that it ends without a panic.
+It isn't proved that `plan` fails only when it should, or that it ends without a panic.
 
 These are checked on every call, by checks that are proved to let no other plan through (safety.stet and waits.stet). If the search ever proposed a bad one, `plan` would panic.
 - Every rule holds at the start, at the target, and while any wave is under way with any subset of its changes finished. That includes a plan with no waves.
@@ -100,11 +102,14 @@ These are proved of the code itself, and need no check.
 - A change is marked temporary exactly if a later wave changes the same setting.
 - Once a formula has been read, it's evaluated as formula/meaning.stet defines it, with exact arithmetic. That's what "holds" means above. Reading its text is only tested, and for a custom rule, "holds" means that your function returns true.
 - A route isn't marked `is_known_shortest` if any part of it came from the search that follows what blocks a change. That the other search finds the shortest is only tested.
+- Once a search of one part has recorded that its two ends met, it returns a route, even if its effort then runs out. That it notices them meet is only tested.
 
 ## What's only tested
 - That a formula's text is read as this page says. 20,000 random formulas, with every part and kind of value, are compared with a plain model.
 - That bad problems are refused and good ones accepted, and that no formula that's accepted mixes kinds or overflows.
 - That a plan is found and passes the checks, that `impossible` and `no_route` are true, and that a plan called shortest is. These are compared with a brute-force search on thousands of small problems, with numbers, words and flags, and on mazes of up to 8 settings or 30 values. The search tells configurations apart by 128-bit hashes, so a collision could in theory make it miss a plan, or a shorter one.
+- That problems of up to 30 settings that are built around a known plan are never called impossible, and that a hard part doesn't hide a small one that has no plan.
 - That an obstacle's rule can hold back its setting, on the same problems.
-- That plans and failures print as they should, and that the search stops at `max_effort`.
-- That large problems are solved within the default effort (test/large.sh).
+- That plans and failures print as they should, and that a printed value is read back as itself.
+- That the search stops at `max_effort`, however long the formulas, words and permits are (test/effort.sh).
+- That large problems are solved within the default effort and a minute (test/large.sh).
