@@ -1,16 +1,8 @@
 # Notes
 
 ## Open questions about the spec
-- **How small is a small wave?** SPEC.md gives no number. A wave has at most 8 changes unless the caller picks another size, up to 16. Each extra change doubles the subsets to check.
-- **What if no rule forces a wait?** A change also waits if the wave before it is full, or changes the same setting. The plan says so, and blames no rule.
-- **What if the search would take too long?** Some problems need an astronomical search, so the caller sets a limit on effort. Reaching it is a different failure from "there is no plan".
 - **Should a rule be refused if it names a word that its setting never has?** It's accepted, so that rules can be reused between migrations. But then the typo in `version == 'instaling' implies not serving` switches the rule off, and the plan installs while serving. Refusing it would be safer, and would break that reuse.
-- **Must every temporary change be needed?** In a plan that isn't known to be shortest, one may only be needed by the order that the search chose, as when maintenance mode is entered twice where once would do. Ruling that out takes the full search, which would give up on large problems.
-- **Should there be as few waves as possible?** Changes are placed greedily, so nine separate ramps of 100 steps take 200 waves, where 113 would do.
-- **May a setting that starts outside its range move into it?** It can't change, so going from 0 to 5 in the range 2 to 10 has no route. The alternative is to let it enter, as `one_of` does.
-- **Should a range with no `max_step` allow any step?** One change is limited to the largest Int, so crossing all of 64 bits takes three. An optional `max_step` would lift that, and change a public type.
 - **Should a long range be searched for the numbers that rules name?** It's sampled by strides, so a swap whose only spare value is 9000, in a range of four billion, gives up at once. Listing the values with `one_of` solves it.
-- **Should `not not a` and `--x` be read?** They're refused, and need parentheses, as in `not (not a)`.
 
 ## Rules that must always hold
 1. No configuration along the way breaks one of my rules, whichever changes of a wave have finished so far.
@@ -24,6 +16,8 @@
 - A rule that compares values of different kinds is refused, since it could never fail.
 - A formula's parentheses nest at most 100 deep, and its numbers fit in an Int.
 - A chain only compares neighbors, so `a != b != c` lets a equal c. `a implies b implies c` means `a implies (b implies c)`.
+- `not not a` and `--x` need parentheses, as in `not (not a)`.
+- A setting that starts outside its range can't change, so going from 0 to 5 in the range 2 to 10 has no route.
 - A word or a name with a line break in it is printed as it is.
 - A change is marked temporary whenever a later one replaces its value, even if it's a step on the straight way to the target.
 - If several rules force a wait, the one that reads the fewest settings is named.
