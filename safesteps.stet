@@ -12,6 +12,7 @@ import ./search/routes
 import ./values
 import ./waits
 import ./waves
+import ./words
 
 pub type Value = values.Value
 pub type Configuration = values.Configuration
@@ -35,11 +36,14 @@ pub data Options {
   // Limits the search's time and memory, both of which grow in proportion to it. It doesn't depend
   // on the machine, so a problem always gets the same answer.
   max_effort: Size = 1_000_000_000,
+  // Words that a formula may have, besides the values in the problem. Listing one permits no change.
+  known_words: List<Text> = [],
 }
 
 // Returns waves of permitted changes that lead from the problem's start to its target.
 pub fn plan(problem: Problem, options: Options = Options {}) -> Plan
     fails BadProblem | BadRule | NoPlan {
+  claim if succeeds { words.are_known(problem, options.known_words) }
   claim if succeeds { safety.keeps_every_rule(problem, result.waves) }
   claim if succeeds { safety.ends_at_target(problem, result.waves) }
   claim if succeeds { safety.is_permitted(problem, result.waves) }

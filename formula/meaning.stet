@@ -31,6 +31,22 @@ pub spec fn of(expression: Expression, values: [Value]) -> Meaning {
   }
 }
 
+// Whether the value is written anywhere in the expression.
+pub spec fn mentions(expression: Expression, value: Value) -> Bool {
+  match expression {
+    :constant(written) => written == value
+    :setting(_) => false
+    :negation(inner) => mentions(inner, value)
+    :all_of(parts)
+      | :any_of(parts)
+      | :comparison(parts, _)
+      | :all_different(parts)
+      | :sum(parts)
+      | :product(parts)
+      | :count(parts) => any part in parts { mentions(part, value) }
+  }
+}
+
 pub spec fn is_yes(meaning: Meaning) -> Bool { meaning is :flag(true) }
 
 pub spec fn amount(meaning: Meaning) -> Int {

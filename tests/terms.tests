@@ -8,7 +8,7 @@ import safesteps { Value }
 pub type Kind = number | word | flag
 
 // These differ in ways that a careless reader would lose.
-const words: List<Text> = ["up", " up", "Up", "it's", "", "up ", "a \"or\" b"]
+pub const words: List<Text> = ["up", " up", "Up", "it's", "", "up ", "a \"or\" b"]
 
 pub fn Kind.value(self, code: Int) -> Value {
   match self {
@@ -102,6 +102,17 @@ pub fn Term.reads(self, setting: Int) -> Bool {
     :prefix(_, inner) => inner.reads(setting)
     :infix(left, _, right) => left.reads(setting) or right.reads(setting)
     :chain(parts, _) | :call(_, parts) => parts.any(part => part.reads(setting))
+  }
+}
+
+// Returns the literals of one kind, in the order that they're written.
+pub fn Term.literals(self, wanted: Kind) -> List<Int> {
+  match self {
+    :literal(kind, code) => if kind == wanted { [code] } else { [] }
+    :variable(_) => []
+    :prefix(_, inner) => inner.literals(wanted)
+    :infix(left, _, right) => left.literals(wanted) + right.literals(wanted)
+    :chain(parts, _) | :call(_, parts) => parts.flat_map(part => part.literals(wanted))
   }
 }
 
