@@ -1,7 +1,6 @@
 # Notes
 
 ## Open questions about the spec
-- **Should a rule be refused if it names a word that its setting never has?** It's accepted, so that rules can be reused between migrations. But then the typo in `version == 'instaling' implies not serving` switches the rule off, and the plan installs while serving. Refusing it would be safer, and would break that reuse.
 - **Should a long range be searched for the numbers that rules name?** It's sampled by strides, so a swap whose only spare value is 9000, in a range of four billion, gives up at once. Listing the values with `one_of` solves it.
 
 ## Rules that must always hold
@@ -10,10 +9,11 @@
 3. I'm only told to make changes that I permitted, each from the value that the setting has by then.
 4. The reason given for a wait is true: the change really couldn't join the wave before it.
 5. I'm told that there is no plan only if there is none.
+6. I never get a plan if one of my formulas has a word that's neither in my problem nor in my list.
 
 ## Other rules
 - The same problem and options always give the same answer, on any machine. Listing the settings or rules in another order may give another plan.
-- A rule that compares values of different kinds is refused, since it could never fail.
+- A rule that compares values of different kinds is refused, since it could never fail. If it has an unknown word too, as in `port != '80'`, or an unknown setting, the word isn't what's reported.
 - A formula's parentheses nest at most 100 deep, and its numbers fit in an Int.
 - A chain only compares neighbors, so `a != b != c` lets a equal c. `a implies b implies c` means `a implies (b implies c)`.
 - `not not a` and `--x` need parentheses, as in `not (not a)`.

@@ -50,6 +50,8 @@ demo/main.stet plans a rolling upgrade. Try it with `stet run demo/main.stet`.
 
 A word goes in single or double quotes, and doubles that quote to contain it, as in `'it''s'`. A `Value` prints as a formula would write it. A name has ASCII letters, digits, `_` and `.`, doesn't begin with a digit, and isn't `and`, `or`, `not`, `implies`, `true` or `false`. Any other name goes in backticks, as in `` `web-1` ``.
 
+Every word in a formula has to be known, since a misspelt one would switch its rule off. It's known if it's a value of any setting in the start, the target or the permits, or is listed in the option `known_words`. Spelling and case must match. A wrong word that's known from elsewhere isn't caught, such as another setting's value, and numbers and custom rules aren't checked in this way.
+
 For any other rule, write `Rule.custom(name, settings, holds)`, where `holds` is a named function from those settings' values, as a `[Value]`, to a Bool. It has to answer for any mix of their values, even one that other rules forbid. A formula guides the search better.
 
 ## The answer
@@ -65,7 +67,7 @@ If the plan's `is_known_shortest` is true, no plan has fewer changes. That's usu
 
 | `plan` fails with | When |
 |-|-|
-| `BadRule` | a formula names an unknown setting, mixes kinds or could overflow, or two rules share a name. `Rule(…)` fails with it too, for a formula that it can't read. |
+| `BadRule` | a formula names an unknown setting, mixes kinds, could overflow or has an unknown word (the first is named), or two rules share a name. `Rule(…)` fails with it too, for a formula that it can't read. |
 | `BadProblem` | the settings or permits don't fit together, or either end breaks a rule. |
 | `NoPlan.no_route(setting)` | a permit can't take its setting to the target. |
 | `NoPlan.impossible(obstacles)` | every way breaks a rule. Each obstacle names a setting, and a rule that held it back. |
@@ -75,6 +77,7 @@ If the plan's `is_known_shortest` is true, no plan has fewer changes. That's usu
 `plan(problem, Options { max_wave_size: 4, max_effort: 5_000_000_000 })` changes the defaults.
 - `max_wave_size` is from 1 to 16, and 8 by default. Each extra change in a wave doubles the time to check a rule that reads them all.
 - `max_effort` limits the search, but not the gathering and checking of waves. At the default of 1,000,000,000, a hopeless search takes some 2 to 15 seconds, and up to 400 MB besides a few copies of the problem. A formula is charged by its length, but a custom rule only by the settings that it reads, so a slow function makes the search slow.
+- `known_words` lists further words that formulas may have, so that a rule can be reused between migrations. There are none by default. Listing a word permits no change to it, and one that nothing uses does no harm.
 
 Settings that share no rule are searched separately. Each part gets a short search from both ends for the fewest changes, and then, if need be, a search from both ends that follows what blocks a change. These times are from bench/:
 
@@ -98,6 +101,7 @@ These are checked on every call, by checks that are proved to let no other plan 
 - Each change after the first wave has a `wait`, no change in the first has one, and each is true as the table above gives it. A conflict's rule would hold if any of `along_with` were left out, and no rule that reads fewer settings forces the same wait.
 
 These are proved of the code itself, and need no check.
+- There's no plan if a formula, as it was read, has a word that's neither in the problem nor in `known_words`.
 - No wave is empty, or has more than `max_wave_size` changes.
 - A change is marked temporary exactly if a later wave changes the same setting.
 - Once a formula has been read, it's evaluated as formula/meaning.stet defines it, with exact arithmetic. That's what "holds" means above. Reading its text is only tested, and for a custom rule, "holds" means that your function returns true.
@@ -107,6 +111,7 @@ These are proved of the code itself, and need no check.
 ## What's only tested
 - That a formula's text is read as this page says. 20,000 random formulas, with every part and kind of value, are compared with a plain model.
 - That bad problems are refused and good ones accepted, and that no formula that's accepted mixes kinds or overflows.
+- That a known word is accepted wherever it's known from, and that the first unknown one is named.
 - That a plan is found and passes the checks, that `impossible` and `no_route` are true, and that a plan called shortest is. These are compared with a brute-force search on thousands of small problems, with numbers, words and flags, and on mazes of up to 8 settings or 30 values. The search tells configurations apart by 128-bit hashes, so a collision could in theory make it miss a plan, or a shorter one.
 - That problems of up to 30 settings that are built around a known plan are never called impossible, and that a hard part doesn't hide a small one that has no plan.
 - That an obstacle's rule can hold back its setting, on the same problems.

@@ -4,6 +4,7 @@ import ./permits { Permit }
 import ./rule { BadRule, Rule }
 import ./formula/typing { Shape }
 import ./values { Configuration, Value }
+import ./words
 
 // start and target name the same settings. A setting with no permit can't change.
 pub data Problem {
@@ -36,7 +37,9 @@ pub BadProblem is Shown {
 }
 
 // Once this has passed, every rule can be evaluated wherever permitted changes lead.
-internal fn Problem.validate(self) fails BadProblem | BadRule {
+internal fn Problem.validate(self, known_words: [Text] = []) fails BadProblem | BadRule {
+  claim if succeeds { words.are_known(self, known_words) }
+
   for name in @target.keys() + @permits.keys() {
     if not @start.has(name) { fail BadProblem.not_in_start(name) }
   }
@@ -44,6 +47,7 @@ internal fn Problem.validate(self) fails BadProblem | BadRule {
   var shapes = Map<Text, Shape>(), rule_names = Set<Text>()
   for name, _ in @start { shapes[name] = @shape_of_setting(name) }
 
+  known = words.known(self, known_words)
   for rule in @rules {
     // A wait names its rule, so a shared name would point to the wrong one.
     if not rule_names.add(rule.name) {
@@ -51,6 +55,7 @@ internal fn Problem.validate(self) fails BadProblem | BadRule {
     }
 
     check_rule(rule, shapes)
+    words.check(rule, known)
     if not rule.accepts(rule.view(@start)) { fail BadProblem.start_breaks(rule.name) }
     if not rule.accepts(rule.view(@target)) { fail BadProblem.target_breaks(rule.name) }
   }

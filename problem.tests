@@ -153,6 +153,11 @@ test "a range may hold just one number" {
   expect problem.validate() succeeds
 }
 
-test "a rule may name a word that its setting never has" {
-  expect refusal("color != 'mauve'") == "none"
+test "a rule may name a word that its setting never has, but only if it's listed" {
+  expect refusal("color != 'mauve'") == "the word 'mauve' isn't in the problem or in known_words"
+  expect sample("color != 'mauve'").validate(["mauve"]) succeeds
+}
+
+test "an unknown word is reported even if it makes the start break the rule" {
+  expect refusal("color == 'rde'") == "the word 'rde' isn't in the problem or in known_words"
 }

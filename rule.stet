@@ -62,6 +62,11 @@ internal fn Rule.effort(self, values: [Value]) -> Int {
   own + values.sum(value => value.extra_effort())
 }
 
+// The values that its formula has, in the order that they're written. A function shows none.
+internal fn Rule.constants(self) -> List<Value> {
+  if @condition is :formula(expression) { expression.constants() } else { [] }
+}
+
 // Picks out the values of the rule's settings.
 internal fn Rule.view(self, configuration: Configuration) -> List<Value> {
   @settings.map(name => configuration[name])

@@ -36,7 +36,7 @@ pub data Options {
   // Limits the search's time and memory, both of which grow in proportion to it. It doesn't depend
   // on the machine, so a problem always gets the same answer.
   max_effort: Size = 1_000_000_000,
-  // Words that a formula may have, besides the values in the problem. Listing one permits no change.
+  // Words that a formula may have besides those in the problem. Listing one permits no change.
   known_words: List<Text> = [],
 }
 
@@ -51,7 +51,7 @@ pub fn plan(problem: Problem, options: Options = Options {}) -> Plan
   claim if succeeds { waves.marks_temporary(result.waves) }
   claim if succeeds { waits.are_true(problem, result.waves, options.max_wave_size) }
 
-  problem.validate()
+  problem.validate(options.known_words)
   route = routes.find(problem, options.max_effort)
   gathered = waves.gather(problem, route.changes, options.max_wave_size)
   if not safety.is_safe(problem, gathered) { panic("safesteps made a plan that isn't safe") }

@@ -44,6 +44,24 @@ pub fn Expression.effort(self) -> Int {
   }
 }
 
+// Returns the values that are written in it, from left to right.
+pub fn Expression.constants(self) -> List<Value> {
+  claim every value: Value { result.has(value) == meaning.mentions(self, value) }
+
+  match self {
+    :constant(value) => [value]
+    :setting(_) => []
+    :negation(inner) => inner.constants()
+    :all_of(parts)
+      | :any_of(parts)
+      | :comparison(parts, _)
+      | :all_different(parts)
+      | :sum(parts)
+      | :product(parts)
+      | :count(parts) => parts.flat_map(part => part.constants())
+  }
+}
+
 // The result of an expression. Unlike a Value it owns no memory, and its numbers are wide enough
 // for sums and products of settings.
 pub type Scalar = number(i128) | word(Str) | flag(Bool)

@@ -4,7 +4,7 @@
 import random { Rng }
 import safesteps { BadProblem, BadRule, Options, Range, Value, plan }
 import ./helpers { add_flag, add_number, add_rule, add_setting, empty }
-import ./terms { Kind, Variable, random_code, random_term }
+import ./terms { Kind, Variable, random_code, random_term, words }
 
 const operands: List<Text> = [
   "n", "big", "w", "f", "g", "1", "'a'", "true", "count()", "distinct()",
@@ -71,10 +71,11 @@ fn compare_with_model(seed: Int) -> Bool {
   add_rule(edit problem, formula)
 
   holds = term.result(state) == 1
+  options = Options { known_words: words }
   if holds {
-    expect plan(problem) succeeds
+    expect plan(problem, options) succeeds
   } else {
-    expect plan(problem) fails BadProblem.start_breaks(formula)
+    expect plan(problem, options) fails BadProblem.start_breaks(formula)
   }
 
   holds

@@ -1,11 +1,15 @@
 import safesteps { NoPlan, Options, WaveSize, plan }
 import ./helpers { count_changes, too_hard }
 import ./model { World, assorted_world }
+import ./terms { words }
+
+// A random formula may have any of the model's words.
+const usual = Options { known_words: words }
 
 type Outcome = planned | no_route | impossible
 
 fn compare_with_model(world: World, max_wave_size: WaveSize) -> Outcome {
-  found = plan(world.problem(), Options { max_wave_size }) catch NoPlan(reason) {
+  found = plan(world.problem(), Options { ..usual, max_wave_size }) catch NoPlan(reason) {
     expect world.fewest_changes() is none and reason is not :gave_up(_)
     world.expect_true_failure(reason)
     return if reason is :no_route(_) { :no_route } else { :impossible }
@@ -48,7 +52,8 @@ test "with little effort, an answer is still true or else is to give up" {
   var found_unproven = 0
   for seed in 0..4000 {
     world = assorted_world(seed)
-    found = plan(world.problem(), Options { max_effort: 100 * (seed / 2) }) catch NoPlan(reason) {
+    options = Options { ..usual, max_effort: 100 * (seed / 2) }
+    found = plan(world.problem(), options) catch NoPlan(reason) {
       world.expect_true_failure(reason)
       continue
     }
@@ -64,7 +69,8 @@ test "with little effort, an answer is still true or else is to give up" {
 
 // Whether, with too little effort to find the shortest plan, the search settles for a longer one.
 fn misleads_search(world: World) -> Bool {
-  found = plan(world.problem(), Options { max_effort: 50_000 }) catch NoPlan(_) { return false }
+  options = Options { ..usual, max_effort: 50_000 }
+  found = plan(world.problem(), options) catch NoPlan(_) { return false }
   count_changes(found) != world.fewest_changes()
 }
 
@@ -80,7 +86,7 @@ test "a plan of several parts is only called shortest if it is" {
       world = parts[0].beside(parts[1]).beside(parts[2])
       fewest = parts.sum(part => part.fewest_changes() else panic("it's solvable"))
       for max_effort in [100_000, 200_000, 400_000, 1_000_000, 10_000_000] {
-        found = plan(world.problem(), Options { max_effort })
+        found = plan(world.problem(), Options { ..usual, max_effort })
         world.expect_safe(found.waves)
         world.expect_explained(found, 8)
         expect not found.is_known_shortest or count_changes(found) == fewest
@@ -126,7 +132,7 @@ test "a small problem with no plan is still found to have none beside one that's
     for name, permit in small.permits { problem.permits[name] = permit }
     problem.rules.extend(small.rules)
 
-    _ = plan(problem) catch NoPlan(reason) {
+    _ = plan(problem, usual) catch NoPlan(reason) {
       expect reason is not :gave_up(_)
       world.expect_true_failure(reason)
       continue

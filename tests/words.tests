@@ -1,7 +1,7 @@
 // Every word that a formula has must be known.
 
 import random
-import safesteps { BadRule, Options, Permit, Problem, Rule, Value, plan }
+import safesteps { BadRule, NoPlan, Options, Permit, Problem, Rule, Value, plan }
 import ./helpers { add_flag, add_rule, add_setting, empty, outline }
 import ./terms { Kind, Variable, random_term, words }
 
@@ -51,6 +51,22 @@ test "a word is known from a setting that the rule doesn't read" {
   problem.target["b"] = :word("h3")
   add_rule(edit problem, "b != 'h1' and b != 'h2'")
   expect outline(plan(problem)) == "a='h2'"
+}
+
+test "a listed word lets a rule be reused, and one that nothing uses does no harm" {
+  var problem = empty()
+  add_setting(edit problem, "app", :word("v2"), :word("v3"), one_of(["v3"]))
+  problem.start["schema"] = :number(3)
+  problem.target["schema"] = :number(3)
+  formula = "app == 'v1' implies schema <= 2"
+  add_rule(edit problem, formula)
+  expect refusal(problem) == unknown(formula, :word("v1"))
+  expect outline(plan(problem, Options { known_words: ["unused", "v1"] })) == "app='v3'"
+}
+
+test "listing a word permits no change to it" {
+  problem = swap_among(["x", "y"], "web != api")
+  expect plan(problem, Options { known_words: ["z"] }) fails NoPlan.impossible(_)
 }
 
 type Source = start | target | one_of | move_from | move_to | options | nowhere
