@@ -107,6 +107,29 @@ pub fn borrowed_room(services: Size) -> Problem {
   problem
 }
 
+// Every machine moves on to the next of 40 hosts, which always has room for it.
+pub fn rotation(machines: Size) -> Problem {
+  placement(List.filled_by(machines, i => (i + 1) % hosts), limit: machines * 3 / 25)
+}
+
+const hosts = 40
+
+// The machines have three sizes, and each host has a rule that adds up those that are on it.
+fn placement(targets: [Int], limit: Int) -> Problem {
+  var problem = empty()
+  anywhere = Permit.one_of(List.filled_by(hosts, host => Value.word("h{host}")))
+  for i, target in targets {
+    add(edit problem, "vm{i}", :word("h{i % hosts}"), :word("h{target}"), anywhere)
+  }
+
+  for host in 0..hosts {
+    loads = List.filled_by(targets.size, i => "{1 + i % 3} * count(vm{i} == 'h{host}')")
+    add_rule(edit problem, "{loads.join(" + ")} <= {limit}")
+  }
+
+  problem
+}
+
 // Many changes are free, but one pair has no safe order, and there are too many orders to try.
 pub fn hidden_deadlock(flags: Size) -> Problem {
   var problem = empty()

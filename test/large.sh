@@ -6,10 +6,11 @@ folder=$(mktemp -d)
 trap 'rm -r "$folder"' EXIT
 stet build bench/main.stet -o "$folder/bench"
 
-# Takes a scenario, its size, and a pattern for the outcome. Each takes a few seconds, and its size
-# is such that work which is uncounted or quadratic would take it far past the time limit.
+# Takes a scenario, its size, a pattern for the outcome, and perhaps a limit in seconds. Each takes a
+# few, and its size is such that work which is uncounted or quadratic would take it far past that.
 expect() {
-  outcome=$(timeout 60 "$folder/bench" "$1" "$2") || outcome="exit code $?, where 124 is a timeout"
+  outcome=$(timeout "${4:-60}" "$folder/bench" "$1" "$2") ||
+    outcome="exit code $?, where 124 is a timeout"
   case "$outcome" in
     $3) ;;
     *) echo "$1 $2: expected $3, but got $outcome"; exit 1 ;;
@@ -22,6 +23,7 @@ expect needs 200000 '200002 changes in 25001 waves'
 expect upgrade 1000 '8000 changes in 1205 waves'
 expect swaps 100 '300 changes in 300 waves'
 expect borrow 1000 '22 changes in 6 waves'
+expect rotate 500 '500 changes in 63 waves' 30
 expect deadlock 100 'every way to the target breaks a rule; *'
 expect hopeless 100 'no plan was found within max_effort; *'
 expect table 3000 'no plan was found within max_effort*'
