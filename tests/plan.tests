@@ -1,4 +1,7 @@
-import safesteps { BadProblem, Conflict, NoPlan, Obstacle, Options, Problem, Range, Value, plan }
+import random
+import safesteps {
+  BadProblem, Conflict, NoPlan, Obstacle, Options, Problem, Range, Rule, Value, plan,
+}
 import ./helpers {
   add_flag, add_number, add_rule, add_setting, count_changes, empty, outline, too_hard,
 }
@@ -244,4 +247,50 @@ test "a permit with no route is reported, even if a smaller part is too hard" {
 
 test "a word with an apostrophe prints as one word" {
   expect "{Value.word("a' -> 'b")}" == "'a'' -> ''b'"
+}
+
+// Every rule adds up something about all the settings, and is far from its limits. The settings are
+// of any kind, and each has a direct change.
+fn roomy_problem(seed: Int) -> Problem {
+  var rng = random.new(seed), problem = empty()
+  kinds = List.filled_by(64, _ => rng.below(3))
+  for at, kind in kinds {
+    (from, to) = [
+      (Value.number(-1), Value.number(2)),
+      (:word("a"), :word("b")),
+      (:flag(true), :flag(false)),
+    ][kind]
+    add_setting(edit problem, "s{at}", from, to, :one_of([to]))
+  }
+
+  shapes: [List<Text>; 3] = [
+    ["_", "_ * _", "count(_ == 2)", "count(0 < _ <= 2)"],
+    ["count(_ == 'a')", "count(_ != 'a' and _ != 'b', true)"],
+    ["count(_)", "count(not _ or s0 == s0)"],
+  ]
+
+  for index in 0..20 {
+    terms = List.filled_by(kinds.size, at => {
+      choices = shapes[kinds[at]]
+      "{rng.between(-9, 9)} * {choices[rng.below(choices.size)].replace("_", "s{at}")}"
+    })
+
+    total = terms.join([" + ", " - "][rng.below(2)])
+    forms = [
+      "_ <= 9999",
+      "-9999 < _ < 9999",
+      "_ != 9999",
+      "not (_ == 9999)",
+      "_ >= 9999 implies false",
+    ]
+    problem.rules.push(Rule("{index}", forms[rng.below(forms.size)].replace("_", total)))
+  }
+
+  problem
+}
+
+// Trying all 65,536 subsets of each wave on each rule would take this far past its time limit.
+test "rules that are nowhere near their limits don't make large waves slow" (seed: Int) {
+  found = plan(roomy_problem(seed), Options { max_wave_size: 16, max_effort: 20_000_000 })
+  expect found.waves.map(wave => wave.size) == [16, 16, 16, 16]
 }
