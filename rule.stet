@@ -1,6 +1,7 @@
 // A named condition that every configuration has to meet.
 
-import ./values { Configuration, Value }
+import ./values { Configuration, Value, is_mix }
+import ./formula/bounds
 import ./formula/expression { Expression }
 import ./formula/hints
 import ./formula/meaning
@@ -54,6 +55,22 @@ internal fn Rule.accepts(self, values: [Value]) -> Bool {
     :formula(expression) => expression.is_true(values)
     :function(holds) => holds(values)
   }
+}
+
+// A shortcut past trying every mix of two views. If it returns false, they have to be tried.
+internal fn Rule.surely_accepts(self, before: [Value], after: [Value]) -> Bool {
+  claim if result {
+    every mix: List<Value> {
+      if is_mix(mix, before, after, 0) { @is_met_by(mix) }
+    }
+  }
+
+  :formula(expression) = @condition else return false
+  var changes = 0
+  for slot, value in before { changes += Int(value != after[slot]) }
+
+  // The four mixes of two changes take about as long to try as the bounds do to work out.
+  changes > 2 and bounds.must_hold(expression, before, after)
 }
 
 // The effort that one check takes. There's no telling what a function does besides read its values.

@@ -3,7 +3,7 @@
 import ./plans { Change, Wave }
 import ./problem { Problem }
 import ./rule { Rule }
-import ./values { Configuration, Value }
+import ./values { Configuration, Value, is_mix }
 
 // The value that a setting has once these waves have finished.
 pub spec fn value_after(start: Configuration, waves: [Wave], setting: Text) -> Value? {
@@ -267,16 +267,18 @@ spec fn holds_everywhere_between(rule: Rule, before: Configuration, after: Confi
 fn holds_between(rule: Rule, before: Configuration, after: Configuration) -> Bool {
   claim if result { holds_everywhere_between(rule, before, after) }
 
-  var values = rule.view(before)
-  accepts_every_mix(rule, edit values, rule.view(after), 0)
+  accepts_all_between(rule, rule.view(before), rule.view(after))
 }
 
-// Whether each slot of mix has its value from before, or else is at least first and has its value
-// from after.
-pub spec fn is_mix(mix: [Value], before: [Value], after: [Value], first: Int) -> Bool {
-  mix.size == before.size and after.size == before.size and every slot in 0..mix.size {
-    mix[slot] == before[slot] or (slot >= first and mix[slot] == after[slot])
+pub fn accepts_all_between(rule: Rule, take before: List<Value>, after: [Value]) -> Bool {
+  require before.size == after.size
+  claim if result {
+    every mix: List<Value> {
+      if is_mix(mix, old before, after, 0) { rule.is_met_by(mix) }
+    }
   }
+
+  rule.surely_accepts(before, after) or accepts_every_mix(rule, edit before, after, 0)
 }
 
 pub fn accepts_every_mix(

@@ -30,3 +30,11 @@ internal fn Value.kind(self) -> Kind {
 internal fn Value.extra_effort(self) -> Size {
   if self is :word(word) { word.size / 64 } else { 0 }
 }
+
+// Whether each slot of mix has its value from before, or else is at least first and has its value
+// from after.
+pub spec fn is_mix(mix: [Value], before: [Value], after: [Value], first: Int) -> Bool {
+  mix.size == before.size and after.size == before.size and every slot in 0..mix.size {
+    mix[slot] == before[slot] or (slot >= first and mix[slot] == after[slot])
+  }
+}

@@ -3,8 +3,8 @@
 import ./plans { Change, Conflict, Wave }
 import ./problem { Problem }
 import ./rule { Rule }
-import ./safety { accepts_every_mix, finish, is_mix, lists_all_readers, value_after }
-import ./values { Configuration, Value }
+import ./safety { accepts_every_mix, finish, lists_all_readers, value_after }
+import ./values { Configuration, Value, is_mix }
 
 // Each change after the first wave has a true reason not to be in the wave before.
 pub spec fn are_true(problem: Problem, waves: [Wave], max_size: Int) -> Bool {
@@ -174,8 +174,11 @@ fn Boundary.smaller_rules_allow(
 fn Boundary.allows(self, rule: Rule, change: Change) -> Bool {
   claim if result { @trial(change).is_fine_by(rule) }
 
-  var values = view_with(rule, @before, change)
-  accepts_every_mix(rule, edit values, view_with(rule, @after, change), 0)
+  safety.accepts_all_between(
+    rule,
+    view_with(rule, @before, change),
+    view_with(rule, @after, change),
+  )
 }
 
 fn Boundary.breaks_just_with(self, rule: Rule, change: Change, settings: [Text]) -> Bool {

@@ -161,6 +161,8 @@ fn find_conflict(board: Board, wave: [Change], setting: Size) -> Conflict? {
     // Trying a subset on the board would write to every other rule that reads its settings.
     rule = board.problem.rules[reader.rule]
     var values = copy board.views[reader.rule]
+    for (position, slot) in relevant { values[slot] = wave[position].to }
+    if rule.surely_accepts(board.views[reader.rule], values) { continue }
 
     // Counting in binary tries each subset before any that contains it.
     for mask in 0..(1 << relevant.size) {

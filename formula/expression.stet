@@ -66,7 +66,7 @@ pub fn Expression.constants(self) -> List<Value> {
 // for sums and products of settings.
 pub type Scalar = number(i128) | word(Str) | flag(Bool)
 
-spec fn meaning_of(outcome: Scalar) -> Meaning {
+pub spec fn meaning_of(outcome: Scalar) -> Meaning {
   match outcome {
     :number(number) => :number(number)
     :word(word) => :word(word)
