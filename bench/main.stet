@@ -14,6 +14,7 @@ fn main() -> u8 {
     "swaps" => scenarios.address_swaps(size)
     "shift" => scenarios.load_shift(size)
     "borrow" => scenarios.borrowed_room(size)
+    "regroup" => scenarios.regrouping(size)
     "rotate" => scenarios.rotation(size)
     "deadlock" => scenarios.hidden_deadlock(size)
     "hopeless" => scenarios.hopeless_count(size)

@@ -107,6 +107,13 @@ pub fn borrowed_room(services: Size) -> Problem {
   problem
 }
 
+// Machines that are dealt out among 40 hosts are regrouped, so that neighbors share a host. A host
+// has room for a quarter more than its even share.
+pub fn regrouping(machines: Size) -> Problem {
+  per_host = machines.ceil_div(hosts)
+  placement(List.filled_by(machines, i => i / per_host), limit: per_host * 5 / 2)
+}
+
 // Every machine moves on to the next of 40 hosts, which always has room for it.
 pub fn rotation(machines: Size) -> Problem {
   placement(List.filled_by(machines, i => (i + 1) % hosts), limit: machines * 3 / 25)
