@@ -76,7 +76,7 @@ If the plan's `is_known_shortest` is true, no plan has fewer changes. That's usu
 ## Options and size
 `plan(problem, Options { max_wave_size: 4, max_effort: 5_000_000_000 })` changes the defaults.
 - `max_wave_size` is from 1 to 16, and 8 by default. A formula is first given bounds, which often show in one pass that it holds for every subset of a wave. Where they don't, each extra change in a wave doubles the time to check a rule that reads them all.
-- `max_effort` limits the search, but not the gathering and checking of waves. At the default of 1,000,000,000, a hopeless search takes some 2 to 15 seconds, and up to 400 MB besides a few copies of the problem. A formula is charged by its length, but a custom rule only by the settings that it reads, so a slow function makes the search slow.
+- `max_effort` limits the search, but not the gathering and checking of waves. At the default of 1,000,000,000, a hopeless search takes some 2 to 15 seconds, and up to 400 MB besides a few copies of the problem. A formula is charged by its length, except that a sum or a `count` of 64 or more terms is only charged for those that a change affects. A custom rule is only charged by the settings that it reads, so a slow function makes the search slow.
 - `known_words` lists further words that formulas may have, so that a rule can be reused between migrations. There are none by default. Listing a word permits no change to it, and one that nothing uses does no harm.
 
 Settings that share no rule are searched separately. Each part gets a short search from both ends for the fewest changes, and then, if need be, a search from both ends that follows what blocks a change. These times are from bench/:

@@ -5,6 +5,8 @@
 
 import ./plans { Change }
 import ./problem { Problem }
+import ./formula/hints
+import ./formula/tally { Tally, long_sum }
 import ./values { Configuration, Value }
 
 // A rule that reads a setting, and the setting's place in that rule's view.
@@ -18,6 +20,8 @@ pub type Board {
   pub readonly views: List<List<Value>>,
   // For each rule, the effort of checking it against its view.
   prices: List<Int>,
+  // For each rule whose formula has a long sum.
+  tallies: List<Box<Tally>?>,
   // Counts the work of writing to views and of checking rules.
   pub readonly effort: Int = 0,
 }
@@ -34,7 +38,12 @@ pub fn Board.new(problem: Problem, configuration: Configuration) -> Board {
 
   views = problem.rules.map(rule => rule.view(configuration))
   prices = List.filled_by(views.size, rule => problem.rules[rule].effort(views[rule]))
-  Board { problem, readers, views, prices }
+  tallies = List.filled_by(views.size, rule => {
+    :formula(expression) = problem.rules[rule].condition else return none
+    if prices[rule] < long_sum { none } else { Box.of(try Tally(expression, views[rule])) }
+  })
+
+  Board { problem, readers, views, prices, tallies }
 }
 
 // Rules that read fewer settings come first.
@@ -46,6 +55,7 @@ pub fn Board.set(edit self, setting: Size, value: Value) {
     edit held = @views[reader.rule][reader.slot]
     @prices[reader.rule] += extra - held.extra_effort()
     held = value
+    if edit @tallies[reader.rule] is some(tally) { tally.note_write(reader.slot) }
   }
 
   @effort += (1 + @readers[setting].size) * (1 + extra)
@@ -60,16 +70,27 @@ pub fn Board.undo(edit self, changes: [Change]) {
 }
 
 pub fn Board.holds(edit self, rule: Size) -> Bool {
-  @effort += @prices[rule]
-  @problem.rules[rule].accepts(@views[rule])
+  tally = @begin_check(rule) else return @problem.rules[rule].accepts(@views[rule])
+  tally.outline.is_true(tally.values)
 }
 
 pub fn Board.shortfall(edit self, rule: Size) -> F64 {
-  @effort += @prices[rule]
-  @problem.rules[rule].shortfall(@views[rule])
+  tally = @begin_check(rule) else return @problem.rules[rule].shortfall(@views[rule])
+  hints.shortfall(tally.outline, true, tally.values)
 }
 
-pub fn Board.suspects(self, rule: Size) -> List<Size> {
+// Counts the effort of a check, and returns the rule's tally if that can stand in for it.
+fn Board.begin_check(edit self, rule: Size) -> edit Box<Tally>? {
+  @effort += @prices[rule]
+  edit tally = @tallies[rule] else return none
+  if not tally.update(@views[rule], edit @effort) { return none }
+  @effort -= tally.saving
+  tally
+}
+
+// This follows a check, which has paid for all of the formula but what its tally saved.
+pub fn Board.suspects(edit self, rule: Size) -> List<Size> {
+  @effort += @tallies[rule]?.saving else 0
   @problem.rules[rule].suspects(@views[rule]).map(name => @problem.index_of(name))
 }
 

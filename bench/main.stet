@@ -16,6 +16,7 @@ fn main() -> u8 {
     "borrow" => scenarios.borrowed_room(size)
     "regroup" => scenarios.regrouping(size)
     "rotate" => scenarios.rotation(size)
+    "stuck" => scenarios.hopeless_rotation(size)
     "deadlock" => scenarios.hidden_deadlock(size)
     "hopeless" => scenarios.hopeless_count(size)
     "table" => scenarios.version_table(size)

@@ -119,6 +119,14 @@ pub fn rotation(machines: Size) -> Problem {
   placement(List.filled_by(machines, i => (i + 1) % hosts), limit: machines * 3 / 25)
 }
 
+// The number of machines that have moved on would have to skip a value.
+pub fn hopeless_rotation(machines: Size) -> Problem {
+  var problem = rotation(machines)
+  moved = List.filled_by(machines, i => "vm{i} == 'h{(i + 1) % hosts}'")
+  add_rule(edit problem, "count({moved.join(", ")}) != {machines / 2}")
+  problem
+}
+
 const hosts = 40
 
 // The machines have three sizes, and each host has a rule that adds up those that are on it.
@@ -155,13 +163,17 @@ pub fn hopeless_count(flags: Size) -> Problem {
 }
 
 // The ways in which a problem can grow and yet give the search no more to try.
-pub type Padding = terms | nesting | rules | words | dead_ends | fixed_settings
+pub type Padding = terms | sums | nesting | rules | words | dead_ends | fixed_settings
 
 // A hopeless problem, in which each step of the search has something large to get past.
 pub fn padded(padding: Padding, size: Size) -> Problem {
   var problem = hopeless_count(40)
   match padding {
     :terms => add_rule(edit problem, "{"count(flag0) + ".repeat(size)}0 >= 0")
+    :sums => for _ in 0..size {
+      flags = listed("flag", 40, ", ")
+      add_rule(edit problem, "count({flags}, {flags}) >= 0")
+    }
     :nesting => {
       term = "{"not (".repeat(90)}flag0{")".repeat(90)}"
       add_rule(edit problem, "count({List.filled(size, term).join(", ")}) >= 0")

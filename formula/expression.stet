@@ -62,6 +62,21 @@ pub fn Expression.constants(self) -> List<Value> {
   }
 }
 
+// Returns the same kind of expression, with each of its direct parts replaced.
+pub fn Expression.map_parts(self, replacement: fn(Expression) -> Expression) -> Expression {
+  match self {
+    :constant(_) | :setting(_) => self
+    :negation(inner) => :negation(replacement(inner))
+    :all_of(parts) => :all_of(parts.map(replacement))
+    :any_of(parts) => :any_of(parts.map(replacement))
+    :comparison(operands, relations) => :comparison(operands.map(replacement), relations)
+    :all_different(parts) => :all_different(parts.map(replacement))
+    :sum(terms) => :sum(terms.map(replacement))
+    :product(factors) => :product(factors.map(replacement))
+    :count(parts) => :count(parts.map(replacement))
+  }
+}
+
 // The result of an expression. Unlike a Value it owns no memory, and its numbers are wide enough
 // for sums and products of settings.
 pub type Scalar = number(i128) | word(Str) | flag(Bool)

@@ -55,7 +55,7 @@ pub fn blame(condition: Expression, wanted: Bool, values: [Value], edit slots: S
   }
 }
 
-fn add_slots(expression: Expression, edit slots: Set<Size>) {
+pub fn add_slots(expression: Expression, edit slots: Set<Size>) {
   match expression {
     :constant(_) => {}
     :setting(slot) => slots.add(slot)

@@ -24,7 +24,7 @@ pub fn find(edit search: Search, direction: Direction, blocked: Move) -> List<Re
 
 fn for_rule(edit search: Search, direction: Direction, blocked: Move, rule: Size) -> List<Remedy> {
   (shortfall, suspects) = search.tree(direction)
-    .suppose(blocked, (edit tree) => { (tree.shortfall(rule), tree.board.suspects(rule)) })
+    .suppose(blocked, (edit tree) => { (tree.shortfall(rule), tree.suspects(rule)) })
 
   var helpful = List<Remedy>(), neutral = List<Remedy>()
   for setting in suspects {

@@ -124,6 +124,8 @@ pub fn Tree.suppose<Answer: Owned>(edit self, move: Move, ask: fn(edit Tree) -> 
 
 pub fn Tree.shortfall(edit self, rule: Size) -> F64 { @board.shortfall(rule) }
 
+pub fn Tree.suspects(edit self, rule: Size) -> List<Size> { @board.suspects(rule) }
+
 // Returns every rule that reads this setting and is broken.
 pub fn Tree.broken_rules(edit self, setting: Size) -> List<Size> {
   @board.readers[setting].map(reader => reader.rule).filter(rule => not @board.holds(rule))

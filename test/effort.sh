@@ -15,9 +15,11 @@ gives_up() {
 }
 
 gives_up terms 100000
+gives_up sums 3000
 gives_up nesting 3000
 gives_up rules 100000
 gives_up words 20000000
 gives_up dead_ends 500000
 gives_up fixed_settings 500000
+gives_up stuck 500
 exit $status

@@ -2,7 +2,7 @@
 
 import random
 import safesteps { Options, Permit, Problem, Value, plan }
-import ./helpers { add_rule, add_setting, empty }
+import ./helpers { add_rule, add_flag, add_setting, empty, outline }
 
 // At either end, each host has room for one more machine of any size.
 fn placement(seed: Int, machines: Size) -> Problem {
@@ -44,4 +44,13 @@ fn load(host: Value, placed: [Value], sizes: [Int]) -> Int {
 test "a move in a placement costs little, however many machines its rules add up" (seed: Int) {
   set_time_limit(120s)
   expect plan(placement(seed, 200), Options { max_wave_size: 1, max_effort: 2_000_000 }) succeeds
+}
+
+test "a long sum is still right while its total is too large for an Int" {
+  var problem = empty()
+  for name in ["a", "b", "c"] { add_flag(edit problem, name, false, true) }
+  huge = Int.max_value()
+  add_rule(edit problem, "{"{huge} * count(a) + ".repeat(64)}0 <= 64 * {huge} * count(b)")
+  add_rule(edit problem, "{"{huge} * count(c) + ".repeat(64)}0 <= 64 * {huge} * count(a)")
+  expect outline(plan(problem)) == "b=true | a=true | c=true"
 }

@@ -1,0 +1,117 @@
+// Keeps running totals of a formula's long sums and counts, so that checking it again only costs
+// the terms whose settings have changed. The final checks of a plan don't use this.
+
+import ../values { Value }
+import ./expression { Expression }
+import ./hints
+
+// A sum or a count with fewer terms is cheap enough to add up afresh.
+pub const long_sum = 64
+
+// The effort of catching up with a slot that was written, apart from evaluating its terms.
+const effort_per_slot = 10
+
+pub type Tally {
+  // The formula, with each long sum read from a further slot after those of the settings.
+  pub readonly outline: Expression,
+  // What the outline reads, as of the last update.
+  pub readonly values: List<Value>,
+  // How much less effort the outline takes than the formula.
+  pub readonly saving: Int,
+  totals: List<i128>,
+  terms: List<Term>,
+  // For each setting's slot, the terms that read it.
+  readers: List<List<Size>>,
+  // The slots that were written since the last update, and for each slot whether it's among them.
+  written: List<Size> = [],
+  is_written: List<Bool>,
+}
+
+// amount is what the term last added to its total.
+data Term { expression: Expression, total: Size, effort: Int, amount: i128, is_stale: Bool }
+
+// Returns none if the formula has no sum or count of at least min_terms.
+pub fn Tally.new(formula: Expression, view: [Value], min_terms: Size = long_sum) -> Tally? {
+  var sums = List<List<Expression>>()
+  outline = replace_sums(formula, min_terms, view.size, edit sums)
+  if sums.is_empty() { return none }
+
+  var totals = List.filled(sums.size, i128(0)), terms = List<Term>()
+  var readers = List.filled(view.size, List<Size>())
+  for total, parts in take sums {
+    for expression in take parts {
+      var slots = Set<Size>()
+      hints.add_slots(expression, edit slots)
+      for slot in slots { readers[slot].push(terms.size) }
+
+      amount = amount_of(expression, view)
+      totals[total] += amount
+      terms.push(Term { effort: expression.effort(), expression, total, amount, is_stale: false })
+    }
+  }
+
+  Tally {
+    saving: formula.effort() - outline.effort(),
+    outline,
+    values: view + totals.map(_ => Value.number(0)),
+    totals,
+    terms,
+    readers,
+    is_written: List.filled(view.size, false),
+  }
+}
+
+// Adds the terms of each long sum to sums, and puts a slot in its place, counting from first_slot.
+fn replace_sums(
+  expression: Expression,
+  min_terms: Size,
+  first_slot: Size,
+  edit sums: List<List<Expression>>,
+) -> Expression {
+  match expression {
+    :sum(parts) | :count(parts) if parts.size >= min_terms => {
+      sums.push(parts)
+      :setting(first_slot + sums.size - 1)
+    }
+    else => expression.map_parts(part => replace_sums(part, min_terms, first_slot, edit sums))
+  }
+}
+
+fn amount_of(term: Expression, view: [Value]) -> i128 {
+  outcome = term.evaluate(view)
+  if outcome is :flag(flag) { Int(flag) } else { outcome.as_number() }
+}
+
+pub fn Tally.note_write(edit self, slot: Size) {
+  if not replace(edit @is_written[slot], true) { @written.push(slot) }
+}
+
+// Catches up with the view, and adds the work to effort. Returns false if a total is too large for
+// a Value, so that the outline can't stand in for the formula.
+pub fn Tally.update(edit self, view: [Value], edit effort: Int) -> Bool {
+  var stale = List<Size>()
+  while @written.pop() is some(slot) {
+    @is_written[slot] = false
+    effort += effort_per_slot
+    if @values[slot] == view[slot] { continue }
+    @values[slot] = view[slot]
+    for index in @readers[slot] {
+      if not replace(edit @terms[index].is_stale, true) { stale.push(index) }
+    }
+  }
+
+  for index in stale {
+    edit term = @terms[index]
+    @totals[term.total] -= term.amount
+    term.amount = amount_of(term.expression, view)
+    @totals[term.total] += term.amount
+    term.is_stale = false
+    effort += term.effort
+  }
+
+  for at, total in @totals {
+    @values[view.size + at] = :number(Int.of(total) else return false)
+  }
+
+  true
+}

@@ -1,0 +1,48 @@
+import random
+import ../tests/terms { Kind, Variable, random_code, random_term }
+import ./parser
+
+// Returns false if the formula had no sum to keep a total of.
+fn compare_with_formula(seed: Int) -> Bool {
+  var rng = random.new(seed), effort = 0
+  variables = List.filled_by(5, at => Variable { spelling: "s{at}", kind: Kind.all[at % 3] })
+  formula = parser.parse(random_term(edit rng, variables, :flag, 4).spell(variables))
+  kinds = formula.settings.map(name => variables[name[1] - '0'].kind)
+  var view = kinds.map(kind => kind.value(random_code(edit rng, kind)))
+  var tally = Tally(formula.expression, view, rng.between(1, 3)) else return false
+
+  for _ in 0..10 {
+    for slot, kind in kinds {
+      while rng.chance(0.4) {
+        view[slot] = kind.value(random_code(edit rng, kind))
+        tally.note_write(slot)
+      }
+    }
+
+    expect tally.update(view, edit effort)
+    expect tally.outline.is_true(tally.values) == formula.expression.is_true(view)
+    expect hints.shortfall(tally.outline, true, tally.values)
+      == hints.shortfall(formula.expression, true, view)
+  }
+
+  true
+}
+
+test "after any writes, the outline says what the formula does" (seed: Int) {
+  _ = compare_with_formula(seed)
+}
+
+test "so it does for 3,000 fixed ones, many of which have a sum" {
+  set_time_limit(120s)
+  expect List.filled_by(3000, compare_with_formula).count(has_sum => has_sum) >= 500
+}
+
+test "a term is evaluated once, and only if one of its settings has changed" {
+  var view = List.filled(3, Value.number(0)), effort = 0
+  var tally = try Tally(parser.parse("a * b + c + 1 < 9").expression, view, 3)
+  view[0] = :number(1)
+  view[1] = :number(2)
+  for slot in [0, 1, 2, 0] { tally.note_write(slot) }
+  expect tally.update(view, edit effort) and tally.values[3] == :number(3)
+  expect effort == 3 * effort_per_slot + 3
+}
