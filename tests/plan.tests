@@ -294,3 +294,14 @@ test "rules that are nowhere near their limits don't make large waves slow" (see
   found = plan(roomy_problem(seed), Options { max_wave_size: 16, max_effort: 20_000_000 })
   expect found.waves.map(wave => wave.size) == [16, 16, 16, 16]
 }
+
+test "a spare value that a rule spells out is found in a long range" {
+  (spare, number) = each(("a == 9000", 9000), ("9000 < a < 9002", 9001))
+  var problem = empty()
+  range = Range { low: 1, high: 4_000_000_000 }
+  add_number(edit problem, "a", 80, 443, range)
+  add_number(edit problem, "b", 443, 80, range)
+  for formula in ["a != b", "b == 80 or b == 443"] { add_rule(edit problem, formula) }
+  add_rule(edit problem, "a == 80 or a == 443 or {spare}")
+  expect outline(plan(problem)) == "a={number} | b=80 | a=443"
+}
