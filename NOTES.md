@@ -1,7 +1,7 @@
 # Notes
 
 ## Open questions about the spec
-- **Should a long range be searched for the numbers that rules name?** It's sampled by strides, so a swap whose only spare value is 9000, in a range of four billion, gives up at once. Listing the values with `one_of` solves it.
+None.
 
 ## Rules that must always hold
 1. No configuration along the way breaks one of my rules, whichever changes of a wave have finished so far.

@@ -76,10 +76,14 @@ If the plan's `is_known_shortest` is true, no plan has fewer changes. That's usu
 ## Options and size
 `plan(problem, Options { max_wave_size: 4, max_effort: 5_000_000_000 })` changes the defaults.
 - `max_wave_size` is from 1 to 16, and 8 by default. A formula is first given bounds, which often show in one pass that it holds for every subset of a wave. Where they don't, each extra change in a wave doubles the time to check a rule that reads them all.
-- `max_effort` limits the search, but not the gathering and checking of waves. At the default of 1,000,000,000, a hopeless search takes some 2 to 15 seconds, and up to 400 MB besides a few copies of the problem. A formula is charged by its length, except that a sum or a `count` of 64 or more terms is only charged for those that a change affects. A custom rule is only charged by the settings that it reads, so a slow function makes the search slow.
+- `max_effort` limits the search, but not the gathering and checking of waves. At the default of 1,000,000,000, a hopeless search takes some 2 to 15 seconds, and up to about 400 MB besides a few copies of the problem. A formula is charged by its length, except that a sum or a `count` of 64 or more terms is only charged for those that a change affects. A custom rule is only charged by the settings that it reads, so a slow function makes the search slow.
 - `known_words` lists further words that formulas may have, so that a rule can be reused between migrations. There are none by default. Listing a word permits no change to it, and one that nothing uses does no harm.
 
-Settings that share no rule are searched separately. Each part gets a short search from both ends for the fewest changes, and then, if need be, a search from both ends that follows what blocks a change. These times are from bench/:
+Settings that share no rule are searched separately. Each part gets a short search from both ends for the fewest changes, and then, if need be, a search from both ends that follows what blocks a change.
+
+A long range is sampled. The sample has strides of every scale, each number that's written in a formula that reads the setting, and the numbers one above and one below it, wherever the permit allows that change. Other spare values may be missed, such as the result of `90 * 100`, another setting's value, or one that a custom rule needs. The search then gives up, and listing the values with `one_of` helps.
+
+These times are from bench/:
 
 | Problem | Settings | Changes | Time |
 |-|-:|-:|-:|
@@ -114,6 +118,7 @@ These are proved of the code itself, and need no check.
 - That a known word is accepted wherever it's known from, and that the first unknown one is named.
 - That a plan is found and passes the checks, that `impossible` and `no_route` are true, and that a plan called shortest is. These are compared with a brute-force search on thousands of small problems, with numbers, words and flags, and on mazes of up to 8 settings or 30 values. The search tells configurations apart by 128-bit hashes, so a collision could in theory make it miss a plan, or a shorter one.
 - That problems of up to 30 settings that are built around a known plan are never called impossible, and that a hard part doesn't hide a small one that has no plan.
+- That a long range's sample has the numbers at and next to those in its formulas, and that a search which only sampled a range gives up and doesn't say `impossible`.
 - That an obstacle's rule can hold back its setting, on the same problems.
 - That plans and failures print as they should, and that a printed value is read back as itself.
 - That the search stops at `max_effort`, however long the formulas, words and permits are (test/effort.sh).

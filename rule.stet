@@ -15,6 +15,8 @@ pub type Rule {
   pub readonly name: Text,
   pub readonly settings: List<Text>,
   internal condition: Condition,
+  // Each number that's written in its formula, once.
+  internal numbers: List<Int> = [],
 }
 
 pub data BadRule { rule: Text, reason: Text }
@@ -26,7 +28,17 @@ pub BadRule is Shown {
 // Makes a rule from a formula, such as `old_pool + new_pool >= 4`.
 pub fn Rule.new(name: Str, formula: Str) -> Rule fails BadRule {
   parsed = parser.parse(formula) catch e { fail BadRule { rule: name, reason: "{e}" } }
-  Rule { name, settings: parsed.settings, condition: :formula(parsed.expression) }
+  var numbers = Set<Int>()
+  for value in parsed.expression.constants() {
+    if value is :number(number) { numbers.add(number) }
+  }
+
+  Rule {
+    name,
+    settings: parsed.settings,
+    condition: :formula(parsed.expression),
+    numbers: numbers.keys(),
+  }
 }
 
 // Makes a rule from a function, which gets the values of these settings in this order.

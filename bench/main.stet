@@ -20,6 +20,7 @@ fn main() -> u8 {
     "deadlock" => scenarios.hidden_deadlock(size)
     "hopeless" => scenarios.hopeless_count(size)
     "table" => scenarios.version_table(size)
+    "prices" => scenarios.priced_pools(size)
     else => scenarios.padded(scenarios.Padding.from_name(name) else return usage(), size)
   }
 

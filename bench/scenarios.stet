@@ -222,6 +222,21 @@ pub fn version_table(versions: Size) -> Problem {
   problem
 }
 
+// Every pool has a price of its own and a huge range, so each sample has a number for each pool.
+// A migration needs their cost to fall below nothing, which shrinking any pool brings closer.
+pub fn priced_pools(pools: Size) -> Problem {
+  var problem = empty()
+  size = Value.number(1_000_000_000)
+  for i in 0..pools {
+    add(edit problem, "pool{i}", size, size, :range(Range { low: 0, high: 1_000_000_000 }))
+  }
+
+  add(edit problem, "stage", :number(0), :number(2), :range(Range { low: 0, high: 2, max_step: 1 }))
+  costs = List.filled_by(pools, i => "{3 * i + 2} * pool{i}")
+  add_rule(edit problem, "stage == 1 implies {costs.join(" + ")} < 0")
+  problem
+}
+
 fn empty() -> Problem {
   Problem { start: Map(), target: Map(), permits: Map(), rules: [] }
 }

@@ -157,10 +157,15 @@ pub fn Domain.moves(self, from: Position) -> List<Position> {
   moves
 }
 
-// Returns the same as `moves`, except that in a long range it picks a few strides of every scale.
-pub fn Domain.sample_moves(self, from: Position) -> List<Position> {
+pub fn Domain.is_long_range(self, from: Position) -> Bool {
+  @layout is :range(_) and @most_moves(from) > long_range
+}
+
+// Returns the same as `moves`, except that in a long range it picks a few strides of every scale,
+// and the numbers at and next to those that are named.
+pub fn Domain.sample_moves(self, from: Position, named: [Int]) -> List<Position> {
   :range(range) = @layout else return @moves(from)
-  if @most_moves(from) <= long_range { return @moves(from) }
+  if not @is_long_range(from) { return @moves(from) }
 
   (low, high) = one_step_around(range, from)
   var moves = Set.of([@goal.clamp(low, high), low, high]), stride: i128 = 1
@@ -168,6 +173,12 @@ pub fn Domain.sample_moves(self, from: Position) -> List<Position> {
     if from - stride > low { moves.add(Int(from - stride)) }
     if from + stride < high { moves.add(Int(from + stride)) }
     stride *= 2
+  }
+
+  for number in named {
+    for near in [i128(number), i128(number) - 1, i128(number) + 1] {
+      if low <= near <= high { moves.add(Int(near)) }
+    }
   }
 
   moves.keys().filter(to => to != from)

@@ -85,7 +85,26 @@ test "a sample of a range's moves is short, and has only permitted ones" (
   permit =
     Permit.range(Range { low: Int.min_value(), high: Int.max_value(), max_step: max(step, 1) })
   domain = Domain.new(:number(from), :number(to), permit, :forward) else panic("it has a route")
-  moves = domain.sample_moves(from)
+  moves = domain.sample_moves(from, [])
   expect moves.size <= long_range and moves.all(move => is_link(permit, from, move, :forward))
   expect domain.direct_move(from) is not some(direct) or moves.has(direct)
+}
+
+test "a sample has each named number and its neighbors, exactly where the permit allows" (
+  from: Int,
+  range: Range,
+  named: List<Int>,
+) {
+  if range.max_step < 1 { return }
+  permit = Permit.range(Range { ..range, low: min(range.low, from), high: max(range.high, from) })
+  direction = each(Direction.all)
+  domain = Domain.new(:number(from), :number(from), permit, direction) else panic("it has a route")
+  moves = domain.sample_moves(from, named)
+  expect moves.all(move => is_link(permit, from, move, direction))
+  for number in named {
+    for offset in -1..=1 {
+      to = number.checked_add(offset) else continue
+      expect moves.has(to) == is_link(permit, from, to, direction)
+    }
+  }
 }

@@ -169,7 +169,7 @@ fn Side.stray(edit self, edit search: Search, rank: Rank) {
     search.charge(@direction, effort_per_setting)
     moves = search.moves(@direction, setting) else {
       @has_skipped_moves = true
-      search.tree(@direction).sample_moves(setting)
+      search.sample_moves(@direction, setting)
     }
 
     for move in moves {

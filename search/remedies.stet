@@ -29,8 +29,10 @@ fn for_rule(edit search: Search, direction: Direction, blocked: Move, rule: Size
   var helpful = List<Remedy>(), neutral = List<Remedy>()
   for setting in suspects {
     if setting == blocked.setting { continue }
-    scores =
-      search.tree(direction).suppose(blocked, (edit tree) => score_moves(edit tree, setting, rule))
+    moves = search.sample_moves(direction, setting)
+    ceiling = search.tree(direction).board.effort + search.effort_left()
+    scores = search.tree(direction)
+      .suppose(blocked, (edit tree) => score_moves(edit tree, moves, rule, ceiling))
     search.charge(direction, scores.size * effort_per_move)
 
     better = scores.filter(each => each.shortfall < shortfall).map(each => each.move)
@@ -42,12 +44,19 @@ fn for_rule(edit search: Search, direction: Direction, blocked: Move, rule: Size
   if helpful.is_empty() { neutral } else { helpful }
 }
 
-// Sorts by the rule's shortfall after each move, and then by the distance that it leaves.
-fn score_moves(edit tree: Tree, setting: Size, rule: Size) -> List<Scored> {
-  var scores = tree.sample_moves(setting).map(move => {
-    Scored { move, shortfall: tree.suppose(move, (edit after) => after.shortfall(rule)) }
-  })
+// Sorts by the rule's shortfall after each move, and then by the distance that it leaves. A long
+// formula brings many moves that each cost much, so this stops once the board's effort is past the
+// ceiling, and the search's next charge then fails.
+fn score_moves(edit tree: Tree, moves: [Move], rule: Size, ceiling: Int) -> List<Scored> {
+  var scores = List<Scored>()
+  for move in moves {
+    if tree.board.effort > ceiling { break }
+    scores.push(Scored {
+      move,
+      shortfall: tree.suppose(move, (edit after) => after.shortfall(rule)),
+    })
+  }
 
-  scores.sort_by(each => (each.shortfall, tree.domains[setting].distance(each.move.to)))
+  scores.sort_by(each => (each.shortfall, tree.domains[each.move.setting].distance(each.move.to)))
   scores
 }

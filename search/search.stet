@@ -18,6 +18,7 @@ pub data OutOfEffort {}
 pub const effort_per_move = 10
 pub const effort_per_setting = 3
 pub const effort_per_entry = 150
+const effort_per_number = 30
 const effort_per_node = 350
 
 pub type Search {
@@ -48,6 +49,8 @@ pub fn Search.effort_of(self, direction: Direction) -> Int {
 
 pub fn Search.effort(self) -> Int { @effort_of(:forward) + @effort_of(:backward) }
 
+pub fn Search.effort_left(self) -> Int { @limit - @effort() }
+
 // Counts work that the trees don't see.
 pub fn Search.charge(edit self, direction: Direction, effort: Size) fails OutOfEffort {
   @charges[Int(direction)] += effort
@@ -61,6 +64,25 @@ pub fn Search.moves(self, direction: Direction, setting: Size) -> List<Move>? {
   from = tree.positions[setting]
   if tree.domains[setting].most_moves(from) * effort_per_node > @limit / 2 { return none }
   tree.domains[setting].moves(from).map(to => Move { setting, to })
+}
+
+// Returns the moves of one setting from a tree's current node. A long range is sampled, and its
+// sample takes in the numbers of the formulas that read the setting.
+pub fn Search.sample_moves(edit self, direction: Direction, setting: Size) -> List<Move>
+    fails OutOfEffort {
+  tree = @tree(direction)
+  domain = tree.domains[setting]
+  from = tree.positions[setting]
+  var named = List<Int>()
+  if domain.is_long_range(from) {
+    for reader in tree.board.readers[setting] {
+      named.extend(tree.board.problem.rules[reader.rule].numbers)
+    }
+  }
+
+  moves = domain.sample_moves(from, named).map(to => Move { setting, to })
+  @charge(direction, named.size * effort_per_number)
+  moves
 }
 
 // Adds a child of a tree's current node, unless it breaks a rule, and looks for it in the other.

@@ -199,10 +199,6 @@ pub fn Tree.closest_node(self) -> Size {
   @nodes.find_min_by(node => node.remaining) else panic("a tree has a root")
 }
 
-pub fn Tree.sample_moves(self, setting: Size) -> List<Move> {
-  @domains[setting].sample_moves(@positions[setting]).map(to => Move { setting, to })
-}
-
 // Says what blocks each direct move, at the node that came closest to the other end.
 pub fn Tree.obstacles(edit self) -> List<Obstacle> {
   @go_to(@closest_node())

@@ -22,4 +22,6 @@ gives_up words 20000000
 gives_up dead_ends 500000
 gives_up fixed_settings 500000
 gives_up stuck 500
+gives_up table 100000
+gives_up prices 20000
 exit $status

@@ -160,7 +160,7 @@ test "a range that's too long to try in full is never called impossible" {
     }
   }
 
-  add_rule(edit problem, "key == 0 or key == 123456789")
+  add_rule(edit problem, "key == 0 or key == 12345 * 6789")
   add_rule(edit problem, "stage == 1 implies key != 0")
   expect plan(problem) fails NoPlan.gave_up(_)
 }
