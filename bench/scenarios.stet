@@ -163,7 +163,7 @@ pub fn hopeless_count(flags: Size) -> Problem {
 }
 
 // The ways in which a problem can grow and yet give the search no more to try.
-pub type Padding = terms | sums | nesting | rules | words | dead_ends | fixed_settings
+pub type Padding = terms | sums | nesting | nested_sum | rules | words | dead_ends | fixed_settings
 
 // A hopeless problem, in which each step of the search has something large to get past.
 pub fn padded(padding: Padding, size: Size) -> Problem {
@@ -177,6 +177,12 @@ pub fn padded(padding: Padding, size: Size) -> Problem {
     :nesting => {
       term = "{"not (".repeat(90)}flag0{")".repeat(90)}"
       add_rule(edit problem, "count({List.filled(size, term).join(", ")}) >= 0")
+    }
+    // This one is in the rule that blocks each change, where the search looks for what to blame.
+    :nested_sum => {
+      total = "count({listed("flag", 40, ", ")}{", false".repeat(size)})"
+      problem.rules.clear()
+      add_rule(edit problem, "{"false or true and (".repeat(95)}{total} != 20{")".repeat(95)}")
     }
     :rules => for _ in 0..size { add_rule(edit problem, "flag0 or true") }
     :words => {

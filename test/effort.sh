@@ -17,6 +17,7 @@ gives_up() {
 gives_up terms 100000
 gives_up sums 3000
 gives_up nesting 3000
+gives_up nested_sum 100000
 gives_up rules 100000
 gives_up words 20000000
 gives_up dead_ends 500000
