@@ -90,7 +90,11 @@ fn Board.begin_check(edit self, rule: Size) -> edit Box<Tally>? {
 
 // This follows a check, which has paid for all of the formula but what its tally saved.
 pub fn Board.suspects(edit self, rule: Size) -> List<Size> {
-  @effort += @tallies[rule]?.saving else 0
+  if edit @tallies[rule] is some(tally) and tally.update(@views[rule], edit @effort) {
+    @effort += tally.saving
+    return tally.blame().map(slot => @problem.index_of(@problem.rules[rule].settings[slot]))
+  }
+
   @problem.rules[rule].suspects(@views[rule]).map(name => @problem.index_of(name))
 }
 

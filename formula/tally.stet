@@ -19,6 +19,8 @@ pub type Tally {
   // How much less effort the outline takes than the formula.
   pub readonly saving: Int,
   totals: List<i128>,
+  // For each total, the slots that its terms read.
+  sources: List<Set<Size>>,
   terms: List<Term>,
   // For each setting's slot, the terms that read it.
   readers: List<List<Size>>,
@@ -37,12 +39,13 @@ pub fn Tally.new(formula: Expression, view: [Value], min_terms: Size = long_sum)
   if sums.is_empty() { return none }
 
   var totals = List.filled(sums.size, i128(0)), terms = List<Term>()
-  var readers = List.filled(view.size, List<Size>())
+  var sources = List.filled(sums.size, Set<Size>()), readers = List.filled(view.size, List<Size>())
   for total, parts in take sums {
     for expression in take parts {
       var slots = Set<Size>()
       hints.add_slots(expression, edit slots)
       for slot in slots { readers[slot].push(terms.size) }
+      sources[total].add_all(slots)
 
       amount = amount_of(expression, view)
       totals[total] += amount
@@ -55,6 +58,7 @@ pub fn Tally.new(formula: Expression, view: [Value], min_terms: Size = long_sum)
     outline,
     values: view + totals.map(_ => Value.number(0)),
     totals,
+    sources,
     terms,
     readers,
     is_written: List.filled(view.size, false),
@@ -114,4 +118,19 @@ pub fn Tally.update(edit self, view: [Value], edit effort: Int) -> Bool {
   }
 
   true
+}
+
+// Returns the slots that `hints.blame` would for the formula. The tally has to be up to date.
+pub fn Tally.blame(self) -> Set<Size> {
+  var blamed = Set<Size>(), slots = Set<Size>()
+  hints.blame(@outline, true, @values, edit blamed)
+  for slot in blamed {
+    if slot < @readers.size {
+      slots.add(slot)
+    } else {
+      slots.add_all(@sources[slot - @readers.size])
+    }
+  }
+
+  slots
 }

@@ -23,6 +23,10 @@ fn compare_with_formula(seed: Int) -> Bool {
     expect tally.outline.is_true(tally.values) == formula.expression.is_true(view)
     expect hints.shortfall(tally.outline, true, tally.values)
       == hints.shortfall(formula.expression, true, view)
+
+    var blamed = Set<Size>()
+    hints.blame(formula.expression, true, view, edit blamed)
+    expect tally.blame().keys() == blamed.keys()
   }
 
   true
