@@ -90,8 +90,14 @@ These times are from bench/:
 | 100,000 separate services | 200,000 | 200,000 | 2 s |
 | A rolling upgrade of 1,000 servers under one capacity rule | 4,000 | 8,000 | 1 s |
 | 100 swaps that share one spare address | 200 | 300 | 2 s |
+| 480 machines regrouped among 40 nearly full hosts, with a capacity rule each | 480 | 468 | 4 s |
+| The same with 720 machines | 720 | 702 | 7 s |
+| 500 machines that each move to the next of 40 roomy hosts | 500 | 500 | 3 s |
 
-Gathering and checking waves can take time that grows with the square of one part's size. It takes some 30 s for 5,000 changes that one rule reads, or for four settings that share a rule and move in 8,000 steps each.
+These are still slow, since gathering and checking waves can take time that grows with the square of one part's size, and `max_effort` doesn't limit it:
+- Larger or tighter placements, since each change is checked against the whole of every host's rule. 720 machines take 20 s if each host has room for just one more small one. With 2,000 machines regrouped among 40 hosts, the search gives up.
+- Rules that bounds can't settle, which are tried on every subset of a wave. Those are custom rules, `distinct`, and formulas that only hold because their parts move together or skip a value. 2,000 changes under one `distinct` take 25 s.
+- Long series of steps. Four settings that share a rule and move in 8,000 steps each take 30 s.
 
 A maze is much harder. With 40 settings tangled in 400 random rules, the search usually gives up even where there is a plan.
 
@@ -99,7 +105,7 @@ A maze is much harder. With 40 settings tangled in 400 random rules, the search 
 It isn't proved that `plan` fails only when it should, or that it ends without a panic.
 
 These are checked on every call, by checks that are proved to let no other plan through (safety.stet and waits.stet). If the search ever proposed a bad one, `plan` would panic.
-- Every rule holds at the start, at the target, and while any wave is under way with any subset of its changes finished. That includes a plan with no waves.
+- Every rule holds at the start, at the target, and while any wave is under way with any subset of its changes finished. That includes a plan with no waves. Where bounds stand in for trying the subsets, they're proved to cover every one.
 - The plan ends exactly at the target.
 - Each change is permitted, starts from the value that its setting has by then, and is the only one to that setting in its wave.
 - Each change after the first wave has a `wait`, no change in the first has one, and each is true as the table above gives it. A conflict's rule would hold if any of `along_with` were left out, and no rule that reads fewer settings forces the same wait.
@@ -118,8 +124,9 @@ These are proved of the code itself, and need no check.
 - That a known word is accepted wherever it's known from, and that the first unknown one is named.
 - That a plan is found and passes the checks, that `impossible` and `no_route` are true, and that a plan called shortest is. These are compared with a brute-force search on thousands of small problems, with numbers, words and flags, and on mazes of up to 8 settings or 30 values. The search tells configurations apart by 128-bit hashes, so a collision could in theory make it miss a plan, or a shorter one.
 - That problems of up to 30 settings that are built around a known plan are never called impossible, and that a hard part doesn't hide a small one that has no plan.
-- That a long range's sample has the numbers at and next to those in its formulas, and that a search which only sampled a range gives up and doesn't say `impossible`.
 - That an obstacle's rule can hold back its setting, on the same problems.
+- That a long range's sample has the numbers at and next to those in its formulas, and that a search which only sampled a range gives up and doesn't say `impossible`.
+- That the running totals which the search keeps for long sums agree with their formulas. The checks above don't use them.
 - That plans and failures print as they should, and that a printed value is read back as itself.
 - That the search stops at `max_effort`, however long the formulas, words and permits are (test/effort.sh).
-- That large problems are solved within the default effort and a minute (test/large.sh).
+- That large problems are solved within the default effort and a minute, and the placements of 480 and 500 machines within 30 s (test/large.sh).
