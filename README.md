@@ -90,7 +90,7 @@ These times are from bench/:
 | 100,000 separate services | 200,000 | 200,000 | 2 s |
 | A rolling upgrade of 1,000 servers under one capacity rule | 4,000 | 8,000 | 1 s |
 | 100 swaps that share one spare address | 200 | 300 | 2 s |
-| 480 machines regrouped among 40 nearly full hosts, with a capacity rule each | 480 | 468 | 4 s |
+| 480 machines regrouped among 40 hosts that are four fifths full, with a capacity rule each | 480 | 468 | 4 s |
 | The same with 720 machines | 720 | 702 | 7 s |
 | 500 machines that each move to the next of 40 roomy hosts | 500 | 500 | 3 s |
 

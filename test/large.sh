@@ -24,7 +24,7 @@ expect upgrade 1000 '8000 changes in 1205 waves'
 expect swaps 100 '300 changes in 300 waves'
 expect borrow 1000 '22 changes in 6 waves'
 expect regroup 480 '468 changes in 59 waves' 30
-expect regroup 720 '7?? changes in * waves'
+expect regroup 720 '702 changes in 88 waves'
 expect rotate 500 '500 changes in 63 waves' 30
 expect deadlock 100 'every way to the target breaks a rule; *'
 expect hopeless 100 'no plan was found within max_effort; *'
