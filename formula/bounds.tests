@@ -1,4 +1,5 @@
 import ./parser
+import ./typing { Shape }
 
 // Each setting is named for its two values, such as n1_9 for 1 and 9. `huge` has the extremes.
 fn is_settled(text: Str) -> Bool {
@@ -7,6 +8,10 @@ fn is_settled(text: Str) -> Bool {
     if name == "huge" { return (Int.min_value(), Int.max_value()) }
     (Int(name[1] - '0'), Int(name[3] - '0'))
   })
+
+  shapes =
+    ends.map(((a, b)) => Shape { kind: :number, magnitude: max(i128(a).abs(), i128(b).abs()) })
+  typing.check_condition(formula.expression, shapes)
 
   (before, after) = (ends.map(end => Value.number(end.0)), ends.map(end => Value.number(end.1)))
   must_hold(formula.expression, before, after)
