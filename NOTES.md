@@ -7,9 +7,11 @@ None.
 1. No configuration along the way breaks one of my rules, whichever changes of a wave have finished so far.
 2. After the last wave I have exactly my target, with no temporary value left behind.
 3. I'm only told to make changes that I permitted, each from the value that the setting has by then.
-4. The reason given for a wait is true: the change really couldn't join the wave before it.
+4. The reason given for a wait is true: the change really couldn't join the wave before it, or if it "waits to save time", it could, but the plan would then take longer.
 5. I'm told that there is no plan only if there is none.
 6. I never get a plan if one of my formulas has a word that's neither in my problem nor in my list.
+7. Asking for the least time never costs me a plan, never gives me a slower one, and only gives me more changes if it's quicker.
+8. The time that I'm told is the plan's real time, and I'm told that it's the quickest only if it is.
 
 ## Other rules
 - The same problem and options always give the same answer, on any machine. Listing the settings or rules in another order may give another plan.
@@ -23,3 +25,6 @@ None.
 - If several rules force a wait, the one that reads the fewest settings is named.
 - A range too long to try in full within the effort is only sampled, and a search that finds nothing there gives up. It never calls the problem impossible on that ground.
 - If several parts of a problem have no plan, the failure is about one of them. A part that's too hard never hides a permit with no route, or another part that the short search finds impossible.
+- Durations are checked after the rest of the problem, and before any search. One for an unknown setting is refused in the same words as a permit for one. A setting that can't change may have a duration.
+- If the least time finds nothing quicker, and nothing as quick with fewer changes, I get the default goal's waves.
+- Where the default goal gives up on a small problem that has a plan, the least time may still find it.
