@@ -31,6 +31,8 @@ pub data Plan {
   waves: List<Wave>,
   // True if no plan has fewer changes. If it's false, one may have.
   is_known_shortest: Bool,
+  // The sum over the waves of each one's slowest change, in the unit of the durations.
+  time: Int,
 }
 
 pub Change is Shown {

@@ -20,6 +20,7 @@ pub type BadProblem =
   | not_in_target(Text)
   | mixed_kinds(Text)
   | empty_range(Text)
+  | bad_duration(Text)
   | start_breaks(Text)
   | target_breaks(Text)
 
@@ -30,6 +31,7 @@ pub BadProblem is Shown {
       :not_in_target(setting) => "the target has no value for {setting}"
       :mixed_kinds(setting) => "the values of {setting} must be all numbers, all words or all flags"
       :empty_range(setting) => "the range of {setting} needs low <= high and max_step >= 1"
+      :bad_duration(setting) => "the duration of {setting} must be from 1 to 1,000,000"
       :start_breaks(rule) => "the start breaks the rule \"{rule}\""
       :target_breaks(rule) => "the target breaks the rule \"{rule}\""
     }

@@ -9,6 +9,7 @@ import ./problem as problems
 import ./rule
 import ./safety
 import ./search/routes
+import ./timing
 import ./values
 import ./waits
 import ./waves
@@ -30,6 +31,7 @@ pub type Conflict = plans.Conflict
 pub type NoPlan = plans.NoPlan
 pub type Obstacle = plans.Obstacle
 pub type WaveSize = waves.WaveSize
+pub type Durations = timing.Durations
 
 pub data Options {
   max_wave_size: WaveSize = 8,
@@ -38,6 +40,8 @@ pub data Options {
   max_effort: Size = 1_000_000_000,
   // Words that a formula may have besides those in the problem. Listing one permits no change.
   known_words: List<Text> = [],
+  // How long one change to a setting takes, from 1 to 1,000,000. It's 1 for any that isn't listed.
+  durations: Durations = Map(),
 }
 
 // Returns waves of permitted changes that lead from the problem's start to its target.
@@ -50,8 +54,13 @@ pub fn plan(problem: Problem, options: Options = Options {}) -> Plan
   claim if succeeds { waves.are_small(result.waves, options.max_wave_size) }
   claim if succeeds { waves.marks_temporary(result.waves) }
   claim if succeeds { waits.are_true(problem, result.waves, options.max_wave_size) }
+  claim if succeeds { timing.are_valid(options.durations, problem) }
+  claim if succeeds {
+    result.time == timing.plan_time(options.durations, result.waves)
+  }
 
   problem.validate(options.known_words)
+  timing.validate(options.durations, problem)
   route = routes.find(problem, options.max_effort)
   gathered = waves.gather(problem, route.changes, options.max_wave_size)
   if not safety.is_safe(problem, gathered) { panic("safesteps made a plan that isn't safe") }
@@ -59,5 +68,6 @@ pub fn plan(problem: Problem, options: Options = Options {}) -> Plan
     panic("safesteps gave a false reason for a wait")
   }
 
-  Plan { waves: gathered, is_known_shortest: route.is_known_shortest }
+  time = timing.of_plan(options.durations, gathered)
+  Plan { waves: gathered, is_known_shortest: route.is_known_shortest, time }
 }

@@ -1,0 +1,49 @@
+// How long changes, waves and plans take.
+
+import ./plans { Wave }
+import ./problem { BadProblem, Problem }
+
+// How long one change to a setting takes, by the setting's name, in the caller's own unit.
+pub type Durations = Map<Text, Int>
+
+const longest_duration = 1_000_000
+
+pub spec fn are_valid(durations: Durations, problem: Problem) -> Bool {
+  every setting, duration in durations { problem.start.has(setting) and 1 <= duration <= 1_000_000 }
+}
+
+pub spec fn duration_of(durations: Durations, setting: Text) -> Int {
+  durations.get(setting) else 1
+}
+
+// A wave lasts as long as its slowest change.
+pub spec fn wave_time(durations: Durations, wave: Wave) -> Int {
+  wave.map(change => duration_of(durations, change.setting)).max() else 0
+}
+
+pub spec fn plan_time(durations: Durations, waves: [Wave]) -> Int {
+  waves.sum(wave => wave_time(durations, wave))
+}
+
+pub fn validate(durations: Durations, problem: Problem) fails BadProblem {
+  claim succeeds == are_valid(durations, problem)
+
+  for setting, duration in durations {
+    if not problem.start.has(setting) { fail :not_in_start(setting) }
+    if not 1 <= duration <= longest_duration { fail :bad_duration(setting) }
+  }
+}
+
+pub fn of_setting(durations: Durations, setting: Str) -> Int { durations.get(setting) else 1 }
+
+pub fn of_wave(durations: Durations, wave: Wave) -> Int {
+  claim result == wave_time(durations, wave)
+
+  wave.map(change => of_setting(durations, change.setting)).max() else 0
+}
+
+pub fn of_plan(durations: Durations, waves: [Wave]) -> Int {
+  claim result == plan_time(durations, waves)
+
+  waves.sum(wave => of_wave(durations, wave))
+}
