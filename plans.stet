@@ -22,6 +22,8 @@ pub type Wait =
   | rule(Conflict)
   // The wave before has as many changes as a wave may.
   | wave_full
+  // The change could join the wave before, but the plan would then take longer.
+  | saves_time
 
 // If the change joined the wave before, the rule would be broken once it had finished along with
 // that wave's changes to just these settings. No smaller part of them would break that rule.
@@ -51,6 +53,7 @@ pub Wait is Shown {
       :rule(conflict) if conflict.along_with.is_empty() => "waits for \"{conflict.rule}\""
       :rule(conflict) => "waits for \"{conflict.rule}\" (with {conflict.along_with.join(", ")})"
       :wave_full => "waits for room in a wave"
+      :saves_time => "waits to save time"
     }
   }
 }

@@ -53,7 +53,10 @@ pub fn plan(problem: Problem, options: Options = Options {}) -> Plan
   claim if succeeds { safety.is_permitted(problem, result.waves) }
   claim if succeeds { waves.are_small(result.waves, options.max_wave_size) }
   claim if succeeds { waves.marks_temporary(result.waves) }
-  claim if succeeds { waits.are_true(problem, result.waves, options.max_wave_size) }
+  claim if succeeds {
+    waits.are_true(problem, result.waves, options.max_wave_size, options.durations)
+  }
+
   claim if succeeds { timing.are_valid(options.durations, problem) }
   claim if succeeds {
     result.time == timing.plan_time(options.durations, result.waves)
@@ -64,7 +67,7 @@ pub fn plan(problem: Problem, options: Options = Options {}) -> Plan
   route = routes.find(problem, options.max_effort)
   gathered = waves.gather(problem, route.changes, options.max_wave_size)
   if not safety.is_safe(problem, gathered) { panic("safesteps made a plan that isn't safe") }
-  if not waits.check(problem, gathered, options.max_wave_size) {
+  if not waits.check(problem, gathered, options.max_wave_size, options.durations) {
     panic("safesteps gave a false reason for a wait")
   }
 

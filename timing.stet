@@ -1,6 +1,6 @@
 // How long changes, waves and plans take.
 
-import ./plans { Wave }
+import ./plans { Change, Wave }
 import ./problem { BadProblem, Problem }
 
 // How long one change to a setting takes, by the setting's name, in the caller's own unit.
@@ -17,7 +17,7 @@ pub spec fn duration_of(durations: Durations, setting: Text) -> Int {
 }
 
 // A wave lasts as long as its slowest change.
-pub spec fn wave_time(durations: Durations, wave: Wave) -> Int {
+pub spec fn wave_time(durations: Durations, wave: [Change]) -> Int {
   wave.map(change => duration_of(durations, change.setting)).max() else 0
 }
 
@@ -36,7 +36,7 @@ pub fn validate(durations: Durations, problem: Problem) fails BadProblem {
 
 pub fn of_setting(durations: Durations, setting: Str) -> Int { durations.get(setting) else 1 }
 
-pub fn of_wave(durations: Durations, wave: Wave) -> Int {
+pub fn of_wave(durations: Durations, wave: [Change]) -> Int {
   claim result == wave_time(durations, wave)
 
   wave.map(change => of_setting(durations, change.setting)).max() else 0

@@ -4,10 +4,15 @@ import ./plans { Change, Conflict, Wave }
 import ./problem { Problem }
 import ./rule { Rule }
 import ./safety { accepts_every_mix, finish, lists_all_readers, value_after }
+import ./timing { Durations, wave_time }
 import ./values { Configuration, Value, is_mix }
 
 // Each change after the first wave has a true reason not to be in the wave before.
-pub spec fn are_true(problem: Problem, waves: [Wave], max_size: Int) -> Bool {
+pub spec fn are_true(problem: Problem, waves: [Wave], max_size: Int, durations: Durations) -> Bool {
+  are_true_of_rules_and_room(problem, waves, max_size) and are_true_of_time(waves, durations)
+}
+
+spec fn are_true_of_rules_and_room(problem: Problem, waves: [Wave], max_size: Int) -> Bool {
   every at, wave in waves {
     every change in wave {
       if at == 0 { change.wait is none } else { is_true(problem, waves[..at], change, max_size) }
@@ -23,6 +28,7 @@ spec fn is_true(problem: Problem, earlier: [Wave], change: Change, max_size: Int
     and match wait {
       :same_setting => true
       :wave_full => wave.size == max_size and every rule in problem.rules { trial.is_fine_by(rule) }
+      :saves_time => wave.size < max_size and every rule in problem.rules { trial.is_fine_by(rule) }
       :rule(conflict) => any rule in problem.rules {
         rule.name == conflict.rule
           and trial.breaks_just_with(rule, conflict.along_with)
@@ -31,6 +37,19 @@ spec fn is_true(problem: Problem, earlier: [Wave], change: Change, max_size: Int
           }
       }
     }
+}
+
+// If a change that waits to save time moved to the wave before, the two waves would take longer.
+spec fn are_true_of_time(waves: [Wave], durations: Durations) -> Bool {
+  every at in 1..waves.size {
+    every change in waves[at] {
+      if change.wait is some(:saves_time) {
+        wave_time(durations, waves[at - 1] + [change])
+            + wave_time(durations, waves[at].filter(other => other.setting != change.setting))
+          > wave_time(durations, waves[at - 1]) + wave_time(durations, waves[at])
+      }
+    }
+  }
 }
 
 // Supposes that the change had joined the last of the earlier waves, and has finished.
@@ -75,8 +94,30 @@ spec fn Trial.breaks_just_with(self, rule: Rule, settings: [Text]) -> Bool {
 }
 
 // The problem has to have been validated.
-pub fn check(problem: Problem, waves: [Wave], max_size: Int) -> Bool {
-  claim if result { are_true(problem, waves, max_size) }
+pub fn check(problem: Problem, waves: [Wave], max_size: Int, durations: Durations = Map()) -> Bool {
+  claim if result { are_true(problem, waves, max_size, durations) }
+
+  check_rules_and_room(problem, waves, max_size) and check_time(waves, durations)
+}
+
+fn check_time(waves: [Wave], durations: Durations) -> Bool {
+  claim if result { are_true_of_time(waves, durations) }
+
+  for at in 1..waves.size {
+    for change in waves[at] {
+      if change.wait is not some(:saves_time) { continue }
+      joined = timing.of_wave(durations, waves[at - 1] + [change])
+      left = timing.of_wave(durations, waves[at].filter(other => other.setting != change.setting))
+      as_planned = timing.of_wave(durations, waves[at - 1]) + timing.of_wave(durations, waves[at])
+      if joined + left <= as_planned { return false }
+    }
+  }
+
+  true
+}
+
+fn check_rules_and_room(problem: Problem, waves: [Wave], max_size: Int) -> Bool {
+  claim if result { are_true_of_rules_and_room(problem, waves, max_size) }
 
   first = waves.first() else return true
   if first.any(change => change.wait is not none) { return false }
@@ -135,10 +176,12 @@ fn Boundary.confirms(self, change: Change, readers: Map<Text, List<Size>>, max_s
   wait = change.wait else return false
   if wave.any(other => other.setting == change.setting) { return wait is :same_setting }
 
-  :rule(conflict) = wait
-    else return wait is :wave_full
-      and wave.size == max_size
-      and @smaller_rules_allow(change, readers, none)
+  conflict = match wait {
+    :same_setting => return false
+    :rule(conflict) => conflict
+    :wave_full => return wave.size == max_size and @smaller_rules_allow(change, readers, none)
+    :saves_time => return wave.size < max_size and @smaller_rules_allow(change, readers, none)
+  }
 
   listed = readers.get(change.setting) else return false
   index = listed.first_where(each => @problem.rules[each].name == conflict.rule) else return false

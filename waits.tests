@@ -66,3 +66,21 @@ test "a wait is judged by the wave just before it" {
   expect check(problem, earlier + [[change("c", blaming("c <= b"))]], 1)
   expect not check(problem, earlier + [[change("c", blaming("c <= a"))]], 1)
 }
+
+// a is in the first wave, and b and c wait in the second, b to save time.
+fn accepts_saving(durations: [Int; 3], formulas: [Str] = [], max_size: Int = 2) -> Bool {
+  waves: List<Wave> = [[change("a")], [change("b", :saves_time), change("c", blaming("c <= a"))]]
+  named: Durations = Map.of_pairs([("a", durations[0]), ("b", durations[1]), ("c", durations[2])])
+  check(sample(["c <= a"] + formulas), waves, max_size, named)
+}
+
+test "time is only given if moving the change would make the plan take longer" {
+  (a, b, c) = (each(1..4), each(1..4), each(1..4))
+  expect accepts_saving([a, b, c]) == (max(a, b) + c > a + max(b, c))
+}
+
+test "time is only given if no other reason applies" {
+  expect accepts_saving([1, 9, 9]) and not accepts_saving([1, 9, 9], max_size: 1)
+  expect not accepts_saving([1, 9, 9], ["a + b <= 1"])
+  expect not accepts([], :saves_time, "a", max_size: 4)
+}

@@ -6,11 +6,14 @@
 //
 // No rule that reads a change's setting can see the changes to other parts of the problem, so it
 // passes those without a check.
+//
+// A draft for the least time is finished in the same way, except that no move may make it slower.
 
 import ./board { Board }
 import ./plans { Change, Conflict, Wait, Wave }
 import ./problem { Problem }
 import ./search/groups
+import ./timing { Durations }
 
 // A wave of n changes has 2^n subsets, and a rule that reads them all is checked on each.
 pub type WaveSize = Int where 1 <= it <= 16
@@ -38,6 +41,7 @@ spec fn is_changed_from(waves: [Wave], first: Int, setting: Text) -> Bool {
 type Schedule {
   board: Board,
   max_size: WaveSize,
+  durations: read Durations,
   waves: List<Wave> = [],
   // The wave after the last full one, which no change can pass.
   first_open: Size = 0,
@@ -54,14 +58,30 @@ pub fn gather(problem: Problem, changes: [Change], max_size: WaveSize) -> List<W
   claim are_small(result, max_size)
   claim marks_temporary(result)
 
+  settle(problem, changes.map(change => [change]), max_size, Map())
+}
+
+// Moves the changes of a safe draft as far forward as they can go without adding to its time, and
+// says why each waits.
+pub fn settle(
+  problem: Problem,
+  take waves: List<Wave>,
+  max_size: WaveSize,
+  durations: Durations,
+) -> List<Wave> {
+  require waves.all(wave => 1 <= wave.size <= max_size)
+  claim are_small(result, max_size)
+  claim marks_temporary(result)
+
   part_numbers = groups.part_numbers(problem)
-  var waves: List<Wave> = changes.map(change => [change]), has_moved = true
+  var has_moved = true
 
   // One change's move can clear the way for another that was tried earlier.
   while has_moved {
     var schedule = Schedule {
       board: Board(problem, problem.start),
       max_size,
+      durations,
       part_numbers,
       waves_of_part: List.filled(part_numbers.size, List<Size>()),
     }
@@ -74,7 +94,7 @@ pub fn gather(problem: Problem, changes: [Change], max_size: WaveSize) -> List<W
     waves = take schedule.waves
   }
 
-  explain_waits(problem, edit waves)
+  explain_waits(problem, edit waves, max_size)
   mark_temporary(edit waves)
   waves
 }
@@ -84,8 +104,9 @@ fn Schedule.add(edit self, wave: [Change]) -> Bool {
   proved require wave.size <= @max_size
 
   var waiting = List<Change>()
-  for change in wave {
-    if not @move_earlier(change) { waiting.push(change) }
+  for at, change in wave {
+    least_time = @least_time_to_join(change, waiting, wave[at + 1..])
+    if not @move_earlier(change, least_time) { waiting.push(change) }
   }
 
   has_moved = waiting.size < wave.size
@@ -96,8 +117,23 @@ fn Schedule.add(edit self, wave: [Change]) -> Bool {
   has_moved
 }
 
-// Puts the change in the earliest wave that it can get to, and returns false if there's none.
-fn Schedule.move_earlier(edit self, change: Change) -> Bool {
+// How long a wave has to last for the change to join it at no cost. That's the change's own
+// duration, unless the wave that it leaves gets quicker. ahead and behind are the rest of that one.
+fn Schedule.least_time_to_join(self, change: Change, ahead: [Change], behind: [Change]) -> Int {
+  duration = timing.of_setting(@durations, change.setting)
+  if duration == 1 { return 1 }
+  min(duration, max(timing.of_wave(@durations, ahead), timing.of_wave(@durations, behind)))
+}
+
+fn Schedule.lasts(self, at: Size, least_time: Int) -> Bool {
+  least_time <= 1 or timing.of_wave(@durations, @waves[at]) >= least_time
+}
+
+// Puts the change in the earliest wave that it can get to and that lasts for least_time. Returns
+// false if there's none, or if the wave just before is too quick.
+fn Schedule.move_earlier(edit self, change: Change, least_time: Int) -> Bool {
+  if @waves.is_empty() or not @lasts(@waves.size - 1, least_time) { return false }
+
   part = @part_of(change)
   var earliest = @first_open, passed = List<Size>()
   while @waves_of_part[part].last() is some(at) and at >= @first_open {
@@ -114,9 +150,11 @@ fn Schedule.move_earlier(edit self, change: Change) -> Bool {
   }
 
   if earliest == @waves.size { return false }
+  while not @lasts(earliest, least_time) { earliest += 1 }
   @waves[earliest].push(change)
   if @waves[earliest].size == @max_size { @first_open = earliest + 1 }
-  if passed.last() != earliest { passed.push(earliest) }
+  place = passed.partition_point(at => at > earliest)
+  if passed.get(place) != earliest { passed.insert(place, earliest) }
   for at in reverse passed {
     @board.apply(@changes_in(at, part))
     @note(at, part)
@@ -187,15 +225,17 @@ fn find_conflict(board: Board, wave: [Change], setting: Size) -> Conflict? {
   none
 }
 
-// No change can move any more, so if nothing else hinders one, the wave before it is full.
-fn explain_waits(problem: Problem, edit waves: List<Wave>) {
+// No change can move any more, so if nothing else hinders one, the wave before it is full or else
+// too quick.
+fn explain_waits(problem: Problem, edit waves: List<Wave>, max_size: WaveSize) {
   claim have_same_sizes(waves, old waves)
 
   var board = Board(problem, problem.start)
   for at in 1..waves.size {
     before = copy waves[at - 1]
+    otherwise = if before.size == max_size { Wait.wave_full } else { :saves_time }
     for edit change in waves[at] {
-      change.wait = hindrance(edit board, before, change) else Wait.wave_full
+      change.wait = hindrance(edit board, before, change) else otherwise
     }
 
     board.apply(before)

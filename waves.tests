@@ -69,3 +69,39 @@ test "a change moves up once a later one has cleared its way" {
 }
 
 test "no changes need no waves" { expect gathered([], []).is_empty() }
+
+// Each setting is named for its duration, as in a20, and goes from 0 to 1.
+fn settled(draft: Str, formulas: [Str] = []) -> List<Wave> {
+  var problem = Problem { start: Map(), target: Map(), permits: Map(), rules: [] }
+  var durations = Durations(), waves = List<Wave>()
+  for wave in draft.split('|') {
+    waves.push(wave.words().map(setting => Change { setting, from: :number(0), to: :number(1) }))
+    for setting in wave.words() {
+      problem.start[setting] = :number(0)
+      problem.permits[setting] = :one_of([:number(1)])
+      durations[setting] = setting[1..].to_int() else panic("it has no duration")
+    }
+  }
+
+  for formula in formulas { problem.rules.push(Rule(formula, formula)) }
+  settle(problem, waves, 3, durations)
+}
+
+test "a change of a draft stays behind only if moving it would add time" {
+  waves = settled("a1 | b20 c20 d1")
+  expect outline(waves) == "a1 d1 | b20 c20"
+  expect waves[1].all(change => change.wait == :saves_time)
+
+  // The first wave gets slower by as much as the second gets quicker.
+  expect outline(settled("a5 | b20 c5", ["c5 <= a5"])) == "a5 b20 | c5"
+  expect outline(settled("a5 | b20 c6", ["c6 <= a5"])) == "a5 | b20 c6"
+}
+
+test "a slow change skips the waves that are too quick for it" {
+  formulas = ["a1 >= b20", "b20 >= c20", "d20 <= 1 + a1"]
+  expect outline(settled("a1 | b20 | c20 d20", formulas)) == "a1 | b20 d20 | c20"
+}
+
+test "a full wave is named before the time that's saved" {
+  expect settled("a1 b1 c1 | d20 e20")[1][0].wait == :wave_full
+}

@@ -2,7 +2,7 @@
 // the package's code, and only `World.problem` builds the package's types.
 
 import random { Rng }
-import safesteps { Change, NoPlan, Permit, Plan, Problem, Range, Rule, Value }
+import safesteps { Change, Durations, NoPlan, Permit, Plan, Problem, Range, Rule, Value }
 import ./terms { Kind, Term, Variable, random_term }
 
 // A small code for each setting, which stands for a value of that setting's kind.
@@ -298,7 +298,8 @@ pub fn World.expect_safe(self, waves: [List<Change>]) {
 }
 
 // Expects all that the plan says about its changes to be true.
-pub fn World.expect_explained(self, plan: Plan, max_size: Int) {
+pub fn World.expect_explained(self, plan: Plan, max_size: Int, durations: Durations = Map()) {
+  expect plan.time == time_of(plan.waves, durations)
   for at, wave in plan.waves {
     expect 1 <= wave.size <= max_size
     later = plan.waves[at + 1..].join([])
@@ -309,9 +310,26 @@ pub fn World.expect_explained(self, plan: Plan, max_size: Int) {
       } else {
         state = @after(@start, plan.waves[..at - 1].join([]))
         @expect_true_wait(state, plan.waves[at - 1], change, max_size)
+        if change.wait == :saves_time {
+          var moved = copy plan.waves
+          moved[at - 1].push(change)
+          moved[at].retain(other => other != change)
+          expect time_of(moved, durations) > plan.time
+        }
       }
     }
   }
+}
+
+fn time_of(waves: [List<Change>], durations: Durations) -> Int {
+  var time = 0
+  for wave in waves {
+    var slowest = 0
+    for change in wave { slowest = max(slowest, durations.get(change.setting) else 1) }
+    time += slowest
+  }
+
+  time
 }
 
 fn World.expect_true_wait(self, state: State, before: List<Change>, change: Change, max_size: Int) {
@@ -320,6 +338,7 @@ fn World.expect_true_wait(self, state: State, before: List<Change>, change: Chan
   match wait {
     :same_setting => {}
     :wave_full => expect before.size == max_size and @survives(state, before + [change])
+    :saves_time => expect before.size < max_size and @survives(state, before + [change])
     :rule(conflict) => {
       law = @laws[index_of(conflict.rule)]
       along = before.filter(other => conflict.along_with.has(other.setting))
