@@ -35,6 +35,8 @@ pub data Plan {
   is_known_shortest: Bool,
   // The sum over the waves of each one's slowest change, in the unit of the durations.
   time: Int,
+  // True if no plan with waves of this size takes less time. If it's false, one may.
+  is_known_quickest: Bool,
 }
 
 pub Change is Shown {

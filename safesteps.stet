@@ -6,6 +6,8 @@ pub module
 import ./permits
 import ./plans
 import ./problem as problems
+import ./quick/quickest
+import ./quick/space { Space }
 import ./rule
 import ./safety
 import ./search/routes
@@ -33,15 +35,19 @@ pub type Obstacle = plans.Obstacle
 pub type WaveSize = waves.WaveSize
 pub type Durations = timing.Durations
 
+// What the plan should have as little of as it can.
+pub type Goal = fewest_changes | least_time
+
 pub data Options {
   max_wave_size: WaveSize = 8,
   // Limits the search's time and memory, both of which grow in proportion to it. It doesn't depend
-  // on the machine, so a problem always gets the same answer.
+  // on the machine, so a problem always gets the same answer. The least time may spend it twice.
   max_effort: Size = 1_000_000_000,
   // Words that a formula may have besides those in the problem. Listing one permits no change.
   known_words: List<Text> = [],
   // How long one change to a setting takes, from 1 to 1,000,000. It's 1 for any that isn't listed.
   durations: Durations = Map(),
+  goal: Goal = :fewest_changes,
 }
 
 // Returns waves of permitted changes that lead from the problem's start to its target.
@@ -64,13 +70,51 @@ pub fn plan(problem: Problem, options: Options = Options {}) -> Plan
 
   problem.validate(options.known_words)
   timing.validate(options.durations, problem)
+  match options.goal {
+    :fewest_changes => with_fewest_changes(problem, options)
+    :least_time => with_least_time(problem, options)
+  }
+}
+
+fn with_fewest_changes(problem: Problem, options: Options) -> Plan fails NoPlan {
   route = routes.find(problem, options.max_effort)
   gathered = waves.gather(problem, route.changes, options.max_wave_size)
-  if not safety.is_safe(problem, gathered) { panic("safesteps made a plan that isn't safe") }
-  if not waits.check(problem, gathered, options.max_wave_size, options.durations) {
+  Plan { ..checked(problem, options, gathered), is_known_shortest: route.is_known_shortest }
+}
+
+fn with_least_time(problem: Problem, options: Options) -> Plan fails NoPlan {
+  usual = with_fewest_changes(problem, options) catch reason {
+    // That search checks rules again and again, so with very many it can give up on a small
+    // problem.
+    if reason is not :gave_up(_) { fail reason }
+    return quickest_of_small(problem, options) else fail reason
+  }
+
+  found = quickest_of_small(problem, options) else return usual
+  best = if cost(found) < cost(usual) { found } else { usual }
+  Plan {
+    ..best,
+    is_known_shortest: usual.is_known_shortest and cost(best).1 == cost(usual).1,
+    is_known_quickest: true,
+  }
+}
+
+fn quickest_of_small(problem: Problem, options: Options) -> Plan? {
+  var space = Space(problem, options.durations, options.max_wave_size, options.max_effort)
+  draft = try quickest.solve_small(edit space)
+  settled = waves.settle(problem, draft, options.max_wave_size, options.durations)
+  Plan { ..checked(problem, options, settled), is_known_quickest: true }
+}
+
+fn cost(found: Plan) -> (Int, Int) { (found.time, found.waves.sum(wave => wave.size)) }
+
+// Every plan comes from here.
+fn checked(problem: Problem, options: Options, take proposed: List<Wave>) -> Plan {
+  if not safety.is_safe(problem, proposed) { panic("safesteps made a plan that isn't safe") }
+  if not waits.check(problem, proposed, options.max_wave_size, options.durations) {
     panic("safesteps gave a false reason for a wait")
   }
 
-  time = timing.of_plan(options.durations, gathered)
-  Plan { waves: gathered, is_known_shortest: route.is_known_shortest, time }
+  time = timing.of_plan(options.durations, proposed)
+  Plan { waves: proposed, is_known_shortest: false, time, is_known_quickest: false }
 }

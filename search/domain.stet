@@ -157,6 +157,25 @@ pub fn Domain.moves(self, from: Position) -> List<Position> {
   moves
 }
 
+// Returns the moves that lead to one of these positions.
+pub fn Domain.moves_among(self, from: Position, choices: Set<Position>) -> List<Position> {
+  :range(range) = @layout else return @moves(from).filter(to => choices.has(to))
+  choices.keys().filter(to => to != from and gap(from, to) <= range.max_step)
+}
+
+// Returns the origin and every position that moves lead to from it, or none if there are more than
+// the limit.
+pub fn Domain.positions(self, limit: Int) -> List<Position>? {
+  positions: List<Position> = match @layout {
+    :free(_) => [@origin] + @moves(@origin)
+    :linked(linked) => graph.reachable([@origin], from => linked.moves[from]).keys()
+    :range(range) if gap(range.low, range.high) >= limit => return none
+    :range(range) => List.filled_by(range.high - range.low + 1, at => range.low + at)
+  }
+
+  if positions.size <= limit { positions } else { none }
+}
+
 pub fn Domain.is_long_range(self, from: Position) -> Bool {
   @layout is :range(_) and @most_moves(from) > long_range
 }

@@ -78,6 +78,23 @@ pub fn World.maze(seed: Int) -> World {
   }
 }
 
+// Its settings trade values that no two may share, and have some spare ones.
+pub fn World.crowd(seed: Int, size: Size, span: Size) -> World {
+  var rng = random.new(seed)
+  settings = List.filled_by(size, setting => Size(setting))
+  start = rng.sample(List.filled_by(span, code => code), size)
+  target = rng.sample(start, size)
+  freedoms = settings.map(_ => {
+    if rng.chance(0.5) { return Freedom.one_of(List.filled_by(span, code => code)) }
+    Freedom.steps(Range { low: 0, high: span - 1, max_step: rng.between(span / 2, span) })
+  })
+
+  var laws = List.filled_by(rng.below(3), _ => random_law(edit rng, size))
+  laws.retain(law => law.holds(start) and law.holds(target))
+  laws.push(:different(settings))
+  World { kinds: List.filled(size, Kind.number), span, start, target, freedoms, laws }
+}
+
 fn all_states(kinds: [Kind], span: Int) -> List<State> {
   var states: List<State> = [[]]
   for kind in kinds {
@@ -246,6 +263,48 @@ pub fn World.fewest_changes(self) -> Int? {
   }
 
   none
+}
+
+// Returns the least time, and the fewest changes in that time. It tries every wave from every
+// state, until no state's cost falls any more.
+pub fn World.least_time(self, max_size: Int, durations: Durations) -> (Int, Int)? {
+  states = all_states(@kinds, @span).filter(state => @is_valid(state))
+  safe = Set.of(states)
+  var costs = Map.of_pairs([(@start, (0, 0))]), due: List<State> = [@start]
+  while not due.is_empty() {
+    state = due.remove(0)
+    for next in states {
+      changed = List.filled_by(state.size, at => at).filter(at => state[at] != next[at])
+      if not 1 <= changed.size <= max_size { continue }
+      if not changed.all(at => @freedoms[at].allows(state[at], next[at])) { continue }
+
+      var mixes: List<State> = [state], slowest = 0
+      for at in changed {
+        mixes.append(mixes.map(mix => mix[..at] + [next[at]] + mix[at + 1..]))
+        slowest = max(slowest, durations.get("s{at}") else 1)
+      }
+
+      cost = (costs[state].0 + slowest, costs[state].1 + changed.size)
+      if mixes.all(mix => safe.has(mix)) and (costs.get(next) is not some(known) or cost < known) {
+        costs[next] = cost
+        due.push_unique(next)
+      }
+    }
+  }
+
+  costs.get(@target)
+}
+
+// About a third of the settings keep the default.
+pub fn World.durations(self, seed: Int) -> Durations {
+  var rng = random.new(seed), durations = Durations()
+  for at in 0..@kinds.size {
+    if rng.below(3) > 0 {
+      durations["s{at}"] = [1, 2, 3, 5, 20, 20, 1_000_000][rng.below(7)]
+    }
+  }
+
+  durations
 }
 
 fn index_of(name: Str) -> Int {

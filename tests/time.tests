@@ -1,9 +1,13 @@
 // Durations, and planning for the least time.
 
-import safesteps { BadProblem, Options, Problem, Range, Rule, plan }
-import ./helpers { add_flag, add_number, add_rule, empty, outline }
+import safesteps { BadProblem, Goal, NoPlan, Options, Problem, Range, Rule, plan }
+import ./helpers { add_flag, add_number, add_rule, count_changes, empty, outline }
 
-fn lasting(durations: [(Text, Int)]) -> Options { Options { durations: Map.of_pairs(durations) } }
+const quick = Options { goal: :least_time }
+
+fn lasting(durations: [(Text, Int)], goal: Goal = :fewest_changes) -> Options {
+  Options { durations: Map.of_pairs(durations), goal }
+}
 
 fn port_swap(order: [Str], highest_port: Int = 82) -> Problem {
   var problem = empty()
@@ -38,14 +42,89 @@ test "a plan's time adds up the slowest change of each wave" {
 
 test "a start that is the target takes no time" {
   problem = port_swap(["db", "web"])
-  found = plan(Problem { ..problem, target: problem.start }, lasting([("db", 20)]))
+  found = plan(Problem { ..problem, target: problem.start }, lasting([("db", 20)], each(Goal.all)))
   expect found.waves.is_empty() and found.time == 0
 }
 
 test "a bad duration is refused and its setting named, even if there's no plan" {
   problem = port_swap(["db", "web"], each(81, 82))
-  duration = each(0, -1, 1_000_001, Int.min_value())
-  expect plan(problem, lasting([("web", 2), ("db", duration)])) fails BadProblem.bad_duration("db")
-  expect plan(problem, lasting([("bd", 20)])) fails BadProblem.not_in_start("bd")
+  (duration, goal) = (each(0, -1, 1_000_001, Int.min_value()), each(Goal.all))
+  expect plan(problem, lasting([("web", 2), ("db", duration)], goal)) fails BadProblem.bad_duration(
+    "db"
+  )
+  expect plan(problem, lasting([("bd", 20)], goal)) fails BadProblem.not_in_start("bd")
   expect "{BadProblem.bad_duration("db")}" == "the duration of db must be from 1 to 1,000,000"
+}
+
+test "three settings rotate as quickly as their spares and the size of a wave allow" {
+  (high, max_wave_size, time, changes) =
+    each((6, 8, 2, 6), (5, 8, 3, 5), (4, 8, 4, 4), (6, 1, 4, 4))
+  var problem = empty()
+  for i in 1..=3 {
+    add_number(edit problem, "a{i}", i, i % 3 + 1, Range { low: 1, high })
+  }
+
+  add_rule(edit problem, "distinct(a1, a2, a3)")
+
+  found = plan(problem, Options { ..quick, max_wave_size })
+  expect found.time == time and count_changes(found) == changes
+  expect found.is_known_quickest and found.is_known_shortest == (changes == 4)
+  expect plan(problem, Options { max_wave_size }).time == 4
+}
+
+test "the quicker of two settings takes the spare" {
+  order = each(["db", "web"], ["web", "db"])
+  options = lasting([("db", 20)], :least_time)
+  found = plan(port_swap(order), options)
+  expect outline(found) == "web=82 | db=81 | web=80" and found.time == 22
+  expect plan(port_swap(order, 81), options) fails NoPlan.impossible(_)
+}
+
+test "a slow change waits for another, and says so" {
+  found = plan(two_databases(), lasting([("db1", 20), ("db2", 20)], :least_time))
+  expect found.time == 21
+  expect "{found}" == """
+    wave 1
+      drained: false -> true
+    wave 2
+      db1: 1 -> 2, waits for "drain first"
+      db2: 1 -> 2, waits to save time
+    """
+}
+
+test "problems with 1,000 configurations or nearly so are exact, whatever their shape" {
+  (settings, high) = each((1, 999), (2, 30), (3, 9), (6, 2), (9, 1))
+  var problem = empty()
+  names = List.filled_by(settings, i => "s{i}")
+  for name in names {
+    add_number(edit problem, name, 0, high, Range { low: 0, high })
+  }
+
+  add_rule(edit problem, "s0 == 0 or {names.join(" + ")} >= {settings * high}")
+
+  // A tenth of the default effort is enough.
+  found = plan(problem, Options { ..quick, max_effort: 100_000_000 })
+  expect found.is_known_quickest and count_changes(found) == settings
+  expect found.time == min(settings, 2)
+}
+
+test "values that a permit can't reach, and settings with no permit, leave a problem small" {
+  var problem = port_swap(["db", "web"])
+  var pairs: List<(Int, Int)> = [(80, 81), (80, 82), (82, 81)]
+  for i in 100..2000 {
+    pairs.push((i, 81))
+    problem.start["fixed{i}"] = :number(i)
+    problem.target["fixed{i}"] = :number(i)
+  }
+
+  problem.permits["db"] = :moves(pairs.map(((from, to)) => (:number(from), :number(to))))
+  found = plan(problem, lasting([("db", 20)], :least_time))
+  expect found.time == 22 and found.is_known_quickest
+}
+
+test "a small problem gets its plan even where the default goal gives up" {
+  problem = port_swap(["db", "web"])
+  expect plan(problem, Options { max_effort: 2500 }) fails NoPlan.gave_up(_)
+  expect plan(problem, Options { ..quick, max_effort: 2500 }).is_known_quickest
+  expect plan(problem, Options { ..quick, max_effort: 0 }) fails NoPlan.gave_up(_)
 }

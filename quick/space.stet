@@ -1,0 +1,97 @@
+// A problem as the search for a quicker plan sees it: settings by number, values by position, one
+// configuration to try things on, and the effort that has been spent.
+
+import ../board { Board }
+import ../plans { Change, Wave }
+import ../problem { Problem }
+import ../search/domain { Domain, Position }
+import ../search/groups
+import ../search/search { OutOfEffort }
+import ../timing { Durations }
+
+pub data Step { setting: Size, from: Position, to: Position }
+
+// Safe waves, with no reasons yet for their waits.
+pub type Draft = List<List<Step>>
+
+// A draft's time, and then its number of changes. Less is better.
+pub type Cost = (Int, Int)
+
+pub type Space {
+  pub readonly max_wave_size: Size,
+  // These three have an item for each setting.
+  pub readonly domains: List<Domain>,
+  pub readonly durations: List<Int>,
+  pub readonly positions: List<Position>,
+  // For each part that has something to do, the settings that can change.
+  pub readonly parts: List<List<Size>>,
+  pub readonly board: Board,
+  limit: Int,
+  charges: Int = 0,
+}
+
+// The problem has to have been validated, and each of its permits has to have a route.
+pub fn Space.new(problem: Problem, durations: Durations, max_wave_size: Size, limit: Int) -> Space {
+  domains = problem.start.map((name, start) => {
+    Domain.new(start, problem.target[name], problem.permits.get(name), :forward)
+      else panic("the first search found a route for each permit")
+  })
+
+  var parts = Map<Size, List<Size>>()
+  for setting, number in groups.part_numbers(problem) {
+    domain = domains[setting]
+    if domain.most_moves(domain.origin) > 0 { parts.get_or_insert(number, []).push(setting) }
+  }
+
+  parts.retain((_, part) => part.any(setting => domains[setting].origin != domains[setting].goal))
+  Space {
+    max_wave_size,
+    durations: problem.start.map((name, _) => timing.of_setting(durations, name)),
+    positions: domains.map(domain => domain.origin),
+    domains,
+    parts: parts.values(),
+    board: Board(problem, problem.start),
+    limit,
+  }
+}
+
+// Counts work that the board doesn't see.
+pub fn Space.charge(edit self, effort: Int) fails OutOfEffort {
+  @charges += effort
+  if @effort_left() < 0 { fail OutOfEffort {} }
+}
+
+fn Space.effort_left(self) -> Int { @limit - @charges - @board.effort }
+
+pub fn Space.place(edit self, setting: Size, position: Position) {
+  if replace(edit @positions[setting], position) != position {
+    @board.set(setting, @domains[setting].value(position))
+  }
+}
+
+pub fn Space.holds(edit self, rule: Size) -> Bool fails OutOfEffort {
+  @charge(0)
+  @board.holds(rule)
+}
+
+pub fn Space.time_of(self, wave: [Step]) -> Int {
+  wave.map(step => @durations[step.setting]).max() else 0
+}
+
+pub fn Space.cost(self, draft: Draft) -> Cost {
+  (draft.sum(wave => @time_of(wave)), draft.sum(wave => wave.size))
+}
+
+// Each wave lists its changes in the order of their settings.
+pub fn Space.waves(self, draft: Draft) -> List<Wave> {
+  draft.map(wave => wave.sorted_by(step => step.setting).map(step => @change(step)))
+}
+
+fn Space.change(self, step: Step) -> Change {
+  domain = @domains[step.setting]
+  Change {
+    setting: @board.problem.start.key_at(step.setting),
+    from: domain.value(step.from),
+    to: domain.value(step.to),
+  }
+}

@@ -1,0 +1,71 @@
+// Compares plans for the least time with the model, and with those of the default goal.
+
+import safesteps { NoPlan, Options, Plan, WaveSize, plan }
+import ./helpers { count_changes }
+import ./model { World, assorted_world }
+import ./terms { words }
+
+fn options_for(world: World, seed: Int, max_wave_size: WaveSize) -> Options {
+  Options { known_words: words, max_wave_size, durations: world.durations(seed), goal: :least_time }
+}
+
+// Expects all that holds of a plan for the least time, whatever its size and the effort.
+fn true_plan(world: World, options: Options) -> Plan? {
+  usual = some(plan(world.problem(), Options {
+    ..options,
+    goal: :fewest_changes,
+  })) catch NoPlan(reason) {
+    if reason is not :gave_up(_) {
+      expect plan(world.problem(), options) fails NoPlan(same) and same == reason
+    }
+
+    none
+  }
+
+  found = plan(world.problem(), options) catch NoPlan(_) {
+    expect usual is none
+    return none
+  }
+
+  world.expect_safe(found.waves)
+  world.expect_explained(found, options.max_wave_size, options.durations)
+  if usual is some(slower) {
+    expect (found.time, count_changes(found)) <= (slower.time, count_changes(slower))
+    expect slower.waves
+      == plan(world.problem(), Options { ..options, goal: :fewest_changes, durations: Map() }).waves
+    world.expect_explained(slower, options.max_wave_size, options.durations)
+  }
+
+  found
+}
+
+fn exact_plan(world: World, seed: Int, max_wave_size: WaveSize) -> Plan? {
+  options = options_for(world, seed, max_wave_size)
+  found = try true_plan(world, options)
+  expect (found.time, count_changes(found)) == world.least_time(max_wave_size, options.durations)
+  expect found.is_known_quickest
+  expect found.is_known_shortest == (count_changes(found) == world.fewest_changes())
+  found
+}
+
+fn waits_to_save_time(found: Plan) -> Bool {
+  found.waves.join([]).any(change => change.wait == :saves_time)
+}
+
+test "a small problem gets the quickest plan, with the fewest changes" (seed: Int, size: WaveSize) {
+  set_time_limit(120s)
+  _ = exact_plan(World(seed), seed, size)
+  _ = exact_plan(World.maze(seed), seed, size)
+}
+
+test "so do 3,000 fixed ones, in some of which a change waits to save time" {
+  set_time_limit(120s)
+  plans = List.filled_by(3000, seed => exact_plan(assorted_world(seed), seed, 1 + seed / 2 % 4))
+  expect plans.count(found => found is some(each) and waits_to_save_time(each)) >= 10
+}
+
+test "so do 300 with spare values, in many of which more changes take less time" {
+  set_time_limit(120s)
+  plans = List.filled_by(300, seed => exact_plan(World.crowd(seed, 3, 6), seed, 1 + seed % 4))
+  expect plans.count(found => found is some(each) and not each.is_known_shortest) >= 20
+}
