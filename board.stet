@@ -19,7 +19,7 @@ pub type Board {
   // For each rule, the values of its settings.
   pub readonly views: List<List<Value>>,
   // For each rule, the effort of checking it against its view.
-  prices: List<Int>,
+  pub readonly prices: List<Int>,
   // For each rule whose formula has a long sum.
   tallies: List<Box<Tally>?>,
   // Counts the work of writing to views and of checking rules.

@@ -6,7 +6,7 @@ pub module
 import ./permits
 import ./plans
 import ./problem as problems
-import ./quick/quickest
+import ./quick/quickest { Proposal }
 import ./quick/space { Space }
 import ./rule
 import ./safety
@@ -84,26 +84,27 @@ fn with_fewest_changes(problem: Problem, options: Options) -> Plan fails NoPlan 
 
 fn with_least_time(problem: Problem, options: Options) -> Plan fails NoPlan {
   usual = with_fewest_changes(problem, options) catch reason {
-    // That search checks rules again and again, so with very many it can give up on a small
-    // problem.
     if reason is not :gave_up(_) { fail reason }
-    return quickest_of_small(problem, options) else fail reason
+
+    // That search repeats its checks, so very many rules can make it give up on a small problem.
+    var space = Space(problem, options.durations, options.max_wave_size, options.max_effort)
+    return settled(problem, options, quickest.solve_small(edit space) else fail reason)
   }
 
-  found = quickest_of_small(problem, options) else return usual
+  var space = Space(problem, options.durations, options.max_wave_size, options.max_effort)
+  found = settled(problem, options, quickest.improve(edit space, usual.waves))
   best = if cost(found) < cost(usual) { found } else { usual }
   Plan {
     ..best,
     is_known_shortest: usual.is_known_shortest and cost(best).1 == cost(usual).1,
-    is_known_quickest: true,
+    is_known_quickest: found.is_known_quickest,
   }
 }
 
-fn quickest_of_small(problem: Problem, options: Options) -> Plan? {
-  var space = Space(problem, options.durations, options.max_wave_size, options.max_effort)
-  draft = try quickest.solve_small(edit space)
-  settled = waves.settle(problem, draft, options.max_wave_size, options.durations)
-  Plan { ..checked(problem, options, settled), is_known_quickest: true }
+fn settled(problem: Problem, options: Options, proposal: Proposal) -> Plan {
+  proposed = waves.settle(problem, proposal.waves, options.max_wave_size, options.durations)
+  found = checked(problem, options, proposed)
+  Plan { ..found, is_known_quickest: found.time == proposal.least_possible }
 }
 
 fn cost(found: Plan) -> (Int, Int) { (found.time, found.waves.sum(wave => wave.size)) }

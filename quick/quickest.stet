@@ -3,19 +3,43 @@
 import ../plans { Wave }
 import ../search/search { OutOfEffort }
 import ./exact
-import ./space { Space }
+import ./pack { pack }
+import ./space { Cost, Draft, Space, Step }
 
 // A problem with at most this many configurations is searched in full.
 const small = 1000
 
-// Returns the quickest waves, or none if the problem isn't small, has no plan or takes too much
-// effort.
-pub fn solve_small(edit space: Space) -> List<Wave>? {
+// No plan takes less time than least_possible.
+pub data Proposal { waves: List<Wave>, least_possible: Int }
+
+// The best draft so far.
+type Contest { draft: Draft, cost: Cost }
+
+// Returns none if the problem isn't small, has no plan or takes too much effort.
+pub fn solve_small(edit space: Space) -> Proposal? {
   {
     axes = try exact.whole_axes(edit space, space.parts.join([]), small)
     draft = try exact.find(edit space, axes, space.max_wave_size)
-    some(space.waves(draft))
+    some(Proposal { waves: space.waves(draft), least_possible: space.cost(draft).0 })
   } catch OutOfEffort(_) {
     none
   }
+}
+
+// Starts from the usual plan. If the effort runs out, it returns the best so far.
+pub fn improve(edit space: Space, usual: [Wave]) -> Proposal {
+  if solve_small(edit space) is some(proposal) { return proposal }
+
+  draft = space.draft(usual)
+  var contest = Contest { cost: space.cost(draft), draft }
+  contest.run(edit space) catch OutOfEffort(_) {}
+  Proposal { waves: space.waves(contest.draft), least_possible: 0 }
+}
+
+fn Contest.run(edit self, edit space: Space) { @enter(edit space, @draft.join([])) }
+
+fn Contest.enter(edit self, edit space: Space, route: [Step]) {
+  draft = pack(edit space, route)
+  cost = space.cost(draft)
+  if cost < @cost { self = Contest { draft, cost } }
 }

@@ -82,6 +82,17 @@ pub fn Space.cost(self, draft: Draft) -> Cost {
   (draft.sum(wave => @time_of(wave)), draft.sum(wave => wave.size))
 }
 
+// The waves have to be those of a plan.
+pub fn Space.draft(self, waves: [Wave]) -> Draft {
+  var positions = @domains.map(domain => domain.origin)
+  waves.map(wave => wave.map(change => {
+    setting = @board.problem.index_of(change.setting)
+    to = @domains[setting].move_to(positions[setting], change.to)
+      else panic("a plan only makes moves that can lead to the target")
+    Step { setting, from: replace(edit positions[setting], to), to }
+  }))
+}
+
 // Each wave lists its changes in the order of their settings.
 pub fn Space.waves(self, draft: Draft) -> List<Wave> {
   draft.map(wave => wave.sorted_by(step => step.setting).map(step => @change(step)))

@@ -157,6 +157,25 @@ pub fn Domain.moves(self, from: Position) -> List<Position> {
   moves
 }
 
+// Returns where a change to this value leads, or none if that isn't one of the moves.
+pub fn Domain.move_to(self, from: Position, value: Value) -> Position? {
+  match @layout {
+    :free(free) => {
+      to = try free.values.find(value)
+      if to != from and from >= free.first_source and to >= free.first_destination {
+        to
+      } else {
+        none
+      }
+    }
+    :linked(linked) => linked.moves[from].first_where(to => linked.values[to] == value)
+    :range(range) => {
+      :number(to) = value else return none
+      if to != from and range.has(to) and gap(from, to) <= range.max_step { to } else { none }
+    }
+  }
+}
+
 // Returns the moves that lead to one of these positions.
 pub fn Domain.moves_among(self, from: Position, choices: Set<Position>) -> List<Position> {
   :range(range) = @layout else return @moves(from).filter(to => choices.has(to))

@@ -61,6 +61,13 @@ test "moves and distances follow the permit" (small: SmallPermit, start: Small, 
       }
     }
 
+    everywhere = Set.of(domain.positions(5) else panic("there are five numbers"))
+    expect Set.of(domain.moves_among(position, everywhere)) == Set.of(moves)
+    for to in 0..=4 {
+      expect domain.move_to(position, :number(to))
+        == moves.first_where(move => domain.number(move) == to)
+    }
+
     if domain.direct_move(position) is some(to) {
       expect moves.has(to) and domain.distance(to) == domain.distance(position) - 1
     } else {

@@ -1,5 +1,6 @@
 // Compares plans for the least time with the model, and with those of the default goal.
 
+import random
 import safesteps { NoPlan, Options, Plan, WaveSize, plan }
 import ./helpers { count_changes }
 import ./model { World, assorted_world }
@@ -68,4 +69,28 @@ test "so do 300 with spare values, in many of which more changes take less time"
   set_time_limit(120s)
   plans = List.filled_by(300, seed => exact_plan(World.crowd(seed, 3, 6), seed, 1 + seed % 4))
   expect plans.count(found => found is some(each) and not each.is_known_shortest) >= 20
+}
+
+// Its parts are too many to search in full together.
+fn large_world(seed: Int) -> World {
+  var rng = random.new(seed), world = World.crowd(seed, 5, 8)
+  for _ in 0..rng.between(1, 6) {
+    part = if rng.chance(0.3) {
+      World.crowd(rng.below(9999), 3, 5)
+    } else {
+      assorted_world(rng.below(9999))
+    }
+
+    if part.fewest_changes() is not none { world = world.beside(part) }
+  }
+
+  world
+}
+
+// The limit stops the search for a quicker plan at any point.
+test "a larger plan is true and never worse, whatever the effort" (seed: Int, size: WaveSize) {
+  set_time_limit(120s)
+  world = large_world(seed)
+  max_effort = 20_000 << seed.floor_mod(8)
+  _ = true_plan(world, Options { ..options_for(world, seed, size), max_effort })
 }

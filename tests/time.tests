@@ -128,3 +128,13 @@ test "a small problem gets its plan even where the default goal gives up" {
   expect plan(problem, Options { ..quick, max_effort: 2500 }).is_known_quickest
   expect plan(problem, Options { ..quick, max_effort: 0 }) fails NoPlan.gave_up(_)
 }
+
+test "nine ramps take turns in waves of eight" {
+  var problem = empty()
+  for i in 0..9 {
+    add_number(edit problem, "s{i}", 0, 100, Range { low: 0, high: 100, max_step: 1 })
+  }
+
+  expect plan(problem, quick).time == 113
+  expect plan(problem).time == 200
+}
