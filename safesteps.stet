@@ -70,29 +70,26 @@ pub fn plan(problem: Problem, options: Options = Options {}) -> Plan
 
   problem.validate(options.known_words)
   timing.validate(options.durations, problem)
-  match options.goal {
-    :fewest_changes => with_fewest_changes(problem, options)
-    :least_time => with_least_time(problem, options)
-  }
-}
-
-fn with_fewest_changes(problem: Problem, options: Options) -> Plan fails NoPlan {
-  route = routes.find(problem, options.max_effort)
-  gathered = waves.gather(problem, route.changes, options.max_wave_size)
-  Plan { ..checked(problem, options, gathered), is_known_shortest: route.is_known_shortest }
-}
-
-fn with_least_time(problem: Problem, options: Options) -> Plan fails NoPlan {
-  usual = with_fewest_changes(problem, options) catch reason {
-    if reason is not :gave_up(_) { fail reason }
+  route = routes.find(problem, options.max_effort) catch reason {
+    if options.goal is :fewest_changes or reason is not :gave_up(_) { fail reason }
 
     // That search repeats its checks, so very many rules can make it give up on a small problem.
     var space = Space(problem, options.durations, options.max_wave_size, options.max_effort)
     return settled(problem, options, quickest.solve_small(edit space) else fail reason)
   }
 
+  gathered = waves.gather(problem, route.changes, options.max_wave_size)
+  usual = Plan { ..checked(problem, options, gathered), is_known_shortest: route.is_known_shortest }
+  match options.goal {
+    :fewest_changes => usual
+    :least_time => quickened(problem, options, route.changes, usual)
+  }
+}
+
+// usual is the default goal's plan, which was gathered from the route.
+fn quickened(problem: Problem, options: Options, route: [Change], usual: Plan) -> Plan {
   var space = Space(problem, options.durations, options.max_wave_size, options.max_effort)
-  found = settled(problem, options, quickest.improve(edit space, usual.waves))
+  found = settled(problem, options, quickest.improve(edit space, route, usual.waves))
   best = if cost(found) < cost(usual) { found } else { usual }
   Plan {
     ..best,

@@ -37,8 +37,13 @@ pub fn pack(edit space: Space, route: [Step]) -> Draft fails OutOfEffort {
   problem = space.board.problem
   var draft = pack_from(edit space, problem.start, route)
   loop {
-    backward = pack_from(edit space, problem.target, undoing(space, draft))
-    forward = pack_from(edit space, problem.start, undoing(space, backward))
+    forward = {
+      backward = pack_from(edit space, problem.target, undoing(space, draft))
+      pack_from(edit space, problem.start, undoing(space, backward))
+    } catch OutOfEffort(_) {
+      return draft
+    }
+
     if space.cost(forward) >= space.cost(draft) { return draft }
     draft = forward
   }

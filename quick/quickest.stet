@@ -1,8 +1,9 @@
 // Looks for a plan that takes less time than the one with the fewest changes.
 
-import ../plans { Wave }
+import ../plans { Change, Wave }
 import ../search/search { OutOfEffort }
 import ./exact
+import ./jobs { Order }
 import ./pack { pack }
 import ./space { Cost, Draft, Space, Step }
 
@@ -26,17 +27,26 @@ pub fn solve_small(edit space: Space) -> Proposal? {
   }
 }
 
-// Starts from the usual plan. If the effort runs out, it returns the best so far.
-pub fn improve(edit space: Space, usual: [Wave]) -> Proposal {
+// Starts from the default goal's route and its waves. If the effort runs out, it returns the best
+// so far.
+pub fn improve(edit space: Space, route: [Change], usual: [Wave]) -> Proposal {
   if solve_small(edit space) is some(proposal) { return proposal }
 
   draft = space.draft(usual)
   var contest = Contest { cost: space.cost(draft), draft }
-  contest.run(edit space) catch OutOfEffort(_) {}
+  contest.run(edit space, space.draft([route]).join([])) catch OutOfEffort(_) {}
   Proposal { waves: space.waves(contest.draft), least_possible: 0 }
 }
 
-fn Contest.run(edit self, edit space: Space) { @enter(edit space, @draft.join([])) }
+fn Contest.run(edit self, edit space: Space, route: [Step]) {
+  for order in Order.all {
+    if space.attempt((edit part) => jobs.sorted(edit part, route, order)) is some(sorted) {
+      @enter(edit space, sorted)
+    }
+  }
+
+  @enter(edit space, @draft.join([]))
+}
 
 fn Contest.enter(edit self, edit space: Space, route: [Step]) {
   draft = pack(edit space, route)

@@ -6,7 +6,7 @@ import ../plans { Change, Wave }
 import ../problem { Problem }
 import ../search/domain { Domain, Position }
 import ../search/groups
-import ../search/search { OutOfEffort }
+import ../search/search { OutOfEffort, effort_per_move }
 import ../timing { Durations }
 
 pub data Step { setting: Size, from: Position, to: Position }
@@ -63,10 +63,37 @@ pub fn Space.charge(edit self, effort: Int) fails OutOfEffort {
 
 fn Space.effort_left(self) -> Int { @limit - @charges - @board.effort }
 
+// Gives some work half of the effort that's left, so that it can't starve what comes after it.
+pub fn Space.attempt<Result: Owned>(
+  edit self,
+  work: fn(edit Space) -> Result? fails OutOfEffort,
+) -> Result? {
+  kept = @effort_left() / 2
+  @limit -= kept
+  result = work(edit self) catch _ { none }
+  @limit += kept
+  result
+}
+
 pub fn Space.place(edit self, setting: Size, position: Position) {
   if replace(edit @positions[setting], position) != position {
     @board.set(setting, @domains[setting].value(position))
   }
+}
+
+pub fn Space.undo(edit self, steps: [Step]) {
+  for step in reverse steps { @place(step.setting, step.from) }
+}
+
+pub fn Space.go_to_start(edit self) fails OutOfEffort {
+  @charge(@domains.size * effort_per_move)
+  for setting in 0..@domains.size { @place(setting, @domains[setting].origin) }
+}
+
+// Returns a rule that reads this setting, and is broken.
+pub fn Space.broken_rule(edit self, setting: Size) -> Size? fails OutOfEffort {
+  @charge(effort_per_move)
+  @board.broken_rule(setting)
 }
 
 pub fn Space.holds(edit self, rule: Size) -> Bool fails OutOfEffort {
@@ -77,6 +104,9 @@ pub fn Space.holds(edit self, rule: Size) -> Bool fails OutOfEffort {
 pub fn Space.time_of(self, wave: [Step]) -> Int {
   wave.map(step => @durations[step.setting]).max() else 0
 }
+
+// The time that the steps take one after another.
+pub fn Space.work_of(self, steps: [Step]) -> Int { steps.sum(step => @durations[step.setting]) }
 
 pub fn Space.cost(self, draft: Draft) -> Cost {
   (draft.sum(wave => @time_of(wave)), draft.sum(wave => wave.size))

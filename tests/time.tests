@@ -1,7 +1,7 @@
 // Durations, and planning for the least time.
 
-import safesteps { BadProblem, Goal, NoPlan, Options, Problem, Range, Rule, plan }
-import ./helpers { add_flag, add_number, add_rule, count_changes, empty, outline }
+import safesteps { BadProblem, Goal, NoPlan, Options, Permit, Problem, Range, Rule, plan }
+import ./helpers { add_flag, add_number, add_rule, add_setting, count_changes, empty, outline }
 
 const quick = Options { goal: :least_time }
 
@@ -137,4 +137,60 @@ test "nine ramps take turns in waves of eight" {
 
   expect plan(problem, quick).time == 113
   expect plan(problem).time == 200
+}
+
+test "slow changes that share no rule are put together" {
+  var problem = empty(), options = quick
+  for i in 1..=80 {
+    add_flag(edit problem, "s{i}", false, true)
+    if i % 8 == 0 { options.durations["s{i}"] = 30 }
+  }
+
+  expect plan(problem, options).time == 68
+  expect plan(problem, Options { ..options, goal: :fewest_changes }).time == 300
+}
+
+// Four fifths of the servers have to be up. Every fifth is slow to install.
+fn upgrade(servers: Size) -> (Problem, Options) {
+  var problem = empty(), options = quick
+  install = Permit.moves([(:word("v1"), :word("installing")), (:word("installing"), :word("v2"))])
+  for i in 1..=servers {
+    add_setting(edit problem, "s{i}.app", :word("v1"), :word("v2"), install)
+    add_flag(edit problem, "s{i}.up", true, true)
+    add_rule(edit problem, "s{i}.app == 'installing' implies not s{i}.up")
+    options.durations["s{i}.app"] = if i % 5 == 0 { 30 } else { 5 }
+  }
+
+  up = List.filled_by(servers, i => "s{i + 1}.up")
+  add_rule(edit problem, "count({up.join(", ")}) >= {servers * 4 / 5}")
+  (problem, options)
+}
+
+test "slow servers are upgraded together" {
+  (problem, options) = upgrade(40)
+  expect plan(problem, options).time == 110
+  expect plan(problem, Options { ..options, goal: :fewest_changes }).time == 310
+}
+
+test "so they are within a maintenance mode" {
+  var (problem, options) = upgrade(40)
+  add_flag(edit problem, "maintenance", false, false)
+  for i in 1..=40 { add_rule(edit problem, "s{i}.up or maintenance") }
+  expect plan(problem, options).time == 112
+}
+
+test "a slow change is held back until the others are ready" {
+  var problem = empty(), options = quick
+  for chain in 0..6 {
+    for link in 0..6 {
+      add_flag(edit problem, "s{chain}_{link}", false, true)
+      if link > 0 {
+        add_rule(edit problem, "s{chain}_{link} implies s{chain}_{link - 1}")
+      }
+    }
+
+    options.durations["s{chain}_{chain}"] = 100
+  }
+
+  expect plan(problem, options).time == 5 + 100 + 5
 }
