@@ -2,6 +2,7 @@
 
 import ../plans { Change, Wave }
 import ../search/search { OutOfEffort }
+import ./bound
 import ./exact
 import ./jobs { Order }
 import ./pack { pack }
@@ -14,7 +15,7 @@ const small = 1000
 pub data Proposal { waves: List<Wave>, least_possible: Int }
 
 // The best draft so far.
-type Contest { draft: Draft, cost: Cost }
+type Contest { draft: Draft, cost: Cost, least_possible: Int }
 
 // Returns none if the problem isn't small, has no plan or takes too much effort.
 pub fn solve_small(edit space: Space) -> Proposal? {
@@ -33,13 +34,19 @@ pub fn improve(edit space: Space, route: [Change], usual: [Wave]) -> Proposal {
   if solve_small(edit space) is some(proposal) { return proposal }
 
   draft = space.draft(usual)
-  var contest = Contest { cost: space.cost(draft), draft }
+  var contest = Contest {
+    cost: space.cost(draft),
+    draft,
+    least_possible: bound.least_possible(space),
+  }
+
   contest.run(edit space, space.draft([route]).join([])) catch OutOfEffort(_) {}
-  Proposal { waves: space.waves(contest.draft), least_possible: 0 }
+  Proposal { waves: space.waves(contest.draft), least_possible: contest.least_possible }
 }
 
 fn Contest.run(edit self, edit space: Space, route: [Step]) {
   for order in Order.all {
+    if @is_won() { return }
     if space.attempt((edit part) => jobs.sorted(edit part, route, order)) is some(sorted) {
       @enter(edit space, sorted)
     }
@@ -48,8 +55,11 @@ fn Contest.run(edit self, edit space: Space, route: [Step]) {
   @enter(edit space, @draft.join([]))
 }
 
+fn Contest.is_won(self) -> Bool { @cost.0 == @least_possible }
+
 fn Contest.enter(edit self, edit space: Space, route: [Step]) {
+  if @is_won() { return }
   draft = pack(edit space, route)
   cost = space.cost(draft)
-  if cost < @cost { self = Contest { draft, cost } }
+  if cost < @cost { self = Contest { ..self, draft, cost } }
 }

@@ -268,24 +268,15 @@ pub fn World.fewest_changes(self) -> Int? {
 // Returns the least time, and the fewest changes in that time. It tries every wave from every
 // state, until no state's cost falls any more.
 pub fn World.least_time(self, max_size: Int, durations: Durations) -> (Int, Int)? {
-  states = all_states(@kinds, @span).filter(state => @is_valid(state))
-  safe = Set.of(states)
+  safe = Set.of(all_states(@kinds, @span).filter(state => @is_valid(state)))
   var costs = Map.of_pairs([(@start, (0, 0))]), due: List<State> = [@start]
   while not due.is_empty() {
     state = due.remove(0)
-    for next in states {
-      changed = List.filled_by(state.size, at => at).filter(at => state[at] != next[at])
-      if not 1 <= changed.size <= max_size { continue }
-      if not changed.all(at => @freedoms[at].allows(state[at], next[at])) { continue }
-
-      var mixes: List<State> = [state], slowest = 0
-      for at in changed {
-        mixes.append(mixes.map(mix => mix[..at] + [next[at]] + mix[at + 1..]))
-        slowest = max(slowest, durations.get("s{at}") else 1)
-      }
-
-      cost = (costs[state].0 + slowest, costs[state].1 + changed.size)
-      if mixes.all(mix => safe.has(mix)) and (costs.get(next) is not some(known) or cost < known) {
+    for wave in @safe_waves(state, max_size, safe) {
+      slowest = wave.map(((at, _)) => durations.get("s{at}") else 1).max() else continue
+      cost = (costs[state].0 + slowest, costs[state].1 + wave.size)
+      next = changed(state, wave, mask: -1)
+      if costs.get(next) is not some(known) or cost < known {
         costs[next] = cost
         due.push_unique(next)
       }
@@ -293,6 +284,31 @@ pub fn World.least_time(self, max_size: Int, durations: Durations) -> (Int, Int)
   }
 
   costs.get(@target)
+}
+
+// A wave lists settings and their new codes.
+fn World.safe_waves(self, state: State, max_size: Int, safe: Set<State>) -> List<List<(Int, Int)>> {
+  var waves: List<List<(Int, Int)>> = [[]]
+  for at, freedom in @freedoms {
+    for smaller in waves.filter(wave => wave.size < max_size) {
+      for to in 0..@span {
+        if not freedom.allows(state[at], to) { continue }
+        wave = smaller + [(at, to)]
+        mixes = List.filled_by(1 << wave.size, mask => changed(state, wave, mask))
+        if mixes.all(mix => safe.has(mix)) { waves.push(wave) }
+      }
+    }
+  }
+
+  waves
+}
+
+fn changed(take state: State, wave: [(Int, Int)], mask: Int) -> State {
+  for bit, (at, to) in wave {
+    if ((mask >> bit) & 1) == 1 { state[at] = to }
+  }
+
+  state
 }
 
 // About a third of the settings keep the default.

@@ -94,3 +94,22 @@ test "a larger plan is true and never worse, whatever the effort" (seed: Int, si
   max_effort = 20_000 << seed.floor_mod(8)
   _ = true_plan(world, Options { ..options_for(world, seed, size), max_effort })
 }
+
+// These efforts are too little for the full search, so the mark comes from a bound.
+test "with little effort, a plan is only called quickest or shortest if it is" {
+  set_time_limit(120s)
+  var called_quickest = 0, slower = 0
+  for seed in 0..600 {
+    world = World(seed).beside(World.crowd(seed, 2, 4))
+    size = 1 + seed % 4
+    options = Options { ..options_for(world, seed, size), max_effort: 15_000 + 25 * seed }
+    found = true_plan(world, options) else continue
+    (least, _) = world.least_time(size, options.durations) else panic("it has a plan")
+    expect not found.is_known_quickest or found.time == least
+    expect not found.is_known_shortest or count_changes(found) == world.fewest_changes()
+    called_quickest += Int(found.is_known_quickest)
+    slower += Int(found.time > least)
+  }
+
+  expect called_quickest >= 20 and slower >= 20
+}

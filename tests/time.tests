@@ -135,7 +135,8 @@ test "nine ramps take turns in waves of eight" {
     add_number(edit problem, "s{i}", 0, 100, Range { low: 0, high: 100, max_step: 1 })
   }
 
-  expect plan(problem, quick).time == 113
+  found = plan(problem, quick)
+  expect found.time == 113 and found.is_known_quickest
   expect plan(problem).time == 200
 }
 
@@ -146,7 +147,8 @@ test "slow changes that share no rule are put together" {
     if i % 8 == 0 { options.durations["s{i}"] = 30 }
   }
 
-  expect plan(problem, options).time == 68
+  found = plan(problem, options)
+  expect found.time == 68 and found.is_known_quickest and found.is_known_shortest
   expect plan(problem, Options { ..options, goal: :fewest_changes }).time == 300
 }
 
