@@ -47,7 +47,7 @@ fn of(expression: Expression, before: [Value], after: [Value]) -> Bounds {
     :all_of(parts) => all_are(true, parts, before, after).bounds()
     :any_of(parts) => all_are(false, parts, before, after).negated().bounds()
     :comparison(operands, relations) => chain(operands, relations, before, after).bounds()
-    :all_different(_) => Truth { must: false, may: true }.bounds()
+    :all_different(parts) => Truth { must: never_meet(parts, before, after), may: true }.bounds()
     :count(parts) => count(parts, before, after)
     :sum(terms) => sum(terms, before, after)
     :product(factors) => product(factors, before, after)
@@ -68,6 +68,23 @@ fn all_are(wanted: Bool, conditions: [Expression], before: [Value], after: [Valu
   }
 
   all
+}
+
+// Whether each part has just two values, and shares neither with another part.
+fn never_meet(parts: [Expression], before: [Value], after: [Value]) -> Bool {
+  claim every mix: List<Value> {
+    if result and is_mix(mix, before, after, 0) {
+      meaning.are_different(parts.map(part => meaning.of(part, mix)))
+    }
+  }
+
+  var seen = Set<Scalar>()
+  for part in parts {
+    :either(a, b) = of(part, before, after) else return false
+    if not seen.add(a) or (b != a and not seen.add(b)) { return false }
+  }
+
+  true
 }
 
 fn count(conditions: [Expression], before: [Value], after: [Value]) -> Bounds {

@@ -35,6 +35,11 @@ test "a setting doesn't pass through the values between its two" {
   expect is_settled("count(n1_9 == 5) == 0")
 }
 
+test "settings are known to stay distinct if they share neither of their values" {
+  expect is_settled("distinct(n1_9, m4_2, k5_5, 3)")
+  expect not is_settled("distinct(n1_9, k5_5, {each("m4_1", "m9_2", "m1_1", "9", "m4_2 + 1")})")
+}
+
 test "the largest arithmetic that's accepted doesn't overflow" {
   expect is_settled("huge * huge + huge + huge < 0 or -huge * huge - huge > 0 or true")
 }
