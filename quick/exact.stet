@@ -5,6 +5,10 @@ import ../search/domain { Position }
 import ../search/search { OutOfEffort, effort_per_entry, effort_per_move }
 import ./space { Cost, Draft, Space, Step }
 
+// The default effort is ample for this many configurations, and often enough for this many.
+pub const small = 1000
+pub const medium = 20_000
+
 // The effort of making room for a configuration, and of looking up whether it's safe.
 const effort_per_cell = 20
 const effort_per_corner = 2

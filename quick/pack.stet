@@ -49,13 +49,8 @@ pub fn pack(edit space: Space, route: [Step]) -> Draft fails OutOfEffort {
   }
 }
 
-// The route that undoes a draft. A wave's slowest change comes first, so that the rest can join it.
 fn undoing(space: Space, draft: Draft) -> List<Step> {
-  draft.reversed().flat_map(wave => {
-    wave
-      .sorted_by(step => -space.durations[step.setting])
-      .map(step => Step { ..step, from: step.to, to: step.from })
-  })
+  space.route_of(draft.reversed()).map(step => Step { ..step, from: step.to, to: step.from })
 }
 
 fn pack_from(edit space: Space, first: Configuration, route: [Step]) -> Draft {

@@ -1,4 +1,7 @@
 // Looks for a plan that takes less time than the one with the fewest changes.
+//
+// A small problem is searched in full. In any other, the default goal's route is rewritten in
+// several ways, each result is packed into waves, and the best of those wins.
 
 import ../plans { Change, Wave }
 import ../search/search { OutOfEffort }
@@ -6,10 +9,8 @@ import ./bound
 import ./exact
 import ./jobs { Order }
 import ./pack { pack }
+import ./pieces
 import ./space { Cost, Draft, Space, Step }
-
-// A problem with at most this many configurations is searched in full.
-const small = 1000
 
 // No plan takes less time than least_possible.
 pub data Proposal { waves: List<Wave>, least_possible: Int }
@@ -19,13 +20,15 @@ type Contest { draft: Draft, cost: Cost, least_possible: Int }
 
 // Returns none if the problem isn't small, has no plan or takes too much effort.
 pub fn solve_small(edit space: Space) -> Proposal? {
-  {
-    axes = try exact.whole_axes(edit space, space.parts.join([]), small)
-    draft = try exact.find(edit space, axes, space.max_wave_size)
-    some(Proposal { waves: space.waves(draft), least_possible: space.cost(draft).0 })
-  } catch OutOfEffort(_) {
-    none
-  }
+  draft = try (solve(edit space, exact.small) catch OutOfEffort(_) { none })
+  Proposal { waves: space.waves(draft), least_possible: space.cost(draft).0 }
+}
+
+// Returns the quickest draft, if the problem has at most this many configurations.
+fn solve(edit space: Space, limit: Int) -> Draft? {
+  space.go_to_start()
+  axes = try exact.whole_axes(edit space, space.parts.values().join([]), limit)
+  exact.find(edit space, axes, space.max_wave_size)
 }
 
 // Starts from the default goal's route and its waves. If the effort runs out, it returns the best
@@ -44,18 +47,39 @@ pub fn improve(edit space: Space, route: [Change], usual: [Wave]) -> Proposal {
   Proposal { waves: space.waves(contest.draft), least_possible: contest.least_possible }
 }
 
-fn Contest.run(edit self, edit space: Space, route: [Step]) {
-  for order in Order.all {
+fn Contest.run(edit self, edit space: Space, usual: [Step]) {
+  if @is_won() { return }
+  route = space.attempt((edit share) => pieces.replan_jobs(edit share, usual)) else usual
+  @enter_each_order(edit space, route)
+  @enter(edit space, space.route_of(@draft))
+  for max_size in Set.of([1, space.max_wave_size]) {
     if @is_won() { return }
-    if space.attempt((edit part) => jobs.sorted(edit part, route, order)) is some(sorted) {
-      @enter(edit space, sorted)
+    parts =
+      space.attempt((edit share) => pieces.replan_parts(edit share, route, max_size)) else continue
+    if max_size == space.max_wave_size {
+      @least_possible = max(@least_possible, parts.longest_time)
     }
+
+    if parts.route != route { @enter_each_order(edit space, parts.route) }
   }
 
-  @enter(edit space, @draft.join([]))
+  if not @is_won() and solve(edit space, exact.medium) is some(draft) {
+    cost = space.cost(draft)
+    self = Contest { draft, cost, least_possible: cost.0 }
+  }
 }
 
 fn Contest.is_won(self) -> Bool { @cost.0 == @least_possible }
+
+fn Contest.enter_each_order(edit self, edit space: Space, route: [Step]) {
+  for order in Order.all {
+    if @is_won() { return }
+    sorted = space.attempt((edit share) => jobs.sorted(edit share, route, order)) else continue
+    @enter(edit space, sorted)
+  }
+
+  @enter(edit space, route)
+}
 
 fn Contest.enter(edit self, edit space: Space, route: [Step]) {
   if @is_won() { return }

@@ -8,6 +8,7 @@ import ../search/domain { Domain, Position }
 import ../search/groups
 import ../search/search { OutOfEffort, effort_per_move }
 import ../timing { Durations }
+import ../values { Value }
 
 pub data Step { setting: Size, from: Position, to: Position }
 
@@ -19,12 +20,13 @@ pub type Cost = (Int, Int)
 
 pub type Space {
   pub readonly max_wave_size: Size,
-  // These three have an item for each setting.
+  // These four have an item for each setting.
   pub readonly domains: List<Domain>,
   pub readonly durations: List<Int>,
   pub readonly positions: List<Position>,
+  pub readonly part_numbers: List<Size>,
   // For each part that has something to do, the settings that can change.
-  pub readonly parts: List<List<Size>>,
+  pub readonly parts: Map<Size, List<Size>>,
   pub readonly board: Board,
   limit: Int,
   charges: Int = 0,
@@ -37,8 +39,9 @@ pub fn Space.new(problem: Problem, durations: Durations, max_wave_size: Size, li
       else panic("the first search found a route for each permit")
   })
 
+  part_numbers = groups.part_numbers(problem)
   var parts = Map<Size, List<Size>>()
-  for setting, number in groups.part_numbers(problem) {
+  for setting, number in part_numbers {
     domain = domains[setting]
     if domain.most_moves(domain.origin) > 0 { parts.get_or_insert(number, []).push(setting) }
   }
@@ -49,7 +52,8 @@ pub fn Space.new(problem: Problem, durations: Durations, max_wave_size: Size, li
     durations: problem.start.map((name, _) => timing.of_setting(durations, name)),
     positions: domains.map(domain => domain.origin),
     domains,
-    parts: parts.values(),
+    part_numbers,
+    parts,
     board: Board(problem, problem.start),
     limit,
   }
@@ -101,6 +105,16 @@ pub fn Space.holds(edit self, rule: Size) -> Bool fails OutOfEffort {
   @board.holds(rule)
 }
 
+// Returns where a change to this value leads, or none if it isn't permitted or is a dead end.
+pub fn Space.move_to(edit self, setting: Size, from: Position, value: Value) -> Position?
+    fails OutOfEffort {
+  domain = @domains[setting]
+  choices = if domain.is_long_range(from) { 0 } else { Int(domain.most_moves(from)) }
+  to = domain.move_to(from, value)
+  @charge(effort_per_move + choices * (1 + value.extra_effort()))
+  to
+}
+
 pub fn Space.time_of(self, wave: [Step]) -> Int {
   wave.map(step => @durations[step.setting]).max() else 0
 }
@@ -110,6 +124,11 @@ pub fn Space.work_of(self, steps: [Step]) -> Int { steps.sum(step => @durations[
 
 pub fn Space.cost(self, draft: Draft) -> Cost {
   (draft.sum(wave => @time_of(wave)), draft.sum(wave => wave.size))
+}
+
+// A wave's slowest change comes first, so that when the route is packed, the rest can join it.
+pub fn Space.route_of(self, draft: Draft) -> List<Step> {
+  draft.flat_map(wave => wave.sorted_by(step => -@durations[step.setting]))
 }
 
 // The waves have to be those of a plan.

@@ -196,3 +196,42 @@ test "a slow change is held back until the others are ready" {
 
   expect plan(problem, options).time == 5 + 100 + 5
 }
+
+test "the quicker setting takes the spare in each of many swaps" {
+  (is_one_part, high) = (each(false, true), each(82, 65_535))
+  var problem = empty(), options = quick
+  for i in 0..8 {
+    add_number(edit problem, "db{i}", 80, 81, Range { low: 80, high })
+    add_number(edit problem, "web{i}", 81, 80, Range { low: 80, high })
+    add_rule(edit problem, "db{i} != web{i}")
+    options.durations["{["db", "web"][i % 2]}{i}"] = 20
+    if is_one_part and i > 0 { add_rule(edit problem, "db{i} + db0 > 0") }
+  }
+
+  expect plan(problem, options).time == 22
+}
+
+test "a small part of a large problem gets its quickest waves, which no plan can beat" {
+  var problem = empty()
+  for part in ["a", "b"] {
+    for i in 1..=3 {
+      add_number(edit problem, "{part}{i}", i, i % 3 + 1, Range { low: 1, high: 6 })
+    }
+
+    add_rule(edit problem, "distinct({part}1, {part}2, {part}3)")
+  }
+
+  found = plan(problem, quick)
+  expect found.time == 2 and found.is_known_quickest
+}
+
+test "a problem with a few thousand configurations is often exact too" {
+  var problem = empty()
+  for i in 1..=4 {
+    add_number(edit problem, "a{i}", i, i % 4 + 1, Range { low: 1, high: 7 })
+  }
+
+  add_rule(edit problem, "distinct(a1, a2, a3, a4)")
+  found = plan(problem, quick)
+  expect found.time == 3 and count_changes(found) == 6 and found.is_known_quickest
+}

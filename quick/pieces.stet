@@ -1,0 +1,74 @@
+// Plans the small pieces of a large problem afresh, by the exact search. If the effort runs out,
+// the rest stay as they are.
+
+import ../search/search { OutOfEffort, effort_per_move }
+import ../values { Value }
+import ./exact { Axis }
+import ./jobs
+import ./space { Draft, Space, Step }
+
+// Gives each job the least work that its own spare values allow. So of two settings that swap, it's
+// the quicker that steps aside.
+pub fn replan_jobs(edit space: Space, route: [Step]) -> List<Step> fails OutOfEffort {
+  space.go_to_start()
+  var replanned = List<Step>()
+  for job in jobs.split(space, route) {
+    draft = replan_job(edit space, job.steps) catch OutOfEffort(_) { none }
+    replanned.extend(if draft is some(waves) { waves.join([]) } else { job.steps })
+    for step in job.steps { space.place(step.setting, step.to) }
+  }
+
+  replanned
+}
+
+fn replan_job(edit space: Space, steps: [Step]) -> Draft? {
+  if space.work_of(steps) == steps.size * space.time_of(steps) { return none }
+
+  var axes = Map<Size, Axis>(), spares = Set<Value>()
+  for Step { setting, from, to } in steps {
+    if axes.has(setting) { spares.add(space.domains[setting].value(from)) }
+    edit axis = axes.get_or_insert(setting, Axis { setting, positions: Set.of([from]), end: to })
+    axis.positions.add(to)
+    axis.end = to
+  }
+
+  var room = exact.medium
+  for setting, edit axis in axes {
+    for spare in spares {
+      if space.move_to(setting, space.positions[setting], spare) is some(to) {
+        axis.positions.add(to)
+      }
+    }
+
+    room /= axis.positions.size
+    if room == 0 { return none }
+  }
+
+  exact.find(edit space, axes.values(), max_size: 1)
+}
+
+// longest_time is the most that any of the small parts takes alone.
+pub data Replanned { route: List<Step>, longest_time: Int }
+
+// Gives each small part its quickest waves of this size. Larger waves may save it time at the price
+// of more changes, which may then crowd out those of other parts.
+pub fn replan_parts(edit space: Space, route: [Step], max_size: Size) -> Replanned
+    fails OutOfEffort {
+  space.go_to_start()
+  var replanned = Replanned { route: [], longest_time: 0 }
+  for part, steps in route.group_by(step => space.part_numbers[step.setting]) {
+    draft = replan_part(edit space, part, max_size) catch OutOfEffort(_) { none }
+    replanned.route.append(if draft is some(waves) { space.route_of(waves) } else { steps })
+    if draft is some(waves) {
+      replanned.longest_time = max(replanned.longest_time, space.cost(waves).0)
+    }
+  }
+
+  replanned
+}
+
+fn replan_part(edit space: Space, part: Size, max_size: Size) -> Draft? {
+  settings = copy space.parts[part]
+  if settings.size == 1 { return none }
+  exact.find(edit space, try exact.whole_axes(edit space, settings, exact.small), max_size)
+}
