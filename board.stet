@@ -115,3 +115,8 @@ pub fn Board.slot_of(self, rule: Size, setting: Size) -> Size? {
   reader = try readers.get(at)
   if reader.rule == rule { reader.slot } else { none }
 }
+
+// The numbers in the formulas that read this setting.
+pub fn Board.numbers_for(self, setting: Size) -> List<Int> {
+  @readers[setting].flat_map(reader => @problem.rules[reader.rule].numbers)
+}

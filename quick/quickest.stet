@@ -10,6 +10,7 @@ import ./exact
 import ./jobs { Order }
 import ./pack { pack }
 import ./pieces
+import ./spares
 import ./space { Cost, Draft, Space, Step }
 
 // No plan takes less time than least_possible.
@@ -75,10 +76,15 @@ fn Contest.enter_each_order(edit self, edit space: Space, route: [Step]) {
   for order in Order.all {
     if @is_won() { return }
     sorted = space.attempt((edit share) => jobs.sorted(edit share, route, order)) else continue
-    @enter(edit space, sorted)
+    @enter_spread(edit space, sorted)
   }
 
-  @enter(edit space, route)
+  @enter_spread(edit space, route)
+}
+
+fn Contest.enter_spread(edit self, edit space: Space, route: [Step]) {
+  if @is_won() { return }
+  @enter(edit space, space.attempt((edit share) => spares.spread(edit share, route)) else route)
 }
 
 fn Contest.enter(edit self, edit space: Space, route: [Step]) {

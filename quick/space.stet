@@ -6,7 +6,7 @@ import ../plans { Change, Wave }
 import ../problem { Problem }
 import ../search/domain { Domain, Position }
 import ../search/groups
-import ../search/search { OutOfEffort, effort_per_move }
+import ../search/search { OutOfEffort, effort_per_move, effort_per_number }
 import ../timing { Durations }
 import ../values { Value }
 
@@ -113,6 +113,39 @@ pub fn Space.move_to(edit self, setting: Size, from: Position, value: Value) -> 
   to = domain.move_to(from, value)
   @charge(effort_per_move + choices * (1 + value.extra_effort()))
   to
+}
+
+pub fn Space.permits(edit self, step: Step) -> Bool fails OutOfEffort {
+  @move_to(step.setting, step.from, @domains[step.setting].value(step.to)) is not none
+}
+
+// A long range is sampled, at and next to these numbers and those in the setting's formulas.
+pub fn Space.sample_moves(
+  edit self,
+  setting: Size,
+  from: Position,
+  take numbers: List<Int>,
+) -> List<Position> fails OutOfEffort {
+  if @domains[setting].is_long_range(from) { numbers.append(@board.numbers_for(setting)) }
+  moves = @domains[setting].sample_moves(from, numbers)
+  @charge(numbers.size * effort_per_number + moves.size * effort_per_move)
+  moves
+}
+
+// Whether the rules that read the step's setting hold after it, and after each of these changes to
+// other settings.
+pub fn Space.can_stay(edit self, step: Step, others: [Step]) -> Bool fails OutOfEffort {
+  @place(step.setting, step.to)
+  var made = 0, is_safe = @broken_rule(step.setting) is none
+  while is_safe and made < others.size {
+    @place(others[made].setting, others[made].to)
+    made += 1
+    is_safe = @broken_rule(step.setting) is none
+  }
+
+  @undo(others[..made])
+  @undo([step])
+  is_safe
 }
 
 pub fn Space.time_of(self, wave: [Step]) -> Int {

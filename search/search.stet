@@ -18,7 +18,7 @@ pub data OutOfEffort {}
 pub const effort_per_move = 10
 pub const effort_per_setting = 3
 pub const effort_per_entry = 150
-const effort_per_number = 30
+pub const effort_per_number = 30
 const effort_per_node = 350
 
 pub type Search {
@@ -73,13 +73,7 @@ pub fn Search.sample_moves(edit self, direction: Direction, setting: Size) -> Li
   tree = @tree(direction)
   domain = tree.domains[setting]
   from = tree.positions[setting]
-  var named = List<Int>()
-  if domain.is_long_range(from) {
-    for reader in tree.board.readers[setting] {
-      named.extend(tree.board.problem.rules[reader.rule].numbers)
-    }
-  }
-
+  named = if domain.is_long_range(from) { tree.board.numbers_for(setting) } else { [] }
   moves = domain.sample_moves(from, named).map(to => Move { setting, to })
   @charge(direction, named.size * effort_per_number)
   moves

@@ -18,7 +18,7 @@ pub fn tidy(problem: Problem, take changes: List<Change>, edit effort_left: Int)
       changes: changes.map(change => some(change)),
     }
 
-    for at, next in next_of_same_setting(changes) {
+    for at, next in next_of_same(changes.map(change => problem.index_of(change.setting))) {
       if next is some(later) and draft.board.effort < effort_left { draft.try_merge(at, later) }
       if draft.changes[at] is some(change) { draft.board.apply([change]) }
     }
@@ -30,10 +30,11 @@ pub fn tidy(problem: Problem, take changes: List<Change>, edit effort_left: Int)
   }
 }
 
-fn next_of_same_setting(changes: [Change]) -> List<Size?> {
-  var next = List<Size?>.filled(changes.size, none), latest = Map<Text, Size>()
-  for at, change in changes {
-    if latest.put(change.setting, at) is some(earlier) { next[earlier] = at }
+// For each place in a list of settings, returns the next that has the same one.
+pub fn next_of_same(settings: [Size]) -> List<Size?> {
+  var next = List<Size?>.filled(settings.size, none), latest = Map<Size, Size>()
+  for at, setting in settings {
+    if latest.put(setting, at) is some(earlier) { next[earlier] = at }
   }
 
   next

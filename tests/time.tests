@@ -235,3 +235,40 @@ test "a problem with a few thousand configurations is often exact too" {
   found = plan(problem, quick)
   expect found.time == 3 and count_changes(found) == 6 and found.is_known_quickest
 }
+
+// Each setting starts at its own number, counting from first, and no two may share one.
+fn addresses(targets: [Int], first: Int, high: Int) -> Problem {
+  var problem = empty()
+  for at, target in targets {
+    add_number(edit problem, "a{first + at}", first + at, target, Range { low: first, high })
+  }
+
+  add_rule(edit problem, "distinct({problem.start.keys().join(", ")})")
+  problem
+}
+
+fn pair_swaps(pairs: Size, high: Int) -> Problem {
+  addresses(List.filled_by(2 * pairs, at => at ^ 1), 0, high)
+}
+
+test "swaps use all the spares that are offered" {
+  (high, time) = each((23, 3), (19, 6), (16, 24), (4_000_000_000, 3))
+  found = plan(pair_swaps(8, high), quick)
+  expect found.time == time and count_changes(found) == 24
+  expect plan(pair_swaps(8, 23)).time == 24
+}
+
+test "spares are found next to those that are in use, where a rule narrows a long range" {
+  var problem = pair_swaps(8, 4_000_000_000)
+  for name in problem.start.keys() {
+    add_rule(edit problem, "{name} < 16 or 9000 <= {name} < 9008")
+  }
+
+  expect plan(problem, quick).time == 3
+}
+
+test "slow swaps share the spares at the same time" {
+  var options = quick
+  for pair in 0..8 { options.durations["a{4 * pair + pair % 2}"] = 20 }
+  expect plan(pair_swaps(16, 39), options).time == 22 + 3
+}
