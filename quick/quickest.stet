@@ -16,8 +16,8 @@ import ./space { Cost, Draft, Space, Step }
 // No plan takes less time than least_possible.
 pub data Proposal { waves: List<Wave>, least_possible: Int }
 
-// The best draft so far.
-type Contest { draft: Draft, cost: Cost, least_possible: Int }
+// The best draft so far, and the route that was packed to get it.
+type Contest { route: List<Step>, draft: Draft, cost: Cost, least_possible: Int }
 
 // Returns none if the problem isn't small, has no plan or takes too much effort.
 pub fn solve_small(edit space: Space) -> Proposal? {
@@ -39,17 +39,19 @@ pub fn improve(edit space: Space, route: [Change], usual: [Wave]) -> Proposal {
 
   draft = space.draft(usual)
   var contest = Contest {
+    route: space.draft([route]).join([]),
     cost: space.cost(draft),
     draft,
     least_possible: bound.least_possible(space),
   }
 
-  contest.run(edit space, space.draft([route]).join([])) catch OutOfEffort(_) {}
+  contest.run(edit space) catch OutOfEffort(_) {}
   Proposal { waves: space.waves(contest.draft), least_possible: contest.least_possible }
 }
 
-fn Contest.run(edit self, edit space: Space, usual: [Step]) {
+fn Contest.run(edit self, edit space: Space) {
   if @is_won() { return }
+  usual = copy @route
   route = space.attempt((edit share) => pieces.replan_jobs(edit share, usual)) else usual
   @enter_each_order(edit space, route)
   @enter(edit space, space.route_of(@draft))
@@ -64,13 +66,33 @@ fn Contest.run(edit self, edit space: Space, usual: [Step]) {
     if parts.route != route { @enter_each_order(edit space, parts.route) }
   }
 
+  @enter_cuts(edit space)
   if not @is_won() and solve(edit space, exact.medium) is some(draft) {
     cost = space.cost(draft)
-    self = Contest { draft, cost, least_possible: cost.0 }
+    self = Contest { route: space.route_of(draft), draft, cost, least_possible: cost.0 }
   }
 }
 
 fn Contest.is_won(self) -> Bool { @cost.0 == @least_possible }
+
+// Tries cutting the longest chain into several numbers of lengths. A wave's worth is most often the
+// best, so it goes first.
+fn Contest.enter_cuts(edit self, edit space: Space) {
+  route = copy @route
+  longest = spares.longest_chain(edit space, route)
+  var counts = List<Int>(), count = 2
+  while count < min(longest, route.size) {
+    counts.push(count)
+    count += 1 + count / 16
+  }
+
+  counts.sort_by(each => (each - space.max_wave_size).abs())
+  for length in Set.of(counts.map(each => 1 + (longest - 1).ceil_div(each))) {
+    if @is_won() { return }
+    cut = spares.cut_chains(edit space, route, length)
+    if cut != route { @enter(edit space, cut) }
+  }
+}
 
 fn Contest.enter_each_order(edit self, edit space: Space, route: [Step]) {
   for order in Order.all {
@@ -91,5 +113,5 @@ fn Contest.enter(edit self, edit space: Space, route: [Step]) {
   if @is_won() { return }
   draft = pack(edit space, route)
   cost = space.cost(draft)
-  if cost < @cost { self = Contest { ..self, draft, cost } }
+  if cost <= @cost { self = Contest { ..self, route, draft, cost } }
 }

@@ -101,3 +101,60 @@ pub fn spread(edit space: Space, take route: List<Step>) -> List<Step> fails Out
 
   route
 }
+
+// For each change, returns the earlier one that left the value that it goes to. A chain of these
+// has to be made one at a time.
+fn leaders(edit space: Space, route: [Step]) -> List<Size?> {
+  space.charge(route.size * effort_per_entry)
+  var left_by = Map<(Size, Value), Size>(), found = List<Size?>()
+  for at, Step { setting, from, to } in route {
+    (part, domain) = (space.part_numbers[setting], space.domains[setting])
+    found.push(left_by.swap_remove((part, domain.value(to))))
+    left_by[(part, domain.value(from))] = at
+  }
+
+  found
+}
+
+// The time that the longest chain takes.
+pub fn longest_chain(edit space: Space, route: [Step]) -> Int fails OutOfEffort {
+  var times = List<Int>()
+  for at, leader in leaders(edit space, route) {
+    times.push(space.durations[route[at].setting] + (leader.map(each => times[each]) else 0))
+  }
+
+  times.max() else 0
+}
+
+// Cuts chains into lengths of about this much time, which can then run side by side. Where a chain
+// is cut, a setting leaves its value for a spare early on, and so holds up nothing.
+pub fn cut_chains(edit space: Space, route: [Step], length: Int) -> List<Step> fails OutOfEffort {
+  var ledger = Ledger(edit space), times = List<Int>(), cut = List<Step>()
+  led_by = leaders(edit space, route)
+  leading = Set.of(led_by.filter_map(leader => leader))
+  for at, step in route {
+    setting = step.setting
+    duration = space.durations[setting]
+    wait = led_by[at].map(leader => times[leader]) else 0
+    is_due = wait > 0 and wait + duration >= length and leading.has(at)
+    if is_due
+        and ledger.taken(space, setting, step.from) == forever
+        and ledger.find_spare(edit space, setting, [], step.to, forever) is some(spare) {
+      ledger.book(space, setting, spare, length)
+      cut.extend([Step { ..step, to: spare }, Step { ..step, from: spare }])
+      times.push(duration)
+    } else {
+      cut.push(step)
+      times.push(wait + duration)
+    }
+
+    // A spare that the route already uses is taken for as long as the chain that ends its stay.
+    if ledger.taken(space, setting, step.from) < forever {
+      ledger.book(space, setting, step.from, times[at])
+    }
+
+    space.place(setting, step.to)
+  }
+
+  cut
+}

@@ -272,3 +272,24 @@ test "slow swaps share the spares at the same time" {
   for pair in 0..8 { options.durations["a{4 * pair + pair % 2}"] = 20 }
   expect plan(pair_swaps(16, 39), options).time == 22 + 3
 }
+
+fn rotation(size: Size, spares: Int) -> Problem {
+  addresses(List.filled_by(size, at => (at + 1) % size + 1), 1, size + spares)
+}
+
+test "a rotation of 200 is cut into eight lengths that run side by side" {
+  set_time_limit(120s)
+  found = plan(rotation(200, 10), quick)
+  expect found.time == 26 and count_changes(found) == 208
+  expect plan(rotation(200, 10)).time == 201
+}
+
+test "a rotation is cut as often as its spares and the size of a wave make worthwhile" {
+  (size, spares, max_wave_size, time) =
+    each((60, 3, 8, 21), (60, 10, 5, 13), (8, 8, 8, 2), (16, 99, 16, 2))
+  expect plan(rotation(size, spares), Options { ..quick, max_wave_size }).time == time
+}
+
+test "a chain that needs no spare is cut too" {
+  expect plan(addresses(List.filled_by(60, at => at + 2), 1, 70), quick).time == 9
+}
