@@ -131,12 +131,18 @@ pub fn longest_chain(edit space: Space, route: [Step]) -> Int fails OutOfEffort 
 pub fn cut_chains(edit space: Space, route: [Step], length: Int) -> List<Step> fails OutOfEffort {
   var ledger = Ledger(edit space), times = List<Int>(), cut = List<Step>()
   led_by = leaders(edit space, route)
-  leading = Set.of(led_by.filter_map(leader => leader))
+  var followers = List<Step?>.filled(route.size, none)
+  for at, leader in led_by {
+    if leader is some(earlier) { followers[earlier] = route[at] }
+  }
+
   for at, step in route {
     setting = step.setting
     duration = space.durations[setting]
     wait = led_by[at].map(leader => times[leader]) else 0
-    is_due = wait > 0 and wait + duration >= length and leading.has(at)
+    is_due = wait > 0
+      and followers[at] is some(next)
+      and wait + duration + space.durations[next.setting] > length
     if is_due
         and ledger.taken(space, setting, step.from) == forever
         and ledger.find_spare(edit space, setting, [], step.to, forever) is some(spare) {

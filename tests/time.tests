@@ -293,3 +293,9 @@ test "a rotation is cut as often as its spares and the size of a wave make worth
 test "a chain that needs no spare is cut too" {
   expect plan(addresses(List.filled_by(60, at => at + 2), 1, 70), quick).time == 9
 }
+
+test "a chain is cut ahead of its slow changes, so that those can share a wave" {
+  var options = quick
+  for i in [3, 5, 18, 21, 30, 39] { options.durations["a{i}"] = 100 }
+  expect plan(rotation(40, 10), options).time < 125
+}
