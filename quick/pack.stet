@@ -15,6 +15,7 @@ import ./space { Draft, Space, Step }
 const subset_limit = 5000
 
 type Packer {
+  stretch: Int,
   waves: Draft = [],
   times: List<Int> = [],
   with_room: BitSet = BitSet(),
@@ -33,9 +34,12 @@ data Entry { wave: Size, slot: Size, from: Value, to: Value }
 // Packs the route, and then repacks it from its end and its start in turn while that helps. Long
 // series of changes stick out at one end, so they come first in the next pass, and the rest fill
 // in.
-pub fn pack(edit space: Space, route: [Step]) -> Draft fails OutOfEffort {
+//
+// In the first pass, a change may make a wave up to `stretch` times as slow. That suits changes
+// whose durations are all much alike.
+pub fn pack(edit space: Space, route: [Step], stretch: Int) -> Draft fails OutOfEffort {
   problem = space.board.problem
-  var draft = pack_from(edit space, problem.start, route)
+  var draft = pack_from(edit space, problem.start, route, stretch)
   loop {
     forward = {
       backward = pack_from(edit space, problem.target, undoing(space, draft))
@@ -53,7 +57,7 @@ fn undoing(space: Space, draft: Draft) -> List<Step> {
   space.route_of(draft.reversed()).map(step => Step { ..step, from: step.to, to: step.from })
 }
 
-fn pack_from(edit space: Space, first: Configuration, route: [Step]) -> Draft {
+fn pack_from(edit space: Space, first: Configuration, route: [Step], stretch: Int = 1) -> Draft {
   rules = space.board.problem.rules
   space.charge(
     first.size + rules.sum(rule => effort_per_entry + rule.settings.size * effort_per_move)
@@ -63,7 +67,7 @@ fn pack_from(edit space: Space, first: Configuration, route: [Step]) -> Draft {
     History { rule, before: view, after: view }
   })
 
-  var packer = Packer { next_waves: List.filled(first.size, Size(0)), histories }
+  var packer = Packer { stretch, next_waves: List.filled(first.size, Size(0)), histories }
   for step in route { packer.add(edit space, step) }
   take packer.waves
 }
@@ -88,6 +92,7 @@ fn Packer.add(edit self, edit space: Space, step: Step) {
   }
 
   @waves[at].push(step)
+  @times[at] = max(@times[at], duration)
   if @waves[at].size == space.max_wave_size { @with_room.remove(at) }
   @next_waves[step.setting] = at + 1
   for reader in readers {
@@ -101,7 +106,7 @@ fn Packer.first_fit(self, edit space: Space, earliest: Size, duration: Int) -> S
   var at = earliest
   while @with_room.first_from(at) is some(open) {
     space.charge(1 + (open - at) / 64)
-    if @times[open] >= duration { return open }
+    if @times[open] * @stretch >= duration { return open }
     at = open + 1
   }
 

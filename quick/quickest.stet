@@ -90,7 +90,8 @@ fn Contest.enter_cuts(edit self, edit space: Space) {
   for length in Set.of(counts.map(each => 1 + (longest - 1).ceil_div(each))) {
     if @is_won() { return }
     cut = spares.cut_chains(edit space, route, length)
-    if cut != route { @enter(edit space, cut) }
+    if cut == route { continue }
+    for stretch in [1, 2] { @enter(edit space, cut, stretch) }
   }
 }
 
@@ -109,9 +110,9 @@ fn Contest.enter_spread(edit self, edit space: Space, route: [Step]) {
   @enter(edit space, space.attempt((edit share) => spares.spread(edit share, route)) else route)
 }
 
-fn Contest.enter(edit self, edit space: Space, route: [Step]) {
+fn Contest.enter(edit self, edit space: Space, route: [Step], stretch: Int = 1) {
   if @is_won() { return }
-  draft = pack(edit space, route)
+  draft = pack(edit space, route, stretch)
   cost = space.cost(draft)
   if cost <= @cost { self = Contest { ..self, route, draft, cost } }
 }

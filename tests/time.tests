@@ -299,3 +299,10 @@ test "a chain is cut ahead of its slow changes, so that those can share a wave" 
   for i in [3, 5, 18, 21, 30, 39] { options.durations["a{i}"] = 100 }
   expect plan(rotation(40, 10), options).time < 125
 }
+
+test "lengths of a chain keep in step if their durations are much alike" {
+  var options = quick
+  for i in 1..=80 { options.durations["a{i}"] = 11 + i * i % 10 }
+  found = plan(rotation(80, 10), options)
+  expect found.waves.size <= 12 and found.time <= 11 * 20
+}
