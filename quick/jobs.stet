@@ -9,25 +9,33 @@ import ./space { Space, Step }
 // a maintenance mode does. Its changes are jobs of their own.
 const longest_stay = 32
 
-// A frame is only opened or closed when no other job can be done.
-pub data Job { steps: List<Step>, is_frame: Bool }
+// A frame is opened as soon as it can be, and is only closed when no other job can be done.
+pub type Role = opens_frame | ordinary | closes_frame
+
+pub data Job { steps: List<Step>, role: Role }
 
 pub type Order = slowest_first | quickest_first
 
 pub fn split(space: Space, route: [Step]) -> List<Job> {
-  var jobs = List<Job>(), is_frame = List.filled(route.size, false), end = 0
+  var jobs = List<Job>(), roles = List.filled(route.size, Role.ordinary), end = 0
   for at, back in returns(space, route) {
     is_long = back - at > min(longest_stay, max(route.size * 3 / 4, 4))
     if is_long {
-      for each in [at, back] { is_frame[each] = true }
+      roles[at] = :opens_frame
+      roles[back] = :closes_frame
     }
 
-    if at == end { jobs.push(Job { steps: [], is_frame: is_frame[at] }) }
+    if at == end { jobs.push(Job { steps: [], role: roles[at] }) }
     jobs[jobs.size - 1].steps.push(route[at])
     end = max(end, 1 + if is_long { at } else { back })
   }
 
   jobs
+}
+
+// The number of changes at the start that only open a frame.
+pub fn count_opening_frames(space: Space, route: [Step]) -> Size {
+  split(space, route).find_where(job => job.role is not :opens_frame) else 0
 }
 
 // For a change that takes a setting aside, returns the place of the one that takes it to its goal
@@ -53,18 +61,22 @@ fn returns(space: Space, route: [Step]) -> List<Int> {
 // back until all that can be ready for the same wave are.
 pub fn sorted(edit space: Space, route: [Step], order: Order) -> List<Step>? fails OutOfEffort {
   var jobs = split(space, route)
+  sort(space, edit jobs, order)
+  route_of(edit space, jobs)
+}
+
+pub fn sort(space: Space, edit jobs: [Job], order: Order) {
   jobs.sort_by(job => match order {
     :slowest_first => (-space.time_of(job.steps), -space.work_of(job.steps))
     :quickest_first => (space.time_of(job.steps), 0)
   })
-
-  route_of(edit space, jobs)
 }
 
 // What a job has to wait for: a setting to have a value, or a change that a rule reads.
 type Need = value(Size, Position) | rule(Size)
 
-type Entry = (Bool, Size)
+// A job's role, as a number, and its place.
+type Entry = (Int, Size)
 
 fn comes_first(a: Entry, b: Entry) -> Bool { a < b }
 
@@ -72,7 +84,7 @@ fn comes_first(a: Entry, b: Entry) -> Bool { a < b }
 pub fn route_of(edit space: Space, jobs: [Job]) -> List<Step>? fails OutOfEffort {
   space.go_to_start()
   var route = List<Step>(), waiting = Map<Need, List<Entry>>()
-  var due = Heap.of(List.filled_by(jobs.size, at => (jobs[at].is_frame, Size(at))), comes_first)
+  var due = Heap.of(List.filled_by(jobs.size, at => (Int(jobs[at].role), Size(at))), comes_first)
   while due.pop(comes_first) is some(entry) {
     steps = jobs[entry.1].steps
     space.charge(effort_per_entry)

@@ -14,6 +14,15 @@ import ./space { Draft, Space, Step }
 // The most effort that goes into the subsets of a wave, for a formula that bounds don't settle.
 const subset_limit = 5000
 
+// Variations on the first pass.
+pub data Style {
+  // A change may make a wave up to this many times as slow, which suits durations that are alike.
+  stretch: Int = 1,
+  // This many changes all finish before any other begins, so that no job gets out of step by a
+  // head start.
+  prologue: Size = 0,
+}
+
 type Packer {
   stretch: Int,
   waves: Draft = [],
@@ -34,12 +43,9 @@ data Entry { wave: Size, slot: Size, from: Value, to: Value }
 // Packs the route, and then repacks it from its end and its start in turn while that helps. Long
 // series of changes stick out at one end, so they come first in the next pass, and the rest fill
 // in.
-//
-// In the first pass, a change may make a wave up to `stretch` times as slow. That suits changes
-// whose durations are all much alike.
-pub fn pack(edit space: Space, route: [Step], stretch: Int) -> Draft fails OutOfEffort {
+pub fn pack(edit space: Space, route: [Step], style: Style) -> Draft fails OutOfEffort {
   problem = space.board.problem
-  var draft = pack_from(edit space, problem.start, route, stretch)
+  var draft = pack_from(edit space, problem.start, route, style)
   loop {
     forward = {
       backward = pack_from(edit space, problem.target, undoing(space, draft))
@@ -57,7 +63,12 @@ fn undoing(space: Space, draft: Draft) -> List<Step> {
   space.route_of(draft.reversed()).map(step => Step { ..step, from: step.to, to: step.from })
 }
 
-fn pack_from(edit space: Space, first: Configuration, route: [Step], stretch: Int = 1) -> Draft {
+fn pack_from(
+  edit space: Space,
+  first: Configuration,
+  route: [Step],
+  style: Style = Style {},
+) -> Draft {
   rules = space.board.problem.rules
   space.charge(
     first.size + rules.sum(rule => effort_per_entry + rule.settings.size * effort_per_move)
@@ -67,8 +78,17 @@ fn pack_from(edit space: Space, first: Configuration, route: [Step], stretch: In
     History { rule, before: view, after: view }
   })
 
-  var packer = Packer { stretch, next_waves: List.filled(first.size, Size(0)), histories }
-  for step in route { packer.add(edit space, step) }
+  var packer = Packer {
+    stretch: style.stretch,
+    next_waves: List.filled(first.size, Size(0)),
+    histories,
+  }
+
+  for at, step in route {
+    if at == style.prologue { packer.with_room.clear() }
+    packer.add(edit space, step)
+  }
+
   take packer.waves
 }
 

@@ -65,14 +65,15 @@ pub fn Space.charge(edit self, effort: Int) fails OutOfEffort {
   if @effort_left() < 0 { fail OutOfEffort {} }
 }
 
-fn Space.effort_left(self) -> Int { @limit - @charges - @board.effort }
+pub fn Space.effort_left(self) -> Int { @limit - @charges - @board.effort }
 
-// Gives some work half of the effort that's left, so that it can't starve what comes after it.
+// Gives some work one part in so many of the effort that's left, so that it can't starve the rest.
 pub fn Space.attempt<Result: Owned>(
   edit self,
+  share: Int,
   work: fn(edit Space) -> Result? fails OutOfEffort,
 ) -> Result? {
-  kept = @effort_left() / 2
+  kept = @effort_left() - @effort_left() / share
   @limit -= kept
   result = work(edit self) catch _ { none }
   @limit += kept
@@ -146,6 +147,17 @@ pub fn Space.can_stay(edit self, step: Step, others: [Step]) -> Bool fails OutOf
   @undo(others[..made])
   @undo([step])
   is_safe
+}
+
+// Whether the rules hold after each of these changes from the start.
+pub fn Space.is_safe(edit self, route: [Step]) -> Bool fails OutOfEffort {
+  @go_to_start()
+  for step in route {
+    @place(step.setting, step.to)
+    if @broken_rule(step.setting) is not none { return false }
+  }
+
+  true
 }
 
 pub fn Space.time_of(self, wave: [Step]) -> Int {

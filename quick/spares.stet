@@ -130,6 +130,10 @@ pub fn longest_chain(edit space: Space, route: [Step]) -> Int fails OutOfEffort 
 // is cut, a setting leaves its value for a spare early on, and so holds up nothing.
 pub fn cut_chains(edit space: Space, route: [Step], length: Int) -> List<Step> fails OutOfEffort {
   var ledger = Ledger(edit space), times = List<Int>(), cut = List<Step>()
+  for Step { setting, to, .. } in route {
+    if ledger.taken(space, setting, to) < forever { ledger.book(space, setting, to, length) }
+  }
+
   led_by = leaders(edit space, route)
   var followers = List<Step?>.filled(route.size, none)
   for at, leader in led_by {
@@ -152,11 +156,6 @@ pub fn cut_chains(edit space: Space, route: [Step], length: Int) -> List<Step> f
     } else {
       cut.push(step)
       times.push(wait + duration)
-    }
-
-    // A spare that the route already uses is taken for as long as the chain that ends its stay.
-    if ledger.taken(space, setting, step.from) < forever {
-      ledger.book(space, setting, step.from, times[at])
     }
 
     space.place(setting, step.to)

@@ -152,8 +152,8 @@ test "slow changes that share no rule are put together" {
   expect plan(problem, Options { ..options, goal: :fewest_changes }).time == 300
 }
 
-// Four fifths of the servers have to be up. Every fifth is slow to install.
-fn upgrade(servers: Size) -> (Problem, Options) {
+// In the rule on capacity, _ stands for the number that are up. Every fifth is slow to install.
+fn upgrade(servers: Size, capacity: Str = "_ >= 32") -> (Problem, Options) {
   var problem = empty(), options = quick
   install = Permit.moves([(:word("v1"), :word("installing")), (:word("installing"), :word("v2"))])
   for i in 1..=servers {
@@ -164,7 +164,7 @@ fn upgrade(servers: Size) -> (Problem, Options) {
   }
 
   up = List.filled_by(servers, i => "s{i + 1}.up")
-  add_rule(edit problem, "count({up.join(", ")}) >= {servers * 4 / 5}")
+  add_rule(edit problem, capacity.replace("_", "count({up.join(", ")})"))
   (problem, options)
 }
 
@@ -305,4 +305,26 @@ test "lengths of a chain keep in step if their durations are much alike" {
   for i in 1..=80 { options.durations["a{i}"] = 11 + i * i % 10 }
   found = plan(rotation(80, 10), options)
   expect found.waves.size <= 12 and found.time <= 11 * 20
+}
+
+test "capacity is added for a while, if that lets more servers be upgraded at once" {
+  var (problem, options) = upgrade(40, "_ + extra >= 39")
+  add_number(edit problem, "extra", 0, 0, Range { low: 0, high: 7 })
+  expect plan(problem, options).time == 110 + 2
+}
+
+test "swaps that have a spare for each setting take two waves" {
+  expect plan(pair_swaps(4, 15), quick).time == 2
+}
+
+test "changes of every duration come within a tenth of what they'd take with no rules" {
+  var problem = empty(), options = quick
+  for i in 0..120 {
+    add_flag(edit problem, "s{i}", false, true)
+    options.durations["s{i}"] = 1 + i * i * i % 53
+  }
+
+  unruled = plan(problem, options).time
+  for i in 0..120 by 2 { add_rule(edit problem, "s{i} implies s{i + 1}") }
+  expect plan(problem, options).time <= unruled * 11 / 10
 }
