@@ -38,10 +38,9 @@ pub fn whole_axes(edit space: Space, settings: [Size], limit: Int) -> List<Axis>
     fails OutOfEffort {
   var axes = List<Axis>(), room = limit
   for setting in settings {
-    positions = try space.domains[setting].positions(room)
+    positions = try space.positions_of(setting, room)
     room /= positions.size
-    space.charge(positions.size * effort_per_move)
-    axes.push(Axis { setting, positions: Set.of(positions), end: space.domains[setting].goal })
+    axes.push(Axis { setting, positions, end: space.domains[setting].goal })
   }
 
   axes

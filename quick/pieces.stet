@@ -7,8 +7,11 @@ import ./exact { Axis }
 import ./jobs
 import ./space { Draft, Space, Step }
 
-// Gives each job the least work that its own spare values allow. So of two settings that swap, it's
-// the quicker that steps aside.
+// A rule that reads at most this many settings makes them neighbors.
+const most_neighbors = 8
+
+// Gives each job the least work that its own spare values and its neighbors allow. So of two
+// settings that could make way, it's the quicker that steps aside.
 pub fn replan_jobs(edit space: Space, route: [Step]) -> List<Step> fails OutOfEffort {
   space.go_to_start()
   var replanned = List<Step>()
@@ -22,7 +25,7 @@ pub fn replan_jobs(edit space: Space, route: [Step]) -> List<Step> fails OutOfEf
 }
 
 fn replan_job(edit space: Space, steps: [Step]) -> Draft? {
-  if space.work_of(steps) == steps.size * space.time_of(steps) { return none }
+  if steps.size == 1 or space.time_of(steps) == 1 { return none }
 
   var axes = Map<Size, Axis>(), spares = Set<Value>()
   for Step { setting, from, to } in steps {
@@ -44,7 +47,30 @@ fn replan_job(edit space: Space, steps: [Step]) -> Draft? {
     if room == 0 { return none }
   }
 
+  // The effort is shared by every job, so these only join a search that stays small.
+  room /= exact.medium / exact.small
+  for setting in neighbors(edit space, axes.keys()) {
+    if axes.has(setting) or space.durations[setting] >= space.time_of(steps) { continue }
+    positions = space.positions_of(setting, min(room, most_neighbors)) else continue
+    axes[setting] = Axis { setting, positions, end: space.positions[setting] }
+    room /= positions.size
+  }
+
   exact.find(edit space, axes.values(), max_size: 1)
+}
+
+fn neighbors(edit space: Space, settings: [Size]) -> Set<Size> {
+  problem = space.board.problem
+  var found = Set<Size>()
+  for setting in settings {
+    space.charge(space.board.readers[setting].size * most_neighbors * effort_per_move)
+    for reader in space.board.readers[setting] {
+      names = problem.rules[reader.rule].settings
+      if names.size <= most_neighbors { found.extend(names.map(name => problem.index_of(name))) }
+    }
+  }
+
+  found
 }
 
 // longest_time is the most that any of the small parts takes alone.

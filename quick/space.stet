@@ -116,6 +116,15 @@ pub fn Space.move_to(edit self, setting: Size, from: Position, value: Value) -> 
   to
 }
 
+// Returns every position that the setting can pass through, or none if there are more than the
+// limit.
+pub fn Space.positions_of(edit self, setting: Size, limit: Int) -> Set<Position>?
+    fails OutOfEffort {
+  positions = try @domains[setting].positions(limit)
+  @charge(positions.size * effort_per_move)
+  Set.of(positions)
+}
+
 pub fn Space.permits(edit self, step: Step) -> Bool fails OutOfEffort {
   @move_to(step.setting, step.from, @domains[step.setting].value(step.to)) is not none
 }

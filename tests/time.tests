@@ -328,3 +328,15 @@ test "changes of every duration come within a tenth of what they'd take with no 
   for i in 0..120 by 2 { add_rule(edit problem, "s{i} implies s{i + 1}") }
   expect plan(problem, options).time <= unruled * 11 / 10
 }
+
+test "of two settings that could make way for each server, the quicker does" {
+  var (problem, options) = upgrade(16, "_ >= 0")
+  problem.rules.retain(rule => rule.settings.size > 2)
+  for i in 1..=16 {
+    add_flag(edit problem, "s{i}.paused", false, false)
+    add_rule(edit problem, "s{i}.app == 'installing' implies not s{i}.up or s{i}.paused")
+    options.durations["s{i}.{["up", "paused"][i % 2]}"] = 1000
+  }
+
+  expect plan(problem, options).time == 62 + 12
+}
