@@ -42,8 +42,8 @@ pub fn Space.new(problem: Problem, durations: Durations, max_wave_size: Size, li
   part_numbers = groups.part_numbers(problem)
   var parts = Map<Size, List<Size>>()
   for setting, number in part_numbers {
-    domain = domains[setting]
-    if domain.most_moves(domain.origin) > 0 { parts.get_or_insert(number, []).push(setting) }
+    can_change = domains[setting].positions(limit: 1) is none
+    if can_change { parts.get_or_insert(number, []).push(setting) }
   }
 
   parts.retain((_, part) => part.any(setting => domains[setting].origin != domains[setting].goal))

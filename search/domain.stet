@@ -157,16 +157,16 @@ pub fn Domain.moves(self, from: Position) -> List<Position> {
   moves
 }
 
+fn Free.allows(self, from: Position, to: Position) -> Bool {
+  to != from and from >= @first_source and to >= @first_destination
+}
+
 // Returns where a change to this value leads, or none if that isn't one of the moves.
 pub fn Domain.move_to(self, from: Position, value: Value) -> Position? {
   match @layout {
     :free(free) => {
       to = try free.values.find(value)
-      if to != from and from >= free.first_source and to >= free.first_destination {
-        to
-      } else {
-        none
-      }
+      if free.allows(from, to) { to } else { none }
     }
     :linked(linked) => linked.moves[from].first_where(to => linked.values[to] == value)
     :range(range) => {
@@ -178,8 +178,11 @@ pub fn Domain.move_to(self, from: Position, value: Value) -> Position? {
 
 // Returns the moves that lead to one of these positions.
 pub fn Domain.moves_among(self, from: Position, choices: Set<Position>) -> List<Position> {
-  :range(range) = @layout else return @moves(from).filter(to => choices.has(to))
-  choices.keys().filter(to => to != from and gap(from, to) <= range.max_step)
+  match @layout {
+    :free(free) => choices.keys().filter(to => free.allows(from, to))
+    :linked(linked) => linked.moves[from].filter(to => choices.has(to))
+    :range(range) => choices.keys().filter(to => to != from and gap(from, to) <= range.max_step)
+  }
 }
 
 // Returns the origin and every position that moves lead to from it, or none if there are more than

@@ -340,3 +340,15 @@ test "of two settings that could make way for each server, the quicker does" {
 
   expect plan(problem, options).time == 62 + 12
 }
+
+test "settings whose permits allow just one value leave a problem small" {
+  var problem = rotation(3, 7)
+  for i in 0..3000 {
+    add_number(edit problem, "pinned{i}", 0, 0, Range { low: 0, high: 0 })
+    add_setting(edit problem, "listed{i}", :number(0), :number(0), :one_of([:number(0)]))
+    add_rule(edit problem, "pinned{i} == listed{i} or a1 == 1")
+  }
+
+  found = plan(problem, Options { ..quick, max_effort: 40_000_000 })
+  expect found.time == 2 and found.is_known_quickest
+}
