@@ -1,7 +1,7 @@
 // Large problems of the kinds that operators have. All but the first two are a single part, which
 // can't be split.
 
-import safesteps { Permit, Problem, Range, Rule, Value }
+import safesteps { Options, Permit, Problem, Range, Rule, Value }
 
 // Each service gets a new schema and then a new app, whatever the others do.
 pub fn separate_services(services: Size) -> Problem {
@@ -73,6 +73,18 @@ pub fn address_swaps(pairs: Size) -> Problem {
   }
 
   add_rule(edit problem, "distinct({listed("host", 2 * pairs, ", ")})")
+  problem
+}
+
+// Each host takes the address of the next, and there are ten spares.
+pub fn address_ring(size: Size) -> Problem {
+  var problem = empty()
+  addresses = Permit.range(Range { low: 1, high: size + 10 })
+  for i in 0..size {
+    add(edit problem, "host{i}", :number(i + 1), :number((i + 1) % size + 1), addresses)
+  }
+
+  add_rule(edit problem, "distinct({listed("host", size, ", ")})")
   problem
 }
 
@@ -241,6 +253,16 @@ pub fn priced_pools(pools: Size) -> Problem {
   costs = List.filled_by(pools, i => "{3 * i + 2} * pool{i}")
   add_rule(edit problem, "stage == 1 implies {costs.join(" + ")} < 0")
   problem
+}
+
+// One setting in so many is slow, unless that number is 0.
+pub fn least_time(problem: Problem, spacing: Size) -> Options {
+  var options = Options { goal: :least_time }
+  for at, name in problem.start.keys() {
+    if spacing > 0 and at % spacing == 0 { options.durations[name] = 30 }
+  }
+
+  options
 }
 
 fn empty() -> Problem {

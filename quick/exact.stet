@@ -148,6 +148,8 @@ fn Grid.extend(
       for at in 0..count { wave.corners.push(wave.corners[at] + offset) }
       cost = (wave.cost_before.0 + longer, wave.cost_before.1 + size + 1)
       @reach(edit space, wave.corners[0], wave.corners[2 * count - 1], cost)
+
+      // allow(may-not-terminate): each level adds a change to the wave, which has at most 16.
       @extend(edit space, edit wave, axis + 1, size + 1, longer)
       wave.corners.truncate(count)
     }

@@ -70,8 +70,9 @@ fn pack_from(
   style: Style = Style {},
 ) -> Draft {
   rules = space.board.problem.rules
+  slots = rules.sum(rule => rule.settings.size)
   space.charge(
-    first.size + rules.sum(rule => effort_per_entry + rule.settings.size * effort_per_move)
+    first.size + rules.size * effort_per_entry + slots * effort_per_move + space.board.prices.sum()
   )
   histories = List.filled_by(rules.size, rule => {
     view = rules[rule].view(first)
@@ -97,7 +98,9 @@ fn Packer.add(edit self, edit space: Space, step: Step) {
   duration = space.durations[step.setting]
   domain = space.domains[step.setting]
   (from, to) = (domain.value(step.from), domain.value(step.to))
-  space.charge(effort_per_entry + readers.size * effort_per_move * (1 + to.extra_effort()))
+  space.charge(
+    (1 + readers.size) * (effort_per_entry + 4 * (from.extra_effort() + to.extra_effort()))
+  )
 
   var at = @first_fit(edit space, @next_waves[step.setting], duration)
   for reader in readers {
