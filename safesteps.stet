@@ -86,8 +86,26 @@ pub fn plan(problem: Problem, options: Options = Options {}) -> Plan
   }
 }
 
+// What holds of a plan under both goals.
+spec fn is_sound(problem: Problem, options: Options, found: Plan) -> Bool {
+  safety.keeps_every_rule(problem, found.waves)
+    and safety.ends_at_target(problem, found.waves)
+    and safety.is_permitted(problem, found.waves)
+    and waves.are_small(found.waves, options.max_wave_size)
+    and waves.marks_temporary(found.waves)
+    and waits.are_true(problem, found.waves, options.max_wave_size, options.durations)
+    and found.time == timing.plan_time(options.durations, found.waves)
+}
+
 // usual is the default goal's plan, which was gathered from the route.
 fn quickened(problem: Problem, options: Options, route: [Change], usual: Plan) -> Plan {
+  proved require is_sound(problem, options, usual)
+  claim is_sound(problem, options, result)
+  claim result.time <= usual.time
+  claim if result.time == usual.time {
+    result.waves.sum(wave => wave.size) <= usual.waves.sum(wave => wave.size)
+  }
+
   var space = Space(problem, options.durations, options.max_wave_size, options.max_effort)
   found = settled(problem, options, quickest.improve(edit space, route, usual.waves))
   best = if cost(found) < cost(usual) { found } else { usual }
@@ -99,6 +117,8 @@ fn quickened(problem: Problem, options: Options, route: [Change], usual: Plan) -
 }
 
 fn settled(problem: Problem, options: Options, proposal: Proposal) -> Plan {
+  claim is_sound(problem, options, result)
+
   proposed = waves.settle(problem, proposal.waves, options.max_wave_size, options.durations)
   found = checked(problem, options, proposed)
   Plan { ..found, is_known_quickest: found.time == proposal.least_possible }

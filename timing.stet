@@ -18,7 +18,8 @@ pub spec fn duration_of(durations: Durations, setting: Text) -> Int {
 
 // A wave lasts as long as its slowest change.
 pub spec fn wave_time(durations: Durations, wave: [Change]) -> Int {
-  wave.map(change => duration_of(durations, change.setting)).max() else 0
+  last = wave.last() else return 0
+  max(wave_time(durations, wave[..wave.size - 1]), duration_of(durations, last.setting))
 }
 
 pub spec fn plan_time(durations: Durations, waves: [Wave]) -> Int {
@@ -39,7 +40,12 @@ pub fn of_setting(durations: Durations, setting: Str) -> Int { durations.get(set
 pub fn of_wave(durations: Durations, wave: [Change]) -> Int {
   claim result == wave_time(durations, wave)
 
-  wave.map(change => of_setting(durations, change.setting)).max() else 0
+  var slowest = 0
+  for change in wave {
+    slowest = max(slowest, of_setting(durations, change.setting))
+  }
+
+  slowest
 }
 
 pub fn of_plan(durations: Durations, waves: [Wave]) -> Int {

@@ -113,3 +113,23 @@ test "with little effort, a plan is only called quickest or shortest if it is" {
 
   expect called_quickest >= 20 and slower >= 20
 }
+
+// Most of these have over 1,000 configurations, so the mark may come from either kind of bound, or
+// from a longer search.
+test "a plan of several parts is only called quickest if it is" {
+  set_time_limit(120s)
+  var called_quickest = 0, uncalled = 0
+  for seed in 0..200 {
+    world = World.crowd(seed, 3, 5).beside(World.crowd(seed + 1000, 2, 4))
+    size = 2 + seed % 3
+    options = Options { ..options_for(world, seed, size), max_effort: 200_000 << (seed % 8) }
+    found = true_plan(world, options) else continue
+    called_quickest += Int(found.is_known_quickest)
+    uncalled += Int(not found.is_known_quickest)
+    if found.is_known_quickest {
+      expect world.least_time(size, options.durations) is some((least, _)) and found.time == least
+    }
+  }
+
+  expect called_quickest >= 50 and uncalled >= 10
+}
