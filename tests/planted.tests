@@ -55,3 +55,16 @@ test "nor are 300 fixed ones, nearly all of which get a plan with little effort"
   set_time_limit(120s)
   expect List.filled_by(300, seed => is_planned(seed, 1 + seed % 16)).count(each => each) >= 290
 }
+
+// The plan's own checks would panic if any rewrite of the route broke a rule.
+test "a tangled problem gets a plan for the least time that's no worse" (
+  seed: Int,
+  size: WaveSize,
+) {
+  set_time_limit(120s)
+  problem = planted(seed, 5 + seed.floor_mod(56))
+  var rng = random.new(seed), options = Options { max_wave_size: size, max_effort: 5_000_000 }
+  for name, _ in problem.start { options.durations[name] = rng.between(1, 9) }
+  usual = plan(problem, options) catch NoPlan(_) { return }
+  expect plan(problem, Options { ..options, goal: :least_time }).time <= usual.time
+}

@@ -352,3 +352,17 @@ test "settings whose permits allow just one value leave a problem small" {
   found = plan(problem, Options { ..quick, max_effort: 40_000_000 })
   expect found.time == 2 and found.is_known_quickest
 }
+
+test "the widest ranges and the longest durations don't overflow" {
+  var problem = empty(), options = Options { ..quick, max_effort: 20_000_000 }
+  (low, high) = (Int.min_value(), Int.max_value())
+  ends = [low, high, 0, low + 1, high - 1]
+  for at, start in ends {
+    add_number(edit problem, "a{at}", start, ends[(at + 1) % ends.size], Range { low, high })
+    options.durations["a{at}"] = 1_000_000 - at
+  }
+
+  add_rule(edit problem, "distinct(a0, a1, a2, a3, a4)")
+  expect plan(problem, options).time
+    < plan(problem, Options { ..options, goal: :fewest_changes }).time
+}
