@@ -27,4 +27,5 @@ None.
 - If several parts of a problem have no plan, the failure is about one of them. A part that's too hard never hides a permit with no route, or another part that the short search finds impossible.
 - Durations are checked after the rest of the problem, and before any search. One for an unknown setting is refused in the same words as a permit for one. A setting that can't change may have a duration.
 - If the least time finds nothing quicker, and nothing as quick with fewer changes, I get the default goal's waves.
-- Where the default goal gives up on a small problem that has a plan, the least time may still find it.
+- Where the default goal gives up on a problem of at most 1,000 configurations, the least time still searches it in full. If that finds no plan, I get the default goal's failure.
+- Once a large plan is known to be the quickest, the search stops, even if one as quick has fewer changes.

@@ -62,13 +62,16 @@ For any other rule, write `Rule.custom(name, settings, holds)`, where `holds` is
 | `:same_setting` | that wave changes the same setting. |
 | `:rule(Conflict { rule, along_with })` | the rule would break once it had finished along with that wave's changes to just the settings in `along_with`, which may be none. |
 | `:wave_full` | that wave is full, and no rule is in the way. |
+| `:saves_time` | none of those applies, but moving just this change there would make the plan take longer. Only a plan for the least time has this. |
 
-If the plan's `is_known_shortest` is true, no plan has fewer changes. That's usual for small problems. Any other plan may have a temporary change that another order would avoid. The number of waves isn't always the least possible.
+If the plan's `is_known_shortest` is true, no plan has fewer changes. That's usual for small problems. Any other plan may have a temporary change that another order would avoid.
+
+A wave lasts as long as its slowest change, and the plan's `time` is the sum over its waves. If `is_known_quickest` is true, no plan within `max_wave_size` takes less. With the default goal it's always false.
 
 | `plan` fails with | When |
 |-|-|
 | `BadRule` | a formula names an unknown setting, mixes kinds, could overflow or has an unknown word (the first is named), or two rules share a name. `Rule(…)` fails with it too, for a formula that it can't read. |
-| `BadProblem` | the settings or permits don't fit together, or either end breaks a rule. |
+| `BadProblem` | the settings or permits don't fit together, either end breaks a rule, or a duration is out of range or is for an unknown setting. |
 | `NoPlan.no_route(setting)` | a permit can't take its setting to the target. |
 | `NoPlan.impossible(obstacles)` | every way breaks a rule. Each obstacle names a setting, and a rule that held it back. |
 | `NoPlan.gave_up(obstacles)` | the search stopped at its limit. There may still be a plan. |
@@ -78,6 +81,8 @@ If the plan's `is_known_shortest` is true, no plan has fewer changes. That's usu
 - `max_wave_size` is from 1 to 16, and 8 by default. A formula is first given bounds, which often show in one pass that it holds for every subset of a wave. Where they don't, each extra change in a wave doubles the time to check a rule that reads them all.
 - `max_effort` limits the search, but not the gathering and checking of waves. At the default of 1,000,000,000, a hopeless search takes some 2 to 15 seconds, and up to about 400 MB besides a few copies of the problem. A formula is charged by its length, except that a sum or a `count` of 64 or more terms is only charged for those that a change affects. A custom rule is only charged by the settings that it reads, so a slow function makes the search slow.
 - `known_words` lists further words that formulas may have, so that a rule can be reused between migrations. There are none by default. Listing a word permits no change to it, and one that nothing uses does no harm.
+- `durations` says how long one change to a setting takes, as in `Map.of_pairs([("db", 20)])`. Each is from 1 to 1,000,000, in a unit of your choosing, and is 1 by default.
+- `goal` is `:fewest_changes` by default, and durations then only affect the plan's `time`. The other goal is `:least_time`, which has its own section below.
 
 Settings that share no rule are searched separately. Each part gets a short search from both ends for the fewest changes, and then, if need be, a search from both ends that follows what blocks a change.
 
@@ -96,13 +101,39 @@ These times are from bench/:
 
 These are still slow, since gathering and checking waves can take time that grows with the square of one part's size, and `max_effort` doesn't limit it:
 - Larger or tighter placements, since each change is checked against the whole of every host's rule. 720 machines take 20 s if each host has room for just one more small one. With 2,000 machines regrouped among 40 hosts, the search gives up.
-- Rules that bounds can't settle, which are tried on every subset of a wave. Those are custom rules, `distinct`, and formulas that only hold because their parts move together or skip a value. 2,000 changes under one `distinct` take 25 s.
+- Rules that bounds can't settle, which are tried on every subset of a wave. Those are custom rules, `distinct` of sums, products or counts, and formulas that only hold because their parts move together or skip a value. 2,000 changes under one custom rule that reads them all take over 20 s.
 - Long series of steps. Four settings that share a rule and move in 8,000 steps each take 30 s.
 
 A maze is much harder. With 40 settings tangled in 400 random rules, the search usually gives up even where there is a plan.
 
+## The least time
+With `Options { goal: :least_time }`, a plan may use other spares, make more temporary changes and hold a change back. It starts from the default goal's plan, so it's never slower than that, and only has more changes if it's quicker. Looking for a quicker one may spend `max_effort` once more, and if that runs out, you get the best so far. The result is then gathered and checked again, so what's slow above takes twice as long.
+
+If the permits allow at most 1,000 configurations in all, and the rules are a line or so each, the default effort finds the quickest plan, with the fewest changes among the quickest. Up to 20,000 configurations it often does. A larger problem gets the best of several rewrites:
+- Its small parts are planned exactly, and a quick setting steps aside in place of a slow one.
+- Jobs, such as a swap or one server's upgrade, are reordered so that slow changes share waves.
+- Temporary changes are shared out among all the spares, and long chains are cut with further ones.
+- Small random changes are tried, such as adding capacity for a while. They're the same on every run.
+
+These times are from bench/, where a slow change takes 30 and any other 1:
+
+| Problem | The plan's time | Time to find it |
+|-|-:|-:|
+| 200 addresses that each move on by one, with ten spares | 26 | 3 s |
+| The same with every tenth slow | 118 | 4 s |
+| The same with 2,000, and none slow | 251 | 10 s |
+| The upgrade of 1,000 servers, with every fifth slow to install | 2,856 | 1 s |
+| 480 machines regrouped, with every seventh slow | 320 | 6 s |
+
+Larger plans fall short in these ways:
+- They're only marked quickest if they take no longer than the direct changes would need with no rules, or than one small part needs alone. So a plan that needs temporary changes is often the quickest without being marked.
+- Where durations are all different and changes depend on each other, waves mix slow and quick changes. Such plans took 8% to 60% longer than the same changes would with no rules, and it isn't known how much of that could be saved.
+- Spares and chains are only recognized where settings take turns at the same values, as with addresses. Other savings are left to the random changes, and are often missed. Examples are a halfway step under `a < b < c`, the quickest of many settings that could lend room, and fewer steps for a slow setting in a long range.
+- A few slow changes scattered through chains of different lengths may fill more waves than they need to.
+- One pass over a very large problem, or over long rules, costs much of the effort, so few rewrites are tried.
+
 ## What's proved
-It isn't proved that `plan` fails only when it should, or that it ends without a panic.
+All of this holds under both goals. It isn't proved that `plan` fails only when it should, or that it ends without a panic.
 
 These are checked on every call, by checks that are proved to let no other plan through (safety.stet and waits.stet). If the search ever proposed a bad one, `plan` would panic.
 - Every rule holds at the start, at the target, and while any wave is under way with any subset of its changes finished. That includes a plan with no waves. Where bounds stand in for trying the subsets, they're proved to cover every one.
@@ -112,6 +143,9 @@ These are checked on every call, by checks that are proved to let no other plan 
 
 These are proved of the code itself, and need no check.
 - There's no plan if a formula, as it was read, has a word that's neither in the problem nor in `known_words`.
+- Whenever the default goal gives a plan, the least time doesn't fail, its plan takes no longer, and it has more changes only if it's quicker (proved.stet).
+- A plan's `time` is the sum of each wave's slowest change, and there's no plan if a duration is out of range or is for an unknown setting.
+- With the default goal, durations make no difference to the waves or their waits.
 - No wave is empty, or has more than `max_wave_size` changes.
 - A change is marked temporary exactly if a later wave changes the same setting.
 - Once a formula has been read, it's evaluated as formula/meaning.stet defines it, with exact arithmetic. That's what "holds" means above. Reading its text is only tested, and for a custom rule, "holds" means that your function returns true.
@@ -123,6 +157,8 @@ These are proved of the code itself, and need no check.
 - That bad problems are refused and good ones accepted, and that no formula that's accepted mixes kinds or overflows.
 - That a known word is accepted wherever it's known from, and that the first unknown one is named.
 - That a plan is found and passes the checks, that `impossible` and `no_route` are true, and that a plan called shortest is. These are compared with a brute-force search on thousands of small problems, with numbers, words and flags, and on mazes of up to 8 settings or 30 values. The search tells configurations apart by 128-bit hashes, so a collision could in theory make it miss a plan, or a shorter one.
+- That a plan called quickest is, that a small problem gets the quickest plan with the fewest changes, and that a plan for the least time is only called shortest if it is. These are compared with a brute-force search on thousands of small problems, with too little effort as well as enough.
+- That larger problems get good plans for the least time (tests/time.tests and test/quick.sh), and that a refused duration's setting is named.
 - That problems of up to 30 settings that are built around a known plan are never called impossible, and that a hard part doesn't hide a small one that has no plan.
 - That an obstacle's rule can hold back its setting, on the same problems.
 - That a long range's sample has the numbers at and next to those in its formulas, and that a search which only sampled a range gives up and doesn't say `impossible`.
