@@ -109,7 +109,7 @@ A maze is much harder. With 40 settings tangled in 400 random rules, the search 
 ## The least time
 With `Options { goal: :least_time }`, a plan may use other spares, make more temporary changes and hold a change back. It starts from the default goal's plan, so it's never slower than that, and only has more changes if it's quicker. Looking for a quicker one may spend `max_effort` once more, and if that runs out, you get the best so far. The result is then gathered and checked again, so what's slow above takes twice as long.
 
-If the permits allow at most 1,000 configurations in all, and the rules are a line or so each, the default effort finds the quickest plan, with the fewest changes among the quickest. Up to 20,000 configurations it often does. A larger problem gets the best of several rewrites:
+If the permits allow at most 1,000 configurations in all, and the rules are a line or so each, the default effort finds the quickest plan, with the fewest changes among the quickest. With a few thousand it often does too. A larger problem gets the best of several rewrites:
 - Its small parts are planned exactly, and a quick setting steps aside in place of a slow one.
 - Jobs, such as a swap or one server's upgrade, are reordered so that slow changes share waves.
 - Temporary changes are shared out among all the spares, and long chains are cut with further ones.
@@ -127,7 +127,7 @@ These times are from bench/, where a slow change takes 30 and any other 1:
 
 Larger plans fall short in these ways:
 - They're only marked quickest if they take no longer than the direct changes would need with no rules, or than one small part needs alone. So a plan that needs temporary changes is often the quickest without being marked.
-- Where durations are all different and changes depend on each other, waves mix slow and quick changes. Such plans took 8% to 60% longer than the same changes would with no rules, and it isn't known how much of that could be saved.
+- Where durations are all different and changes depend on each other, waves mix slow and quick changes. Such plans took some 8% to 60% longer than the same changes would with no rules, and it isn't known how much of that could be saved.
 - Spares and chains are only recognized where settings take turns at the same values, as with addresses. Other savings are left to the random changes, and are often missed. Examples are a halfway step under `a < b < c`, the quickest of many settings that could lend room, and fewer steps for a slow setting in a long range.
 - A few slow changes scattered through chains of different lengths may fill more waves than they need to.
 - One pass over a very large problem, or over long rules, costs much of the effort, so few rewrites are tried.
