@@ -98,3 +98,13 @@ pub NoPlan is Shown {
 fn listed(obstacles: [Obstacle]) -> Text {
   obstacles.map(obstacle => "; \"{obstacle.rule}\" holds back {obstacle.setting}").join("")
 }
+
+// This change has finished, and its setting's permit doesn't allow the opposite one. It isn't a
+// NoPlan, since other steps may still lead back.
+pub data CannotUndo { setting: Text, from: Value, to: Value }
+
+pub CannotUndo is Shown {
+  fn text(self) -> Text {
+    "{@setting} isn't permitted to go back from {@to} to {@from}"
+  }
+}

@@ -14,7 +14,7 @@ pub data Problem {
   rules: List<Rule>,
 }
 
-// The last two cases name a rule, and the others a setting.
+// start_breaks and target_breaks name a rule, and any other text is a setting.
 pub type BadProblem =
   | not_in_start(Text)
   | not_in_target(Text)
@@ -23,6 +23,9 @@ pub type BadProblem =
   | bad_duration(Text)
   | start_breaks(Text)
   | target_breaks(Text)
+  // The rest are only for the way back.
+  | bad_wave_count(Int)
+  | does_not_follow(Text)
 
 pub BadProblem is Shown {
   fn text(self) -> Text {
@@ -34,6 +37,9 @@ pub BadProblem is Shown {
       :bad_duration(setting) => "the duration of {setting} must be from 1 to 1,000,000"
       :start_breaks(rule) => "the start breaks the rule \"{rule}\""
       :target_breaks(rule) => "the target breaks the rule \"{rule}\""
+      :bad_wave_count(count) =>
+        "the finished waves must be from none to all of the plan's, not {count}"
+      :does_not_follow(setting) => "a finished change to {setting} doesn't follow on from the start"
     }
   }
 }

@@ -8,6 +8,7 @@ import ./plans
 import ./problem as problems
 import ./quick/quickest { Proposal }
 import ./quick/space { Space }
+import ./retrace
 import ./rule
 import ./safety
 import ./search/routes
@@ -32,6 +33,7 @@ pub type Wait = plans.Wait
 pub type Conflict = plans.Conflict
 pub type NoPlan = plans.NoPlan
 pub type Obstacle = plans.Obstacle
+pub type CannotUndo = plans.CannotUndo
 pub type WaveSize = waves.WaveSize
 pub type Durations = timing.Durations
 
@@ -84,6 +86,22 @@ pub fn plan(problem: Problem, options: Options = Options {}) -> Plan
     :fewest_changes => usual
     :least_time => quickened(problem, options, route.changes, usual)
   }
+}
+
+// Returns a plan that undoes the finished changes of another, latest first, and so leads back to
+// the problem's start. The problem and options are those that the original was made with.
+pub fn way_back(original: Plan, problem: Problem, options: Options, finished_waves: Int) -> Plan
+    fails BadProblem | BadRule | CannotUndo {
+  problem.validate(options.known_words)
+  timing.validate(options.durations, problem)
+  finished = retrace.finished_part(original.waves, finished_waves)
+  here = retrace.follow(problem, finished)
+  draft = retrace.undo(problem, finished)
+  homeward = Problem { ..problem, start: here, target: problem.start }
+
+  // Durations count under both goals, or regrouping could make it slower than the way out.
+  proposed = waves.settle(homeward, draft, options.max_wave_size, options.durations)
+  checked(homeward, options, proposed)
 }
 
 // What holds of a plan under both goals.

@@ -1,0 +1,42 @@
+// Works out which of a plan's changes have finished, and the changes that undo them.
+
+import ./plans { CannotUndo, Change, Wave }
+import ./problem { BadProblem, Problem }
+import ./safety
+import ./values { Configuration }
+
+pub fn finished_part(waves: [Wave], count: Int) -> List<Wave> fails BadProblem {
+  if not 0 <= count <= waves.size { fail :bad_wave_count(count) }
+  copy waves[..count]
+}
+
+// Returns the configuration that the finished waves have led to.
+pub fn follow(problem: Problem, finished: [Wave]) -> Configuration fails BadProblem {
+  var here = copy problem.start
+  for wave in finished {
+    for change in wave {
+      if here.get(change.setting) != change.from { fail :does_not_follow(change.setting) }
+    }
+
+    safety.finish(edit here, wave)
+  }
+
+  here
+}
+
+// Undoing a wave passes through the same configurations as making it did, so it keeps every rule.
+// But a permit may only go one way.
+pub fn undo(problem: Problem, finished: [Wave]) -> List<Wave> fails CannotUndo {
+  var draft = List<Wave>()
+  for wave in reverse finished { draft.push(wave.map(change => opposite(problem, change))) }
+  draft
+}
+
+fn opposite(problem: Problem, change: Change) -> Change fails CannotUndo {
+  permit = problem.permits.get(change.setting)
+  if permit is not some(given) or not given.allows(change.to, change.from) {
+    fail CannotUndo { setting: change.setting, from: change.from, to: change.to }
+  }
+
+  Change { setting: change.setting, from: change.to, to: change.from }
+}
