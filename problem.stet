@@ -25,6 +25,7 @@ pub type BadProblem =
   | target_breaks(Text)
   // The rest are only for the way back.
   | bad_wave_count(Int)
+  | not_in_next_wave(Text)
   | does_not_follow(Text)
 
 pub BadProblem is Shown {
@@ -39,6 +40,7 @@ pub BadProblem is Shown {
       :target_breaks(rule) => "the target breaks the rule \"{rule}\""
       :bad_wave_count(count) =>
         "the finished waves must be from none to all of the plan's, not {count}"
+      :not_in_next_wave(setting) => "the next wave has no change to {setting}"
       :does_not_follow(setting) => "a finished change to {setting} doesn't follow on from the start"
     }
   }

@@ -5,9 +5,17 @@ import ./problem { BadProblem, Problem }
 import ./safety
 import ./values { Configuration }
 
-pub fn finished_part(waves: [Wave], count: Int) -> List<Wave> fails BadProblem {
+// Returns the first waves, and then one of the next wave's changes to the listed settings. That
+// last one may be empty.
+pub fn finished_part(waves: [Wave], count: Int, listed: [Text]) -> List<Wave> fails BadProblem {
   if not 0 <= count <= waves.size { fail :bad_wave_count(count) }
-  copy waves[..count]
+
+  next = waves.get(count) else []
+  for setting in listed {
+    if not next.any(change => change.setting == setting) { fail :not_in_next_wave(setting) }
+  }
+
+  waves[..count] + [next.filter(change => listed.has(change.setting))]
 }
 
 // Returns the configuration that the finished waves have led to.
@@ -28,7 +36,10 @@ pub fn follow(problem: Problem, finished: [Wave]) -> Configuration fails BadProb
 // But a permit may only go one way.
 pub fn undo(problem: Problem, finished: [Wave]) -> List<Wave> fails CannotUndo {
   var draft = List<Wave>()
-  for wave in reverse finished { draft.push(wave.map(change => opposite(problem, change))) }
+  for wave in reverse finished {
+    if not wave.is_empty() { draft.push(wave.map(change => opposite(problem, change))) }
+  }
+
   draft
 }
 

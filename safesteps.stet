@@ -90,11 +90,17 @@ pub fn plan(problem: Problem, options: Options = Options {}) -> Plan
 
 // Returns a plan that undoes the finished changes of another, latest first, and so leads back to
 // the problem's start. The problem and options are those that the original was made with.
-pub fn way_back(original: Plan, problem: Problem, options: Options, finished_waves: Int) -> Plan
-    fails BadProblem | BadRule | CannotUndo {
+// also_finished lists the settings whose changes in the next wave have finished too.
+pub fn way_back(
+  original: Plan,
+  problem: Problem,
+  options: Options,
+  finished_waves: Int,
+  also_finished: [Text] = [],
+) -> Plan fails BadProblem | BadRule | CannotUndo {
   problem.validate(options.known_words)
   timing.validate(options.durations, problem)
-  finished = retrace.finished_part(original.waves, finished_waves)
+  finished = retrace.finished_part(original.waves, finished_waves, also_finished)
   here = retrace.follow(problem, finished)
   draft = retrace.undo(problem, finished)
   homeward = Problem { ..problem, start: here, target: problem.start }

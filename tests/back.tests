@@ -7,8 +7,13 @@ import safesteps {
 import ./helpers { add_flag, add_number, add_rule, add_setting, empty, outline }
 
 // Plans the problem, and then asks for the way back.
-fn back_after(problem: Problem, waves: Int, options: Options = Options {}) -> Plan {
-  way_back(plan(problem, options), problem, options, waves)
+fn back_after(
+  problem: Problem,
+  waves: Int,
+  options: Options = Options {},
+  listed: [Text] = [],
+) -> Plan {
+  way_back(plan(problem, options), problem, options, waves, listed)
 }
 
 fn port_swap() -> Problem {
@@ -78,6 +83,22 @@ test "slow changes that shared a wave are undone together" {
     """
 }
 
+test "a listed setting's change in the next wave has finished, however often it's listed" {
+  listed: List<Text> = each(["api"], ["api", "api"])
+  expect back_after(port_swap(), 1, listed: listed) == back_after(port_swap(), 2)
+}
+
+test "the next wave's other changes never happened" {
+  back = back_after(two_databases(), 1, slow_databases(), ["db1"])
+  expect back.time == 21
+  expect "{back}" == """
+    wave 1
+      db1: 2 -> 1
+    wave 2
+      drained: true -> false, waits for "drain first"
+    """
+}
+
 test "a setting's steps are retraced one by one" {
   var problem = empty()
   add_number(edit problem, "n", 0, 6, Range { low: 0, high: 6, max_step: 2 })
@@ -112,6 +133,14 @@ test "a number of waves that the plan doesn't have is refused" {
     == "the finished waves must be from none to all of the plan's, not 4"
 }
 
+test "a listed setting that the next wave doesn't change is refused and named" {
+  expect back_after(port_swap(), each(0, 2, 3), listed: ["api"]) fails BadProblem.not_in_next_wave(
+    "api"
+  )
+  expect back_after(port_swap(), 1, listed: ["api", "wbe"]) fails BadProblem.not_in_next_wave("wbe")
+  expect "{BadProblem.not_in_next_wave("api")}" == "the next wave has no change to api"
+}
+
 test "finished changes that don't follow on from the start are refused" {
   problem = port_swap()
   found = plan(problem)
@@ -122,6 +151,7 @@ test "finished changes that don't follow on from the start are refused" {
     Options {},
     1,
   ) fails BadProblem.does_not_follow("web")
+  expect way_back(found, exchanged, Options {}, 0, ["web"]) fails BadProblem.does_not_follow("web")
 
   var skipping = copy found
   _ = skipping.waves.remove(0)
@@ -149,6 +179,7 @@ test "a change that may not be undone is named, but only once it has finished" {
 
   failure = CannotUndo { setting: "db1", from: :number(1), to: :number(2) }
   expect back_after(problem, 2) fails CannotUndo(same) and same == failure
+  expect back_after(problem, 1, listed: ["db1"]) fails CannotUndo(listed) and listed == failure
   expect "{failure}" == "db1 isn't permitted to go back from 2 to 1"
 }
 
