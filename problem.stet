@@ -27,6 +27,8 @@ pub type BadProblem =
   | bad_wave_count(Int)
   | not_in_next_wave(Text)
   | does_not_follow(Text)
+  | wave_too_large
+  | unsafe_plan
 
 pub BadProblem is Shown {
   fn text(self) -> Text {
@@ -42,6 +44,8 @@ pub BadProblem is Shown {
         "the finished waves must be from none to all of the plan's, not {count}"
       :not_in_next_wave(setting) => "the next wave has no change to {setting}"
       :does_not_follow(setting) => "a finished change to {setting} doesn't follow on from the start"
+      :wave_too_large => "more changes have finished in one wave than max_wave_size allows"
+      :unsafe_plan => "the finished changes don't keep to this problem's permits and rules"
     }
   }
 }

@@ -18,10 +18,12 @@ pub fn finished_part(waves: [Wave], count: Int, listed: [Text]) -> List<Wave> fa
   waves[..count] + [next.filter(change => listed.has(change.setting))]
 }
 
-// Returns the configuration that the finished waves have led to.
-pub fn follow(problem: Problem, finished: [Wave]) -> Configuration fails BadProblem {
+// Returns the configuration that the finished waves have led to. A caller can pass any plan, so
+// they're checked as a new one would be. The problem has to have been validated.
+pub fn follow(problem: Problem, finished: [Wave], max_size: Int) -> Configuration fails BadProblem {
   var here = copy problem.start
   for wave in finished {
+    if wave.size > max_size { fail :wave_too_large }
     for change in wave {
       if here.get(change.setting) != change.from { fail :does_not_follow(change.setting) }
     }
@@ -29,6 +31,7 @@ pub fn follow(problem: Problem, finished: [Wave]) -> Configuration fails BadProb
     safety.finish(edit here, wave)
   }
 
+  if not safety.is_safe(Problem { ..problem, target: here }, finished) { fail :unsafe_plan }
   here
 }
 

@@ -101,7 +101,7 @@ pub fn way_back(
   problem.validate(options.known_words)
   timing.validate(options.durations, problem)
   finished = retrace.finished_part(original.waves, finished_waves, also_finished)
-  here = retrace.follow(problem, finished)
+  here = retrace.follow(problem, finished, options.max_wave_size)
   draft = retrace.undo(problem, finished)
   homeward = Problem { ..problem, start: here, target: problem.start }
 

@@ -160,6 +160,44 @@ test "finished changes that don't follow on from the start are refused" {
     == "a finished change to web doesn't follow on from the start"
 }
 
+test "finished changes that break this problem's rules or permits are refused" {
+  var problem = port_swap()
+  found = plan(problem)
+  match each(0..3) {
+    0 => add_rule(edit problem, "web != 82")
+    1 => problem.permits["web"] = :range(Range { low: 80, high: 81 })
+    else => _ = problem.permits.swap_remove("web")
+  }
+
+  expect way_back(found, problem, Options {}, each(1..=3)) fails BadProblem.unsafe_plan
+  expect way_back(found, problem, Options {}, 0).waves.is_empty()
+  expect "{BadProblem.unsafe_plan}"
+    == "the finished changes don't keep to this problem's permits and rules"
+}
+
+test "so is a plan that was edited to repeat a change, or to give a value that a rule can't read" {
+  var problem = port_swap()
+  add_rule(edit problem, "web + api > 0")
+  var edited = plan(problem)
+  match each(0..3) {
+    0 => edited.waves[0].push(edited.waves[0][0])
+    1 => edited.waves[0][0].to = :word("http")
+    else => edited.waves[0][0].to = :number(Int.max_value())
+  }
+
+  expect way_back(edited, problem, Options {}, 1) fails BadProblem.unsafe_plan
+}
+
+test "a finished wave that's too large for these options is refused" {
+  problem = two_databases()
+  found = plan(problem)
+  smaller = Options { max_wave_size: 1 }
+  expect way_back(found, problem, smaller, 1) fails BadProblem.wave_too_large
+  expect outline(way_back(found, problem, smaller, 0, ["db2"])) == "db2=1"
+  expect "{BadProblem.wave_too_large}"
+    == "more changes have finished in one wave than max_wave_size allows"
+}
+
 test "a problem or a duration that planning refuses is refused here too" {
   var problem = port_swap()
   found = plan(problem)
