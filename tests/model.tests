@@ -344,7 +344,7 @@ fn World.after(self, take state: State, changes: [Change]) -> State {
   state
 }
 
-fn subsets(changes: [Change]) -> List<List<Change>> {
+pub fn subsets(changes: [Change]) -> List<List<Change>> {
   var all: List<List<Change>> = [[]]
   for change in changes { all.append(all.map(subset => subset + [change])) }
   all
@@ -426,6 +426,33 @@ fn World.expect_true_wait(self, state: State, before: List<Change>, change: Chan
         expect subsets(before).all(subset => other.holds(@after(state, subset + [change])))
       }
     }
+  }
+}
+
+pub fn World.may_undo(self, change: Change) -> Bool {
+  setting = index_of(change.setting)
+  @freedoms[setting].allows(@code_of(setting, change.to), @code_of(setting, change.from))
+}
+
+// Expects a plan like any other, from where the finished waves led to the start, that undoes their
+// changes, latest first, and takes no longer.
+pub fn World.expect_way_back(
+  self,
+  finished: [List<Change>],
+  back: Plan,
+  max_size: Int,
+  durations: Durations,
+) {
+  homeward = World { ..self, start: @after(@start, finished.join([])), target: @start }
+  homeward.expect_safe(back.waves)
+  homeward.expect_explained(back, max_size, durations)
+  expect back.time <= time_of(finished, durations)
+  expect not back.is_known_shortest and not back.is_known_quickest
+  for at in 0..@kinds.size {
+    made = finished.join([]).filter(change => index_of(change.setting) == at)
+    undone = back.waves.join([]).filter(change => index_of(change.setting) == at)
+    expect undone.map(change => (change.to, change.from)).reversed()
+      == made.map(change => (change.from, change.to))
   }
 }
 
