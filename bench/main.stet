@@ -1,12 +1,15 @@
 // Times the package on one large problem, as in `bench upgrade 1000`. With a further number, as in
 // `bench upgrade 1000 7`, it plans for the least time, and every 7th setting takes 30. With 0, none
-// does.
+// does. With `back` first, as in `bench back ring 200 0`, it times the way back from the plan's
+// end.
 
-import safesteps { NoPlan, Options, plan }
+import safesteps { NoPlan, Options, plan, way_back }
 import ./scenarios
 
 fn main() -> u8 {
-  args = Env.args()
+  all_args = Env.args()
+  is_back = all_args.first() == "back"
+  args = all_args[Int(is_back)..]
   [name, number, ..] = args else return usage()
   size = Size.of(number.to_int() else return usage()) else return usage()
   problem = match name {
@@ -36,9 +39,14 @@ fn main() -> u8 {
     )
   }
 
-  began = Clock.monotonic()
+  var began = Clock.monotonic()
   outcome = {
-    found = plan(problem, options)
+    var found = plan(problem, options)
+    if is_back {
+      began = Clock.monotonic()
+      found = way_back(found, problem, options, found.waves.size)
+    }
+
     time = if options.goal is :least_time { ", taking {found.time}" } else { "" }
     "{found.waves.sum(wave => wave.size)} changes in {found.waves.size} waves{time}"
   } catch NoPlan(reason) {
@@ -51,6 +59,8 @@ fn main() -> u8 {
 }
 
 fn usage() -> u8 {
-  Log.line("usage: bench SCENARIO SIZE [SPACING], with a scenario that bench/main.stet names")
+  Log.line(
+    "usage: bench [back] SCENARIO SIZE [SPACING], with a scenario that bench/main.stet names"
+  )
   2
 }

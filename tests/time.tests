@@ -1,6 +1,6 @@
 // Durations, and planning for the least time.
 
-import safesteps { BadProblem, Goal, NoPlan, Options, Permit, Problem, Range, Rule, plan }
+import safesteps { BadProblem, Goal, NoPlan, Options, Permit, Problem, Range, Rule, plan, way_back }
 import ./helpers { add_flag, add_number, add_rule, add_setting, count_changes, empty, outline }
 
 const quick = Options { goal: :least_time }
@@ -282,6 +282,10 @@ test "a rotation of 200 is cut into eight lengths that run side by side" {
   found = plan(rotation(200, 10), quick)
   expect found.time == 26 and count_changes(found) == 208
   expect plan(rotation(200, 10)).time == 201
+
+  // The way back is tested here, since this plan takes a while to find.
+  back = way_back(found, rotation(200, 10), quick, 26)
+  expect found.waves.size == 26 and back.time == 26 and count_changes(back) == 208
 }
 
 test "a rotation is cut as often as its spares and the size of a wave make worthwhile" {
