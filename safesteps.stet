@@ -98,6 +98,29 @@ pub fn way_back(
   finished_waves: Int,
   also_finished: [Text] = [],
 ) -> Plan fails BadProblem | BadRule | CannotUndo {
+  spec done = retrace.finished_by(original.waves, finished_waves, also_finished)
+
+  claim if succeeds { leads_back(problem, options, done, result) }
+  claim if succeeds { result.time <= timing.plan_time(options.durations, done) }
+  claim if succeeds {
+    not result.is_known_shortest and not result.is_known_quickest
+  }
+
+  claim if succeeds {
+    retrace.can_stop_at(original.waves, finished_waves, also_finished)
+  }
+
+  claim if succeeds { safety.is_permitted(problem, done) }
+  claim if succeeds { words.are_known(problem, options.known_words) }
+  claim if succeeds { timing.are_valid(options.durations, problem) }
+  claim if fails CannotUndo(_) {
+    any wave in done {
+      any change in wave {
+        not retrace.may_undo(problem, change.setting, change.from, change.to)
+      }
+    }
+  }
+
   problem.validate(options.known_words)
   timing.validate(options.durations, problem)
   finished = retrace.finished_part(original.waves, finished_waves, also_finished)
@@ -107,7 +130,20 @@ pub fn way_back(
 
   // Durations count under both goals, or regrouping could make it slower than the way out.
   proposed = waves.settle(homeward, draft, options.max_wave_size, options.durations)
-  checked(homeward, options, proposed)
+  back = checked(homeward, options, proposed)
+  if back.time > timing.of_plan(options.durations, finished) {
+    panic("safesteps made a way back that's slower than the way out")
+  }
+
+  back
+}
+
+// It's a sound plan from where the finished waves have led to the problem's start.
+spec fn leads_back(problem: Problem, options: Options, finished: [Wave], back: Plan) -> Bool {
+  any here: Configuration {
+    retrace.leads_to(problem.start, finished, here)
+      and is_sound(Problem { ..problem, start: here, target: problem.start }, options, back)
+  }
 }
 
 // What holds of a plan under both goals.
