@@ -32,5 +32,5 @@
 - Once a large plan is known to be the quickest, the search stops, even if one as quick has fewer changes.
 - The way back is the same under both goals, and `max_effort` makes no difference to it. Its changes may wait to save time even with the default goal, or it could take longer than the finished changes did.
 - For the way back, "latest first" is exact for each setting. A change is undone ahead of another setting's later one where nothing makes it wait, since by rule 4 every wait needs a true reason.
-- A request for the way back is checked in this order: the problem and durations, the number of waves, the listed settings, the finished changes, and whether they may be undone. If several may not, one from the latest wave is named.
+- A request for the way back is checked in this order: the problem and durations, the number of waves, the listed settings, the finished changes, and whether they may be undone. If several may not, the one that's named is from the latest wave that has any.
 - Only a plan's finished changes are compared with the problem and options. The plan's own time, marks and waits are ignored.

@@ -62,7 +62,7 @@ For any other rule, write `Rule.custom(name, settings, holds)`, where `holds` is
 | `:same_setting` | that wave changes the same setting. |
 | `:rule(Conflict { rule, along_with })` | the rule would break once it had finished along with that wave's changes to just the settings in `along_with`, which may be none. |
 | `:wave_full` | that wave is full, and no rule is in the way. |
-| `:saves_time` | none of those applies, but moving just this change there would make the plan take longer. Only a plan for the least time has this. |
+| `:saves_time` | none of those applies, but moving just this change there would make the plan take longer. Only a plan for the least time or a way back has this. |
 
 If the plan's `is_known_shortest` is true, no plan has fewer changes. That's usual for small problems. Any other plan may have a temporary change that another order would avoid.
 
@@ -132,8 +132,37 @@ Larger plans fall short in these ways:
 - A few slow changes scattered through chains of different lengths may fill more waves than they need to.
 - One pass over a very large problem, or over long rules, costs much of the effort, so few rewrites are tried.
 
+## The way back
+If a wave goes badly, stop and ask for the way back to your start. Give `way_back` the plan, the problem and options that it was made with, and the number of its waves that have finished. You may also list the settings whose changes in the next wave have finished, and its other changes are taken never to have happened. With `Options` and `way_back` imported too, this goes back from the port swap above, once its first wave and then `api` have finished:
+
+```stet
+options = Options {}
+found = plan(problem, options)
+Console.print("{way_back(found, problem, options, 1, ["api"])}")
+```
+```text
+wave 1
+  api: 80 -> 81
+wave 2
+  web: 82 -> 80, waits for "ports don't clash"
+```
+The answer is a plan like any other, from where you are now to your start. It undoes each finished change, latest first, and takes no longer than they did. It groups them afresh, so a change that has no reason to wait is undone sooner. It's never marked shortest or quickest.
+
+| `way_back` fails with | When |
+|-|-|
+| `CannotUndo { setting, from, to }` | that change has finished, and its permit doesn't allow the opposite one. |
+| `BadProblem.bad_wave_count(count)` | the number of waves is below 0, or above the plan's. |
+| `BadProblem.not_in_next_wave(setting)` | the next wave doesn't change a listed setting, or there is no next wave. |
+| `BadProblem.does_not_follow(setting)` | a finished change doesn't follow on from the problem's start. |
+| `BadProblem.unsafe_plan` or `.wave_too_large` | the finished changes break the problem's permits or rules, or `max_wave_size`, so the plan wasn't made with these. |
+| `BadRule`, or another `BadProblem` | `plan` would refuse the problem or its durations. |
+
+**Only permitted changes are undone.** So if you may want to go back, list the start in a `one_of`, and give `moves` both directions. You can also add those to the problem's permits when you ask. `CannotUndo` doesn't mean that nothing leads back: to look for new steps, call `plan` with where you are now as the start.
+
+There's no search, so the time goes on gathering and checking waves. The way back takes a few milliseconds for the 200 addresses above, 1 s for the 100,000 services, and 3 s for the 720 machines.
+
 ## What's proved
-All of this holds under both goals. It isn't proved that `plan` fails only when it should, or that it ends without a panic.
+All of this holds under both goals. The first two lists are about `plan`. It isn't proved that `plan` or `way_back` fails only when it should, or that it ends without a panic.
 
 These are checked on every call, by checks that are proved to let no other plan through (safety.stet and waits.stet). If the search ever proposed a bad one, `plan` would panic.
 - Every rule holds at the start, at the target, and while any wave is under way with any subset of its changes finished. That includes a plan with no waves. Where bounds stand in for trying the subsets, they're proved to cover every one.
@@ -152,6 +181,12 @@ These are proved of the code itself, and need no check.
 - A route isn't marked `is_known_shortest` if any part of it came from the search that follows what blocks a change. That the other search finds the shortest is only tested.
 - Once a search of one part has recorded that its two ends met, it returns a route, even if its effort then runs out. That it notices them meet is only tested.
 
+These are proved of `way_back`.
+- The first list holds of its answer, with the start as exactly where the finished changes left you, and the target as exactly your own start. It also takes no longer than the finished changes did. Both are checked on every call.
+- Its `time`, the sizes of its waves and its temporary marks are as in the second list, and it's never marked shortest or quickest.
+- There's no answer if the number of waves is out of range, if the next wave doesn't change a listed setting, or if the finished changes aren't permitted or don't follow on from the start. Nor is there with an unknown word or a bad duration.
+- If it fails with `CannotUndo`, a permit does forbid undoing some finished change.
+
 ## What's only tested
 - That a formula's text is read as this page says. 20,000 random formulas, with every part and kind of value, are compared with a plain model.
 - That bad problems are refused and good ones accepted, and that no formula that's accepted mixes kinds or overflows.
@@ -159,6 +194,8 @@ These are proved of the code itself, and need no check.
 - That a plan is found and passes the checks, that `impossible` and `no_route` are true, and that a plan called shortest is. These are compared with a brute-force search on thousands of small problems, with numbers, words and flags, and on mazes of up to 8 settings or 30 values. The search tells configurations apart by 128-bit hashes, so a collision could in theory make it miss a plan, or a shorter one.
 - That a plan called quickest is, that a small problem gets the quickest plan with the fewest changes, and that a plan for the least time is only called shortest if it is. These are compared with a brute-force search on thousands of small problems, with too little effort as well as enough.
 - That larger problems get good plans for the least time (tests/time.tests and test/quick.sh), and that a refused duration's setting is named.
+- That the way back has just the opposites of the finished changes, with each setting's in reverse order, that it's found whenever those are permitted, and that `CannotUndo` names one that isn't. These are compared with a plain model, on some two thousand small problems, from every point at which their plans can stop.
+- That a request for the way back is refused for the right reason, and that the way back from 200 addresses is found within 5 s (test/back.sh).
 - That problems of up to 30 settings that are built around a known plan are never called impossible, and that a hard part doesn't hide a small one that has no plan.
 - That an obstacle's rule can hold back its setting, on the same problems.
 - That a long range's sample has the numbers at and next to those in its formulas, and that a search which only sampled a range gives up and doesn't say `impossible`.

@@ -221,6 +221,14 @@ test "a change that may not be undone is named, but only once it has finished" {
   expect "{failure}" == "db1 isn't permitted to go back from 2 to 1"
 }
 
+test "a permit can be widened after planning, to let a change be undone" {
+  var problem = two_databases()
+  problem.permits["db1"] = :one_of([:number(2)])
+  found = plan(problem)
+  problem.permits["db1"] = :one_of([:number(1), :number(2)])
+  expect outline(way_back(found, problem, Options {}, 2)) == "db1=1 db2=1 | drained=false"
+}
+
 test "where only new steps lead back, it doesn't say that there is no plan" {
   var problem = empty()
   circle = [(0, 1), (1, 2), (2, 0)].map(((from, to)) => (Value.number(from), Value.number(to)))
