@@ -162,30 +162,31 @@ The answer is a plan like any other, from where you are now to your start. It un
 There's no search, so the time goes on gathering and checking waves. The way back takes a few milliseconds for the 200 addresses above, 1 s for the 100,000 services, and 3 s for the 720 machines.
 
 ## What's proved
-All of this holds under both goals. The first two lists are about `plan`. It isn't proved that `plan` or `way_back` fails only when it should, or that it ends without a panic.
+All of this holds under both goals. It isn't proved that `plan` or `way_back` fails only when it should, that it never panics, or how long it runs.
 
-These are checked on every call, by checks that are proved to let no other plan through (safety.stet and waits.stet). If the search ever proposed a bad one, `plan` would panic.
-- Every rule holds at the start, at the target, and while any wave is under way with any subset of its changes finished. That includes a plan with no waves. Where bounds stand in for trying the subsets, they're proved to cover every one.
+A rule "holds" if its formula is true, with exact arithmetic, or if your custom function returns true. Evaluating a formula is proved (formula/meaning.stet), but reading its text is only tested.
+
+**Every plan is checked before you get it,** by checks that are proved to let no bad one through (safety.stet and waits.stet). If a plan ever failed them, the call would panic.
+- Every rule holds at the start, at the target, and while any wave is under way with any subset of its changes finished. That includes a plan with no waves.
 - The plan ends exactly at the target.
 - Each change is permitted, starts from the value that its setting has by then, and is the only one to that setting in its wave.
-- Each change after the first wave has a `wait`, no change in the first has one, and each is true as the table above gives it. A conflict's rule would hold if any of `along_with` were left out, and no rule that reads fewer settings forces the same wait.
+- Each change after the first wave has a `wait`, no change in the first has one, and each is true as the table of waits gives it. If a wait names a rule, every setting in `along_with` is needed to break it, and no rule that reads fewer settings forces the same wait.
 
-These are proved of the code itself, and need no check.
-- There's no plan if a formula, as it was read, has a word that's neither in the problem nor in `known_words`.
+**These are proved of `plan`,** and need no check.
+- You never get a plan if a formula has a word that's neither in the problem nor in `known_words`, or if a duration is out of range or is for an unknown setting.
 - Whenever the default goal gives a plan, the least time doesn't fail, its plan takes no longer, and it has more changes only if it's quicker (proved.stet).
-- A plan's `time` is the sum of each wave's slowest change, and there's no plan if a duration is out of range or is for an unknown setting.
+- A plan's `time` is the sum of each wave's slowest change.
 - With the default goal, durations make no difference to the waves or their waits.
 - No wave is empty, or has more than `max_wave_size` changes.
 - A change is marked temporary exactly if a later wave changes the same setting.
-- Once a formula has been read, it's evaluated as formula/meaning.stet defines it, with exact arithmetic. That's what "holds" means above. Reading its text is only tested, and for a custom rule, "holds" means that your function returns true.
-- A route isn't marked `is_known_shortest` if any part of it came from the search that follows what blocks a change. That the other search finds the shortest is only tested.
-- Once a search of one part has recorded that its two ends met, it returns a route, even if its effort then runs out. That it notices them meet is only tested.
 
-These are proved of `way_back`.
-- The first list holds of its answer, with the start as exactly where the finished changes left you, and the target as exactly your own start. It also takes no longer than the finished changes did. Both are checked on every call.
-- Its `time`, the sizes of its waves and its temporary marks are as in the second list, and it's never marked shortest or quickest.
-- There's no answer if the number of waves is out of range, if the next wave doesn't change a listed setting, or if the finished changes aren't permitted or don't follow on from the start. Nor is there with an unknown word or a bad duration.
-- If it fails with `CannotUndo`, a permit does forbid undoing some finished change.
+**The marks `is_known_shortest` and `is_known_quickest` are only tested.** Just two things are proved of the search, and both are about its inner steps, not about what `plan` returns. It doesn't call its result the shortest if it had to fall back on following what blocks a change. And once it has recorded that its two ends met, running out of effort doesn't lose that result.
+
+**These are proved of `way_back`.** That it retraces your own changes is only tested.
+- Its answer begins exactly where the finished changes left you, ends exactly at your start, keeps every rule and permit, has true waits, and takes no longer than the finished changes did. All of that is checked on every call, as for any plan.
+- Its `time`, the sizes of its waves and its temporary marks are right, as they are for `plan`. It's never marked shortest or quickest.
+- You never get an answer if the number of waves is out of range, if the next wave doesn't change a listed setting, or if the finished changes aren't permitted or don't follow on from the start. Nor do you with an unknown word or a bad duration.
+- If it fails with `CannotUndo`, a permit does forbid undoing some finished change. That it names the right one is only tested.
 
 ## What's only tested
 - That a formula's text is read as this page says. 20,000 random formulas, with every part and kind of value, are compared with a plain model.
