@@ -1,7 +1,7 @@
 # Notes
 
 ## Open questions about the spec
-- What should the way back do if a permit doesn't allow a finished change to be undone, as with a one-way move, or a `one_of` that doesn't list the start? Rule 3 forbids retracing it. For now the request fails and names the change, since the ticket asks for known steps that take no longer. It doesn't look for new steps, and so by rule 5 it doesn't say that there is no plan.
+None.
 
 ## Rules that must always hold
 1. No configuration along the way breaks one of my rules, whichever changes of a wave have finished so far.
@@ -30,6 +30,7 @@
 - If the least time finds nothing quicker, and nothing as quick with fewer changes, I get the default goal's waves.
 - Where the default goal gives up on a problem of at most 1,000 configurations, the least time still searches it in full. If that finds no plan, I get the default goal's failure.
 - Once a large plan is known to be the quickest, the search stops, even if one as quick has fewer changes.
+- If a permit doesn't allow a finished change to be undone, the way back fails, names the change, and looks for no new steps. So it doesn't say that there is no plan.
 - The way back is the same under both goals, and `max_effort` makes no difference to it. Its changes may wait to save time even with the default goal, or it could take longer than the finished changes did.
 - For the way back, "latest first" is exact for each setting. A change is undone ahead of another setting's later one where nothing makes it wait, since by rule 4 every wait needs a true reason.
 - A request for the way back is checked in this order: the problem and durations, the number of waves, the listed settings, the finished changes, and whether they may be undone. If several may not, the one that's named is from the latest wave that has any.
