@@ -21,6 +21,12 @@ fn main() -> u8 {
     "ring" => scenarios.address_ring(size)
     "shift" => scenarios.load_shift(size)
     "borrow" => scenarios.borrowed_room(size)
+    "pools" => scenarios.stopped_pools(size, level: 10, max_step: 100, is_summed: false)
+    "summed_pools" => scenarios.stopped_pools(size, level: 10, max_step: 100, is_summed: true)
+    "slow_pools" => scenarios.stopped_pools(size, level: 100, max_step: 10, is_summed: false)
+    "stop" => scenarios.stopped_services(size)
+    "tree" => scenarios.dependent_services(size, i => [(i - 1) / 2])
+    "mesh" => scenarios.dependent_services(size, i => [i / 2, i / 3])
     "regroup" => scenarios.regrouping(size)
     "rotate" => scenarios.rotation(size)
     "stuck" => scenarios.hopeless_rotation(size)

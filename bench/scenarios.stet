@@ -29,7 +29,7 @@ pub fn separate_ramps(steps: Size) -> Problem {
 // nine in ten have to be serving at all times.
 pub fn rolling_upgrade(servers: Size) -> Problem {
   var problem = empty()
-  install = Permit.moves([(:word("v1"), :word("installing")), (:word("installing"), :word("v2"))])
+  install = through("v1", "installing", "v2")
   for i in 0..servers {
     add(edit problem, "version{i}", :word("v1"), :word("v2"), install)
     for name in ["serving{i}", "alarms{i}", "writable{i}"] {
@@ -117,6 +117,50 @@ pub fn borrowed_room(services: Size) -> Problem {
     "{listed("size", services, " + ")} + 10 * count(stage == 1) <= {3 * services}",
   )
   problem
+}
+
+// Pools that have to be empty while the database migrates. They shrink and grow by at most the
+// step.
+pub fn stopped_pools(pools: Size, level: Int, max_step: Int, is_summed: Bool) -> Problem {
+  var problem = migration()
+  permit = Permit.range(Range { low: 0, high: 100, max_step })
+  for i in 0..pools {
+    add(edit problem, "a{i}", :number(level), :number(level), permit)
+  }
+
+  joint = if is_summed { " + " } else { " == 0 and " }
+  add_rule(edit problem, "db == 'x' implies {listed("a", pools, joint)} == 0")
+  problem
+}
+
+// Services that all have to be stopped while the database migrates.
+pub fn stopped_services(services: Size) -> Problem {
+  var problem = migration()
+  for i in 0..services { add_flag(edit problem, "a{i}", true, true) }
+  add_rule(edit problem, "db == 'x' implies count({listed("a", services, ", ")}) == 0")
+  problem
+}
+
+// The first service needs the database, and each of the others needs some earlier ones.
+pub fn dependent_services(services: Size, needs: fn(Int) -> List<Int>) -> Problem {
+  var problem = migration()
+  for i in 0..services { add_flag(edit problem, "a{i}", true, true) }
+  add_rule(edit problem, "a0 implies db != 'x'")
+  for i in 1..services {
+    for other in Set.of(needs(i)) { add_rule(edit problem, "a{i} implies a{other}") }
+  }
+
+  problem
+}
+
+fn migration() -> Problem {
+  var problem = empty()
+  add(edit problem, "db", :word("v1"), :word("v2"), through("v1", "x", "v2"))
+  problem
+}
+
+fn through(first: Str, middle: Str, last: Str) -> Permit {
+  :moves([(:word(first), :word(middle)), (:word(middle), :word(last))])
 }
 
 // Machines that are dealt out among 40 hosts are regrouped, so that neighbors share a host. A host

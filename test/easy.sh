@@ -1,0 +1,31 @@
+#!/bin/sh
+# Makes requests that have plain answers, in an optimized build. Each has to be answered in 10 s.
+set -e
+
+folder=$(mktemp -d)
+trap 'rm -r "$folder"' EXIT
+stet build bench/main.stet -o "$folder/bench"
+
+# Takes the arguments for bench, and a pattern for the outcome.
+status=0
+expect() {
+  outcome=$(timeout 10 "$folder/bench" $1) || outcome="exit code $?, where 124 is a timeout"
+  case "$outcome" in
+    $2) ;;
+    *) echo "$1: expected $2, but got $outcome"; status=1 ;;
+  esac
+}
+
+# Many settings step aside while the database migrates.
+for pools in pools summed_pools; do
+  expect "$pools 4" '10 changes in 4 waves'
+  expect "$pools 4 0" '10 changes in 4 waves, taking 4'
+  expect "$pools 20" '42 changes in *'
+done
+expect 'slow_pools 3' '62 changes in *'
+expect 'stop 200' '402 changes in *'
+expect 'tree 30' '62 changes in *'
+expect 'tree 200' '402 changes in *'
+expect 'mesh 50' '102 changes in *'
+
+exit $status
