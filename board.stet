@@ -5,7 +5,7 @@
 
 import ./plans { Change }
 import ./problem { Problem }
-import ./formula/hints
+import ./formula/hints { Trail }
 import ./formula/tally { Tally, long_sum }
 import ./values { Configuration, Value }
 
@@ -74,9 +74,15 @@ pub fn Board.holds(edit self, rule: Size) -> Bool {
   tally.outline.is_true(tally.values)
 }
 
-pub fn Board.shortfall(edit self, rule: Size) -> F64 {
-  tally = @begin_check(rule) else return @problem.rules[rule].shortfall(@views[rule])
-  hints.shortfall(tally.outline, true, tally.values)
+pub fn Board.shortfall(edit self, rule: Size, trail: [Size]) -> F64 {
+  tally = @begin_check(rule) else return @problem.rules[rule].shortfall(@views[rule], trail)
+  part = hints.follow(tally.outline, trail)
+  hints.shortfall(part.condition, part.wanted, tally.values)
+}
+
+pub fn Board.unmet(edit self, rule: Size) -> List<Trail> {
+  tally = @begin_check(rule) else return @problem.rules[rule].unmet(@views[rule])
+  hints.unmet(tally.outline, true, tally.values)
 }
 
 // Counts the effort of a check, and returns the rule's tally if that can stand in for it.
@@ -89,13 +95,13 @@ fn Board.begin_check(edit self, rule: Size) -> edit Box<Tally>? {
 }
 
 // This follows a check, which has paid for all of the formula but what its tally saved.
-pub fn Board.suspects(edit self, rule: Size) -> List<Size> {
+pub fn Board.suspects(edit self, rule: Size, trail: [Size]) -> List<Size> {
   if edit @tallies[rule] is some(tally) and tally.update(@views[rule], edit @effort) {
     @effort += tally.saving
-    return tally.blame().map(slot => @problem.index_of(@problem.rules[rule].settings[slot]))
+    return tally.blame(trail).map(slot => @problem.index_of(@problem.rules[rule].settings[slot]))
   }
 
-  @problem.rules[rule].suspects(@views[rule]).map(name => @problem.index_of(name))
+  @problem.rules[rule].suspects(@views[rule], trail).map(name => @problem.index_of(name))
 }
 
 // Returns a rule that reads this setting, and is broken.

@@ -3,7 +3,7 @@
 import ./values { Configuration, Value, is_mix }
 import ./formula/bounds
 import ./formula/expression { Expression }
-import ./formula/hints
+import ./formula/hints { Trail }
 import ./formula/meaning
 import ./formula/parser
 
@@ -101,18 +101,24 @@ internal fn Rule.view(self, configuration: Configuration) -> List<Value> {
   @settings.map(name => configuration[name])
 }
 
-// How far the values are from being accepted. A function can only say whether they are.
-internal fn Rule.shortfall(self, values: [Value]) -> F64 {
-  match @condition {
-    :formula(expression) => hints.shortfall(expression, true, values)
-    :function(holds) => if holds(values) { 0.0 } else { 1.0 }
-  }
+// How far the values are from being accepted, or from meeting the part at the end of a trail. A
+// function can only say whether they are.
+internal fn Rule.shortfall(self, values: [Value], trail: [Size]) -> F64 {
+  :formula(expression) = @condition else return if @accepts(values) { 0.0 } else { 1.0 }
+  part = hints.follow(expression, trail)
+  hints.shortfall(part.condition, part.wanted, values)
 }
 
-// Returns the settings whose change may help, given values that the rule doesn't accept.
-internal fn Rule.suspects(self, values: [Value]) -> List<Text> {
+// Returns the settings whose change may help, given values that fall short.
+internal fn Rule.suspects(self, values: [Value], trail: [Size]) -> List<Text> {
   :formula(expression) = @condition else return @settings
   var slots = Set<Size>()
-  hints.blame(expression, true, values, edit slots)
+  part = hints.follow(expression, trail)
+  hints.blame(part.condition, part.wanted, values, edit slots)
   slots.map(slot => @settings[slot])
+}
+
+// Returns the parts to work on next, given values that the rule doesn't accept. A function is one.
+internal fn Rule.unmet(self, values: [Value]) -> List<Trail> {
+  if @condition is :formula(expression) { hints.unmet(expression, true, values) } else { [[]] }
 }

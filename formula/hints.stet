@@ -55,6 +55,40 @@ pub fn blame(condition: Expression, wanted: Bool, values: [Value], edit slots: S
   }
 }
 
+// Leads from a condition to one of its parts, by a position in each `and` or `or` on the way.
+pub type Trail = List<Size>
+
+// Returns the parts to work on next, of a condition whose result isn't the wanted one. Where it
+// needs all of several that's the first that fails, and where any would do it's each of them.
+pub fn unmet(condition: Expression, wanted: Bool, values: [Value]) -> List<Trail> {
+  match condition {
+    :negation(inner) => unmet(inner, not wanted, values)
+    :all_of(parts) | :any_of(parts) => {
+      var trails = List<Trail>()
+      for at, part in parts {
+        if part.is_true(values) == wanted { continue }
+        trails.append(unmet(part, wanted, values).map(trail => [Size(at)] + trail))
+        if (condition is :all_of(_)) == wanted { break }
+      }
+
+      trails
+    }
+    else => [[]]
+  }
+}
+
+// A part of a condition, and the result that the whole needs from it.
+pub data Part { condition: read Expression, wanted: Bool }
+
+pub fn follow(condition: Expression, trail: [Size], wanted: Bool = true) -> Part {
+  at = trail.first() else return Part { condition, wanted }
+  match condition {
+    :negation(inner) => follow(inner, trail, not wanted)
+    :all_of(parts) | :any_of(parts) => follow(parts[at], trail[1..], wanted)
+    else => panic("a trail is only followed in the condition that it came from")
+  }
+}
+
 pub fn add_slots(expression: Expression, edit slots: Set<Size>) {
   match expression {
     :constant(_) => {}

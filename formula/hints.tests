@@ -38,3 +38,23 @@ test "only the parts that fail are blamed" {
   expect blamed("not (n1 == 1 or n2 == 1)") == ["n1"]
   expect blamed("distinct(n1, n2, m1)") == ["n1", "m1"]
 }
+
+// Names each part to work on by the settings that are blamed for it.
+fn unmet_parts(text: Str) -> List<Text> {
+  formula = parser.parse(text)
+  values = values_of(formula.settings)
+  unmet(formula.expression, true, values).map(trail => {
+    part = follow(formula.expression, trail)
+    expect shortfall(part.condition, part.wanted, values) > 0.0
+    var slots = Set<Size>()
+    blame(part.condition, part.wanted, values, edit slots)
+    slots.map(slot => formula.settings[slot]).join(" ")
+  })
+}
+
+test "of parts that are all needed the first that fails is next, and of alternatives each is" {
+  expect unmet_parts("n1 + n2 == 0") == ["n1 n2"]
+  expect unmet_parts("n0 == 0 and n1 == 0 and n2 == 0") == ["n1"]
+  expect unmet_parts("m1 == 1 implies n0 == 0 and n1 == 0 and n2 == 0") == ["m1", "n1"]
+  expect unmet_parts("not (m1 == 1 and (n0 > 0 or n1 > 0 or n2 > 0))") == ["m1", "n1"]
+}

@@ -121,9 +121,10 @@ pub fn Tally.update(edit self, view: [Value], edit effort: Int) -> Bool {
 }
 
 // Returns the slots that `hints.blame` would for the formula. The tally has to be up to date.
-pub fn Tally.blame(self) -> Set<Size> {
+pub fn Tally.blame(self, trail: [Size] = []) -> Set<Size> {
   var blamed = Set<Size>(), slots = Set<Size>()
-  hints.blame(@outline, true, @values, edit blamed)
+  part = hints.follow(@outline, trail)
+  hints.blame(part.condition, part.wanted, @values, edit blamed)
   for slot in blamed {
     if slot < @readers.size {
       slots.add(slot)

@@ -27,6 +27,8 @@ fn compare_with_formula(seed: Int) -> Bool {
     var blamed = Set<Size>()
     hints.blame(formula.expression, true, view, edit blamed)
     expect tally.blame().keys() == blamed.keys()
+    expect hints.unmet(tally.outline, true, tally.values)
+      == hints.unmet(formula.expression, true, view)
   }
 
   true

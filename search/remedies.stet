@@ -8,7 +8,7 @@ import ./tree { Move, Tree }
 // may be the first of several steps. Otherwise they bring it closer to holding.
 pub data Remedy { moves: List<Move>, is_neutral: Bool }
 
-data Scored { move: Move, shortfall: F64 }
+pub data Scored { move: Move, shortfall: F64 }
 
 // The remedies are moves from the tree's current node, and may be blocked themselves.
 pub fn find(edit search: Search, direction: Direction, blocked: Move) -> List<Remedy>
@@ -30,11 +30,7 @@ fn for_rule(edit search: Search, direction: Direction, blocked: Move, rule: Size
   for setting in suspects {
     if setting == blocked.setting { continue }
     moves = search.sample_moves(direction, setting)
-    ceiling = search.tree(direction).board.effort + search.effort_left()
-    scores = search.tree(direction)
-      .suppose(blocked, (edit tree) => score_moves(edit tree, moves, rule, ceiling))
-    search.charge(direction, scores.size * effort_per_move)
-
+    scores = score(edit search, direction, blocked, moves, rule)
     better = scores.filter(each => each.shortfall < shortfall).map(each => each.move)
     no_worse = scores.filter(each => each.shortfall == shortfall).map(each => each.move)
     if not better.is_empty() { helpful.push(Remedy { moves: better, is_neutral: false }) }
@@ -44,16 +40,39 @@ fn for_rule(edit search: Search, direction: Direction, blocked: Move, rule: Size
   if helpful.is_empty() { neutral } else { helpful }
 }
 
+// Says how far the rule, or a part of it, would fall short after the blocked move and each of
+// these.
+pub fn score(
+  edit search: Search,
+  direction: Direction,
+  blocked: Move,
+  moves: [Move],
+  rule: Size,
+  trail: [Size] = [],
+) -> List<Scored> fails OutOfEffort {
+  ceiling = search.tree(direction).board.effort + search.effort_left()
+  scores = search.tree(direction)
+    .suppose(blocked, (edit tree) => score_moves(edit tree, moves, rule, trail, ceiling))
+  search.charge(direction, scores.size * effort_per_move)
+  scores
+}
+
 // Sorts by the rule's shortfall after each move, and then by the distance that it leaves. A long
 // formula brings many moves that each cost much, so this stops once the board's effort is past the
 // ceiling, and the search's next charge then fails.
-fn score_moves(edit tree: Tree, moves: [Move], rule: Size, ceiling: Int) -> List<Scored> {
+fn score_moves(
+  edit tree: Tree,
+  moves: [Move],
+  rule: Size,
+  trail: [Size],
+  ceiling: Int,
+) -> List<Scored> {
   var scores = List<Scored>()
   for move in moves {
     if tree.board.effort > ceiling { break }
     scores.push(Scored {
       move,
-      shortfall: tree.suppose(move, (edit after) => after.shortfall(rule)),
+      shortfall: tree.suppose(move, (edit after) => after.shortfall(rule, trail)),
     })
   }
 

@@ -6,6 +6,7 @@
 import bitset { BitSet }
 import splitmix
 import ../board { Board }
+import ../formula/hints { Trail }
 import ../plans { Change, NoPlan, Obstacle }
 import ../problem { Problem }
 import ./domain { Direction, Distance, Domain, Position }
@@ -122,9 +123,15 @@ pub fn Tree.suppose<Answer: Owned>(edit self, move: Move, ask: fn(edit Tree) -> 
   answer
 }
 
-pub fn Tree.shortfall(edit self, rule: Size) -> F64 { @board.shortfall(rule) }
+pub fn Tree.shortfall(edit self, rule: Size, trail: [Size] = []) -> F64 {
+  @board.shortfall(rule, trail)
+}
 
-pub fn Tree.suspects(edit self, rule: Size) -> List<Size> { @board.suspects(rule) }
+pub fn Tree.suspects(edit self, rule: Size, trail: [Size] = []) -> List<Size> {
+  @board.suspects(rule, trail)
+}
+
+pub fn Tree.unmet(edit self, rule: Size) -> List<Trail> { @board.unmet(rule) }
 
 // Returns every rule that reads this setting and is broken.
 pub fn Tree.broken_rules(edit self, setting: Size) -> List<Size> {
