@@ -1,6 +1,6 @@
 // The values that one setting can pass through, and the moves between them.
 
-import graph { Network }
+import graph { Graph, Network }
 import ../permits { Permit, Range, gap }
 import ../values { Value }
 
@@ -198,6 +198,8 @@ pub fn Domain.positions(self, limit: Int) -> List<Position>? {
   if positions.size <= limit { positions } else { none }
 }
 
+pub fn Domain.is_range(self) -> Bool { @layout is :range(_) }
+
 pub fn Domain.is_long_range(self, from: Position) -> Bool {
   @layout is :range(_) and @most_moves(from) > long_range
 }
@@ -223,6 +225,41 @@ pub fn Domain.sample_moves(self, from: Position, named: [Int]) -> List<Position>
   }
 
   moves.keys().filter(to => to != from)
+}
+
+// Returns the other positions that any number of moves lead to. A long range is sampled, as if one
+// move could cross it.
+pub fn Domain.sample_places(self, from: Position, named: [Int]) -> List<Position> {
+  match @layout {
+    :free(_) => @moves(from)
+    :linked(linked) =>
+      graph.reachable([from], at => linked.moves[at]).keys().filter(to => to != from)
+    :range(range) => {
+      unlimited = Layout.range(Range { low: range.low, high: range.high })
+      Domain { origin: @origin, goal: @goal, layout: unlimited }.sample_moves(from, named)
+    }
+  }
+}
+
+// The first move of a shortest way to another position, or none if moves don't lead there.
+pub fn Domain.move_toward(self, from: Position, to: Position) -> Position? {
+  match @layout {
+    :free(free) => if free.allows(from, to) { to } else { none }
+    :linked(linked) => (try Graph.of_lists(linked.moves).shortest_path(from, at => at == to)).get(1)
+    :range(range) => {
+      (low, high) = one_step_around(range, from)
+      to.clamp(low, high)
+    }
+  }
+}
+
+// The most that `sample_places` or `move_toward` has to look through, besides what it returns.
+pub fn Domain.count_links(self) -> Size {
+  if @layout is :linked(linked) {
+    linked.moves.size + linked.moves.sum(moves => moves.size)
+  } else {
+    0
+  }
 }
 
 // The lowest and the highest number that one change can lead to.

@@ -76,12 +76,37 @@ test "moves and distances follow the permit" (small: SmallPermit, start: Small, 
   }
 }
 
+test "each place that moves lead to is listed, and is reached in the fewest" (
+  small: SmallPermit,
+  start: Small,
+  target: Small,
+) {
+  permit = small.permit()
+  direction = each(Direction.all)
+  domain = Domain.new(:number(start), :number(target), permit, direction) else return
+  reachable = graph.reachable([domain.origin], at => domain.moves(at))
+  for from in reachable {
+    places = domain.sample_places(from, [])
+    expect Set.of(places + [from]) == graph.reachable([from], at => domain.moves(at))
+    for to in reachable.filter(other => other != from) {
+      next = domain.move_toward(from, to)
+      expect (next is not none) == places.has(to)
+      move = next else continue
+      expect domain.moves(from).has(move)
+      expect plain_distance(permit, domain.number(move), domain.number(to), direction)
+          .map(rest => rest + 1)
+        == plain_distance(permit, domain.number(from), domain.number(to), direction)
+    }
+  }
+}
+
 test "the widest range doesn't overflow" {
   (low, high) = (Int.min_value(), Int.max_value())
   permit = Permit.range(Range { low, high, max_step: 1 })
   domain = Domain.new(:number(high), :number(low), permit, :forward) else panic("it has a route")
   expect domain.distance(high) == (i128(1) << 64) - 1
   expect domain.moves(high) == [high - 1] and domain.moves(low) == [low + 1]
+  expect domain.sample_places(high, [77]).has(77) and domain.move_toward(high, 77) == high - 1
 }
 
 test "a sample of a range's moves is short, and has only permitted ones" (

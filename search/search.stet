@@ -79,6 +79,27 @@ pub fn Search.sample_moves(edit self, direction: Direction, setting: Size) -> Li
   moves
 }
 
+// Returns the places that one setting could get to from a tree's current node, in any number of
+// moves. A long range is sampled.
+pub fn Search.sample_places(edit self, direction: Direction, setting: Size) -> List<Move>
+    fails OutOfEffort {
+  tree = @tree(direction)
+  domain = tree.domains[setting]
+  named = if domain.is_range() { tree.board.numbers_for(setting) } else { [] }
+  places = domain.sample_places(tree.positions[setting], named).map(to => Move { setting, to })
+  @charge(direction, named.size * effort_per_number + domain.count_links() * effort_per_move)
+  places
+}
+
+// Returns the next move on the way to such a place.
+pub fn Search.move_toward(edit self, direction: Direction, place: Move) -> Move? fails OutOfEffort {
+  tree = @tree(direction)
+  domain = tree.domains[place.setting]
+  to = domain.move_toward(tree.positions[place.setting], place.to)
+  @charge(direction, domain.count_links() * effort_per_move)
+  Move { ..place, to: try to }
+}
+
 // Adds a child of a tree's current node, unless it breaks a rule, and looks for it in the other.
 pub fn Search.add(edit self, direction: Direction, node: Node) -> Size? {
   index = try @tree(direction).add(node)
