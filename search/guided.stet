@@ -3,10 +3,11 @@
 // From each end it follows a guide: make a direct change if one is safe, and otherwise focus on one
 // setting and clear its way with temporary changes. Where the guide leads nowhere, the search
 // strays from it, as little as it can. It may try every move in the end, so it can also find
-// that there's no route.
+// that there's no route. If it goes on for long without progress, it tries errands.
 
 import ../plans { NoPlan }
 import ./domain { Direction, Distance }
+import ./errands
 import ./remedies { Remedy }
 import ./search {
   OutOfEffort, Route, Search, effort_per_entry, effort_per_move, effort_per_setting,
@@ -42,22 +43,36 @@ type Side {
   ever_queued: Set<(Size, Task)> = Set(),
   // If a long range was only sampled, an empty queue doesn't show that there's no route.
   has_skipped_moves: Bool = false,
+  // The latest node that had more progress than any before it, and no direct move to go on with.
+  stall: Stall? = none,
+  // Whether it took errands to get past the stall before, so that they're now tried at once.
+  needs_errands: Bool = false,
+  // The number of parts that share the search's effort, including this one.
+  parts_left: Size,
 }
 
-pub fn find(edit search: Search) -> Route fails NoPlan | OutOfEffort {
+// since is the side's effort when it got there. It's none once errands have been tried.
+data Stall { node: Size, progress: Size, since: Int? }
+
+// The guide needs fewer changes than errands do. So they're only tried once a stall has taken one
+// part in this many of the effort that's left for this part of the problem.
+const patience_share = 8
+
+// parts_left counts this part of the problem, and those that will get the effort that it leaves.
+pub fn find(edit search: Search, parts_left: Size = 1) -> Route fails NoPlan | OutOfEffort {
   // Once the two ends have met, the caller gets a route.
   claim if fails { search.meeting is none }
   claim if succeeds { not result.is_known_shortest }
 
-  follow_guide(edit search) catch e {
+  follow_guide(edit search, parts_left) catch e {
     search.route(search.meeting else fail e, is_known_shortest: false)
   }
 }
 
-fn follow_guide(edit search: Search) -> Route {
+fn follow_guide(edit search: Search, parts_left: Size) -> Route {
   claim if succeeds { not result.is_known_shortest }
 
-  var sides = Direction.all.map(direction => Side { direction })
+  var sides = Direction.all.map(direction => Side { direction, parts_left })
   for edit side in sides { _ = side.enqueue(edit search, root, :advance, strays: 0) }
 
   loop {
@@ -70,6 +85,7 @@ fn follow_guide(edit search: Search) -> Route {
       else fail OutOfEffort {}
 
     edit side = sides[Int(direction)]
+    side.get_past_stall(edit search)
     entry =
       side.queue.pop(comes_first) else fail NoPlan.impossible(search.tree(direction).obstacles())
     search.tree(direction).go_to(entry.node)
@@ -96,7 +112,25 @@ fn Side.advance(edit self, edit search: Search, rank: Rank) {
     if @enqueue(edit search, node, :advance, rank.strays) { return }
   }
 
-  if focus is some(setting) { @clear_way(edit search, setting, rank) }
+  setting = focus else return
+  if @stall is not some(stall) or rank.progress > stall.progress {
+    node = search.tree(@direction).current
+    @stall = Stall { node, progress: rank.progress, since: search.effort_of(@direction) }
+  }
+
+  @clear_way(edit search, setting, rank)
+}
+
+// Tries errands from where the side stalled, if that was long enough ago.
+fn Side.get_past_stall(edit self, edit search: Search) {
+  stall = @stall else return
+  since = stall.since else return
+  patience = if @needs_errands { 0 } else { search.effort_left() / @parts_left / patience_share }
+  if search.effort_of(@direction) - since < patience { return }
+
+  @stall = Stall { ..stall, since: none }
+  further = errands.make_progress(edit search, @direction, stall.node)
+  @needs_errands = further is some(node) and @enqueue(edit search, node, :advance, strays: 0)
 }
 
 // Makes the focus's direct move if it's safe by now. Otherwise it makes moves that may help, and if

@@ -1,12 +1,18 @@
-import ../tests/helpers { add_flag, empty }
+import ../permits { Range }
+import ../tests/helpers { add_flag, add_number, add_rule, empty }
 import ../tests/model { World, assorted_world }
 import ./tidy { tidy }
 
+// With effort to share among so many parts, errands are tried at every stall.
 fn compare_with_model(world: World) {
+  for parts_left in [1, 1_000_000_000] { compare_route(world, parts_left) }
+}
+
+fn compare_route(world: World, parts_left: Size) {
   problem = world.problem()
   route = {
     var search = Search(problem, 1_000_000_000)
-    find(edit search)
+    find(edit search, parts_left)
   } catch NoPlan(_) {
     expect world.fewest_changes() is none
     return
@@ -42,4 +48,15 @@ test "a route that's found with the last of the effort is still returned" {
   add_flag(edit problem, "a", false, true)
   var search = Search(problem, 1400)
   expect find(edit search).changes.size == 1
+}
+
+// An errand would take the one setting that can lend all of the room, in 50 steps each way.
+test "errands aren't used where the guide soon finds a shorter way" {
+  var problem = empty()
+  add_number(edit problem, "stage", 0, 2, Range { low: 0, high: 2, max_step: 1 })
+  add_number(edit problem, "slow", 50, 50, Range { low: 0, high: 50, max_step: 1 })
+  for name in ["a", "b"] { add_flag(edit problem, name, true, true) }
+  add_rule(edit problem, "slow + 25 * count(a, b) + 50 * count(stage == 1) <= 100")
+  var search = Search(problem, 1_000_000)
+  expect find(edit search).changes.size == 6
 }

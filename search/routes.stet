@@ -23,11 +23,14 @@ pub fn find(problem: Problem, max_effort: Size) -> Route fails NoPlan {
   parts.sort_by(part => part.start.size)
 
   // Every part gets its short search first, so that a hard one can't hide one that has no route.
-  for index, best in shortest_routes(parts, edit effort_left) {
+  short_routes = shortest_routes(parts, edit effort_left)
+  var parts_left = short_routes.count(best => best is none)
+  for index, best in short_routes {
     // Without this, the proof takes a long search.
     invariant guided.find never called or any route in routes { not route.is_known_shortest }
 
-    routes.push(best else any_route(parts[index], edit effort_left))
+    routes.push(best else any_route(parts[index], parts_left, edit effort_left))
+    if best is none { parts_left -= 1 }
   }
 
   // This comes last, so that it only uses effort that no search needed.
@@ -59,12 +62,12 @@ fn shortest_routes(parts: [Problem], edit effort_left: Int) -> List<Route?> {
   routes
 }
 
-fn any_route(part: Problem, edit effort_left: Int) -> Route {
+fn any_route(part: Problem, parts_left: Size, edit effort_left: Int) -> Route {
   claim if succeeds { not result.is_known_shortest }
 
   reserve = effort_left / diagnosis_share
   var search = Search(part, effort_left - reserve)
-  route = guided.find(edit search) catch OutOfEffort(_) {
+  route = guided.find(edit search, parts_left) catch OutOfEffort(_) {
     fail diagnose(part, search.obstacles(), reserve)
   }
 

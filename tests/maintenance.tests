@@ -2,7 +2,8 @@
 // that's worded, it's plain how few changes it takes.
 
 import random { Rng }
-import safesteps { Options, Permit, Problem, Range, Value, plan }
+import safesteps { Goal, Options, Permit, Problem, Range, Value, plan }
+import ../bench/scenarios { stopped_pools }
 import ./helpers { add_flag, add_number, add_rule, add_setting, count_changes, empty }
 
 // The two conditions say whether it's running at all. changes counts those to stop and start it.
@@ -51,7 +52,7 @@ fn all_stopped(edit rng: Rng, services: [Service]) -> List<Text> {
 }
 
 // Each service needs the database, or else some earlier services. Returns the fewest changes too.
-fn maintenance(seed: Int) -> (Problem, Int) {
+pub fn maintenance(seed: Int) -> (Problem, Int) {
   var rng = random.new(seed), problem = empty()
   (before, during, after) = (Value.word("v1"), Value.word("x"), Value.word("v2"))
   add_setting(edit problem, "db", before, after, Permit.moves([(before, during), (during, after)]))
@@ -71,6 +72,14 @@ fn maintenance(seed: Int) -> (Problem, Int) {
   names = rng.sample(problem.start.keys(), problem.start.size)
   start = Map.of(names, name => (name, problem.start[name]))
   (Problem { ..problem, start }, 2 + services.sum(service => service.changes))
+}
+
+test "pools go to 0 together, and come back together" {
+  problem = stopped_pools(4, level: 10, max_step: 100, is_summed: each(false, true))
+  options = Options { max_effort: 2_000_000, goal: each(Goal.all) }
+  found = plan(problem, options)
+  expect found.waves.map(wave => wave.map(change => "{change.to}").join(" ")).join(" | ")
+    == "0 0 0 0 | 'x' | 'v2' | 10 10 10 10"
 }
 
 // A hundredth of the default effort is enough.
