@@ -1,9 +1,11 @@
 // Times the package on one large problem, as in `bench upgrade 1000`. With a further number, as in
 // `bench upgrade 1000 7`, it plans for the least time, and every 7th setting takes 30. With 0, none
 // does. With `back` first, as in `bench back ring 200 0`, it times the way back from the plan's
-// end.
+// end. These may come last:
+// - `waves=16` sets max_wave_size.
+// - `squares=53` gives each setting whose name ends in i the duration 1 + i * i % 53.
 
-import safesteps { NoPlan, Options, plan, way_back }
+import safesteps { NoPlan, Options, WaveSize, plan, way_back }
 import ./scenarios
 
 fn main() -> u8 {
@@ -27,6 +29,9 @@ fn main() -> u8 {
     "stop" => scenarios.stopped_services(size)
     "tree" => scenarios.dependent_services(size, i => [(i - 1) / 2])
     "mesh" => scenarios.dependent_services(size, i => [i / 2, i / 3])
+    "busy" => scenarios.busy_servers(size)
+    "weighted" => scenarios.weighted_servers(size)
+    "surge" => scenarios.surge(size)
     "regroup" => scenarios.regrouping(size)
     "rotate" => scenarios.rotation(size)
     "stuck" => scenarios.hopeless_rotation(size)
@@ -38,11 +43,15 @@ fn main() -> u8 {
   }
 
   var options = Options {}
-  if args.get(2) is some(spacing) {
-    options = scenarios.least_time(
-      problem,
-      Size.of(spacing.to_int() else return usage()) else return usage(),
-    )
+  for arg in args[2..] {
+    (key, value) = "{arg}".cut('=')
+    amount = Size.of((value else key).to_int() else return usage()) else return usage()
+    match key {
+      _ if value is none => options = scenarios.least_time(problem, amount)
+      "waves" => options.max_wave_size = WaveSize.of(amount) else return usage()
+      "squares" if amount > 0 => options.durations = scenarios.squares(problem, amount)
+      else => return usage()
+    }
   }
 
   var began = Clock.monotonic()
@@ -66,7 +75,7 @@ fn main() -> u8 {
 
 fn usage() -> u8 {
   Log.line(
-    "usage: bench [back] SCENARIO SIZE [SPACING], with a scenario that bench/main.stet names"
+    "usage: bench [back] SCENARIO SIZE [SPACING] [OPTION=N ...], as bench/main.stet describes"
   )
   2
 }

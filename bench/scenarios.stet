@@ -1,7 +1,7 @@
 // Large problems of the kinds that operators have. All but the first two are a single part, which
 // can't be split.
 
-import safesteps { Options, Permit, Problem, Range, Rule, Value }
+import safesteps { Durations, Options, Permit, Problem, Range, Rule, Value }
 
 // Each service gets a new schema and then a new app, whatever the others do.
 pub fn separate_services(services: Size) -> Problem {
@@ -163,6 +163,40 @@ fn through(first: Str, middle: Str, last: Str) -> Permit {
   :moves([(:word(first), :word(middle)), (:word(middle), :word(last))])
 }
 
+// Servers are upgraded, and can be downgraded again. At most 15 may be busy.
+pub fn busy_servers(servers: Size) -> Problem {
+  var problem = empty()
+  (first, busy, last) = (Value.word("old"), Value.word("busy"), Value.word("new"))
+  permit = Permit.moves([(first, busy), (busy, last), (busy, first), (last, busy)])
+  for i in 0..servers { add(edit problem, "v{i}", first, last, permit) }
+  add_rule(edit problem, "count({listed("v", servers, " == 'busy', ")} == 'busy') <= 15")
+  problem
+}
+
+// Servers of three sizes are upgraded, and the sizes of those that are busy add up to at most 30.
+pub fn weighted_servers(servers: Size) -> Problem {
+  var problem = empty()
+  for i in 0..servers {
+    add(edit problem, "v{i}", :word("old"), :word("new"), through("old", "busy", "new"))
+  }
+
+  loads = List.filled_by(servers, i => "{1 + i % 3} * count(v{i} == 'busy')")
+  add_rule(edit problem, "{loads.join(" + ")} <= 30")
+  problem
+}
+
+// Each server is replaced by a new one, and there's room for 15 extra.
+pub fn surge(servers: Size) -> Problem {
+  var problem = empty()
+  for i in 0..servers {
+    add_flag(edit problem, "old{i}", true, false)
+    add_flag(edit problem, "new{i}", false, true)
+  }
+
+  add_rule(edit problem, "{servers} <= count({problem.start.keys().join(", ")}) <= {servers + 15}")
+  problem
+}
+
 // Machines that are dealt out among 40 hosts are regrouped, so that neighbors share a host. A host
 // has room for a quarter more than its even share.
 pub fn regrouping(machines: Size) -> Problem {
@@ -307,6 +341,16 @@ pub fn least_time(problem: Problem, spacing: Size) -> Options {
   }
 
   options
+}
+
+const letters = ascii_set_where(c => c.is_letter())
+
+// Durations that follow no pattern, by the number that ends each setting's name.
+pub fn squares(problem: Problem, modulus: Int) -> Durations {
+  Map.of(problem.start.keys(), name => {
+    i = name.trim_chars(letters).to_int() else 0
+    (name, 1 + i * i % modulus)
+  })
 }
 
 fn empty() -> Problem {

@@ -16,6 +16,14 @@ expect() {
   esac
 }
 
+# Takes the arguments, the number of changes, and the most time that the plan may take.
+expect_time() {
+  expect "$1" "$2 changes in *, taking *"
+  case "$outcome" in
+    *taking*) [ "${outcome##* }" -le "$3" ] || { echo "$1: $outcome, but may take $3"; status=1; } ;;
+  esac
+}
+
 # Many settings step aside while the database migrates.
 for pools in pools summed_pools; do
   expect "$pools 4" '10 changes in 4 waves'
@@ -27,5 +35,11 @@ expect 'stop 200' '402 changes in *'
 expect 'tree 30' '62 changes in *'
 expect 'tree 200' '402 changes in *'
 expect 'mesh 50' '102 changes in *'
+
+# A limit is only passed once nearly all of a large wave has finished.
+expect 'back busy 1000 waves=16 squares=113' '2000 changes in *'
+expect 'back busy 500 waves=16 squares=101' '1000 changes in *'
+expect_time 'surge 1000 0 waves=16 squares=53' 2000 3700
+expect_time 'weighted 1000 0 waves=16' 2000 134
 
 exit $status
