@@ -270,23 +270,45 @@ fn holds_between(rule: Rule, before: Configuration, after: Configuration) -> Boo
   accepts_all_between(rule, rule.view(before), rule.view(after))
 }
 
-pub fn accepts_all_between(rule: Rule, take before: List<Value>, after: [Value]) -> Bool {
+// Working out bounds takes as long as trying several mixes, so it's only worth doing again where
+// there are more changes than this.
+const few_changes = 6
+
+// Where bounds don't settle all of the mixes, they may settle those with one change finished, or
+// those without it. So a limit that only the whole wave would pass is found in a few tries.
+pub fn accepts_all_between(rule: Rule, before: [Value], after: [Value]) -> Bool {
   require before.size == after.size
   claim if result {
     every mix: List<Value> {
-      if is_mix(mix, old before, after, 0) { rule.is_met_by(mix) }
+      if is_mix(mix, before, after, 0) { rule.is_met_by(mix) }
     }
   }
 
-  rule.surely_accepts(before, after) or accepts_every_mix(rule, edit before, after, 0)
+  if rule.surely_accepts(before, after) { return true }
+
+  var values = copy before, changes = 0, slot: Size = 0
+  for at, value in before {
+    if value == after[at] { continue }
+    changes += 1
+    slot = at
+  }
+
+  if changes <= few_changes or rule.condition is :function(_) {
+    return accepts_every_mix(rule, edit values, after, 0)
+  }
+
+  // This is the commonest way to fail, and splitting would take long to get to it.
+  if not rule.accepts(before) { return false }
+
+  var held_back = copy after
+  held_back[slot] = before[slot]
+  values[slot] = after[slot]
+
+  // allow(may-not-terminate): each level settles one change of a wave, and waves are small.
+  accepts_all_between(rule, before, held_back) and accepts_all_between(rule, values, after)
 }
 
-pub fn accepts_every_mix(
-  rule: Rule,
-  edit values: List<Value>,
-  after: [Value],
-  first: Size,
-) -> Bool {
+fn accepts_every_mix(rule: Rule, edit values: List<Value>, after: [Value], first: Size) -> Bool {
   require values.size == after.size, first <= values.size
   decreases values.size - first
   claim terminates

@@ -1,3 +1,4 @@
+import random
 import ./permits { Range }
 
 // Three numbers go from 0 to 1.
@@ -49,4 +50,18 @@ test "with no waves, the start still has to obey the rules" {
   (valid, broken) = (sample("a == 0"), sample("a == 1"))
   expect is_safe(Problem { ..valid, target: valid.start }, [])
   expect not is_safe(Problem { ..broken, target: broken.start }, [])
+}
+
+// The claim only says that no bad wave is accepted. Bounds seldom settle these at once.
+test "a large wave is refused only if some subset of it breaks the rule" (seed: Int) {
+  var rng = random.new(seed)
+  weights = List.filled_by(rng.between(7, 10), _ => 2 * rng.between(-9, 9))
+  banned = rng.between(-30, 30)
+  terms = List.filled_by(weights.size, at => "{weights[at]} * s{at}")
+  rule = Rule("sample", "{terms.join(" + ")} != {banned}")
+  var totals = Set.of([0])
+  for weight in weights { totals.extend(totals.map(total => total + weight)) }
+
+  (before, after) = (weights.map(_ => Value.number(0)), weights.map(_ => Value.number(1)))
+  expect accepts_all_between(rule, before, after) == not totals.has(banned)
 }

@@ -3,7 +3,7 @@
 import ./plans { Change, Conflict, Wave }
 import ./problem { Problem }
 import ./rule { Rule }
-import ./safety { accepts_every_mix, finish, lists_all_readers, value_after }
+import ./safety { accepts_all_between, finish, lists_all_readers, value_after }
 import ./timing { Durations, wave_time }
 import ./values { Configuration, Value, is_mix }
 
@@ -217,11 +217,7 @@ fn Boundary.smaller_rules_allow(
 fn Boundary.allows(self, rule: Rule, change: Change) -> Bool {
   claim if result { @trial(change).is_fine_by(rule) }
 
-  safety.accepts_all_between(
-    rule,
-    view_with(rule, @before, change),
-    view_with(rule, @after, change),
-  )
+  accepts_all_between(rule, view_with(rule, @before, change), view_with(rule, @after, change))
 }
 
 fn Boundary.breaks_just_with(self, rule: Rule, change: Change, settings: [Text]) -> Bool {
@@ -262,15 +258,17 @@ fn refuses_only_last_mix(rule: Rule, before: [Value], after: [Value]) -> Bool {
     }
   }
 
-  var values = copy before
+  var values = copy before, held_back = copy after
   for slot in 0..values.size {
-    invariant values == after[..slot] + before[slot..]
+    invariant values == after[..slot] + before[slot..] and held_back == after
     invariant every mix: List<Value> {
       if is_mix(mix, before, after, 0) and mix[..slot] != after[..slot] { rule.is_met_by(mix) }
     }
 
     if values[slot] == after[slot] { continue }
-    if not accepts_every_mix(rule, edit values, after, slot + 1) { return false }
+    held_back[slot] = values[slot]
+    if not accepts_all_between(rule, values, held_back) { return false }
+    held_back[slot] = after[slot]
     values[slot] = after[slot]
   }
 

@@ -12,10 +12,13 @@
 import ./board { Board }
 import ./plans { Change, Conflict, Wait, Wave }
 import ./problem { Problem }
+import ./rule { Rule }
+import ./safety { accepts_all_between }
 import ./search/groups
 import ./timing { Durations }
+import ./values { Value }
 
-// A wave of n changes has 2^n subsets, and a rule that reads them all is checked on each.
+// A wave of n changes has 2^n subsets, and a rule that reads them all may be checked on each.
 pub type WaveSize = Int where 1 <= it <= 16
 
 pub spec fn are_small(waves: [Wave], max_size: Int) -> Bool {
@@ -190,39 +193,42 @@ fn hindrance(edit board: Board, wave: [Change], change: Change) -> Wait? {
 fn find_conflict(board: Board, wave: [Change], setting: Size) -> Conflict? {
   settings = wave.map(change => board.problem.index_of(change.setting))
   for reader in board.readers[setting] {
-    // Each is the position of a change that the rule reads, and its slot.
-    var relevant = List<(Size, Size)>()
+    var relevant = List<Relevant>()
     for position, other in settings {
-      if board.slot_of(reader.rule, other) is some(slot) { relevant.push((position, slot)) }
+      relevant.push(Relevant { position, slot: board.slot_of(reader.rule, other) else continue })
     }
 
     // Trying a subset on the board would write to every other rule that reads its settings.
     rule = board.problem.rules[reader.rule]
-    var values = copy board.views[reader.rule]
-    for (position, slot) in relevant { values[slot] = wave[position].to }
-    if rule.surely_accepts(board.views[reader.rule], values) { continue }
-
-    // Counting in binary tries each subset before any that contains it.
-    for mask in 0..(1 << relevant.size) {
-      for bit, (position, slot) in relevant {
-        values[slot] = if ((mask >> bit) & 1) == 1 {
-          wave[position].to
-        } else {
-          wave[position].from
-        }
-      }
-
-      if not rule.accepts(values) {
-        finished = relevant.filter(((position, slot)) => values[slot] == wave[position].to)
-        return Conflict {
-          rule: rule.name,
-          along_with: finished.map(((position, _)) => wave[position].setting),
-        }
-      }
-    }
+    along_with = first_refused(rule, board.views[reader.rule], wave, relevant) else continue
+    return Conflict { rule: rule.name, along_with }
   }
 
   none
+}
+
+// A change that a rule reads: its position in its wave, and its slot in the rule's view.
+data Relevant { position: Size, slot: Size }
+
+// Returns the settings of some changes that break the rule, and that all have to finish to do so.
+// It leaves out the latest that it can.
+fn first_refused(rule: Rule, view: [Value], wave: [Change], relevant: [Relevant]) -> List<Text>? {
+  var after = copy view
+  for each in relevant { after[each.slot] = wave[each.position].to }
+  if accepts_all_between(rule, view, after) { return none }
+
+  var before = copy view, needed = List<Text>()
+  for Relevant { position, slot } in reverse relevant {
+    if not rule.accepts(before) { break }
+    after[slot] = before[slot]
+    if accepts_all_between(rule, before, after) {
+      before[slot] = wave[position].to
+      after[slot] = wave[position].to
+      needed.push(wave[position].setting)
+    }
+  }
+
+  needed.reversed()
 }
 
 // No change can move any more, so if nothing else hinders one, the wave before it is full or else

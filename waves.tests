@@ -43,6 +43,18 @@ test "changes that are safe alone, and all together, may still not share a wave"
   expect waves[1][0].wait == :rule(Conflict { rule: formula, along_with: ["b"] })
 }
 
+test "of the changes that a wait could be along with, the earliest are named" {
+  names = List.filled_by(13, i => "s{i}")
+  total = names.join(" + ")
+  steps = names + ["last"]
+  waves = gathered(
+    steps.map(name => (name[..], 1)),
+    ["last == 1 implies {total} < 10 or {total} == 13"],
+    16,
+  )
+  expect waves[1][0].wait is some(:rule(conflict)) and conflict.along_with == names[..10]
+}
+
 test "of several rules that force a wait, the one that reads the fewest settings is named" {
   var formulas = ["a >= b", "a >= b + c - c", "a + c + d >= b"]
   formulas.swap(0, each(0..3))
