@@ -32,6 +32,9 @@ fn main() -> u8 {
     "busy" => scenarios.busy_servers(size)
     "weighted" => scenarios.weighted_servers(size)
     "surge" => scenarios.surge(size)
+    "drain" => scenarios.drain(size, is_traffic_last: false)
+    "drain_last" => scenarios.drain(size, is_traffic_last: true)
+    "launch" => scenarios.launch(size)
     "regroup" => scenarios.regrouping(size)
     "rotate" => scenarios.rotation(size)
     "stuck" => scenarios.hopeless_rotation(size)

@@ -197,6 +197,29 @@ pub fn surge(servers: Size) -> Problem {
   problem
 }
 
+// Traffic is drained in 1,000 steps, and until it has been, some server has to be up.
+pub fn drain(servers: Size, is_traffic_last: Bool) -> Problem {
+  var problem = empty()
+  steps = Permit.range(Range { low: 0, high: 1000, max_step: 1 })
+  if not is_traffic_last {
+    add(edit problem, "traffic", :number(1000), :number(0), steps)
+  }
+
+  for i in 0..servers { add_flag(edit problem, "s{i}", true, false) }
+  if is_traffic_last {
+    add(edit problem, "traffic", :number(1000), :number(0), steps)
+  }
+
+  add_rule(edit problem, "traffic > 0 implies count({listed("s", servers, ", ")}) >= 1")
+  problem
+}
+
+// Servers are started, and then traffic is ramped up.
+pub fn launch(servers: Size) -> Problem {
+  problem = drain(servers, is_traffic_last: true)
+  Problem { ..problem, start: problem.target, target: problem.start }
+}
+
 // Machines that are dealt out among 40 hosts are regrouped, so that neighbors share a host. A host
 // has room for a quarter more than its even share.
 pub fn regrouping(machines: Size) -> Problem {

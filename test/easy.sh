@@ -42,4 +42,9 @@ expect 'back busy 500 waves=16 squares=101' '1000 changes in *'
 expect_time 'surge 1000 0 waves=16 squares=53' 2000 3700
 expect_time 'weighted 1000 0 waves=16' 2000 134
 
+# Each of many changes passes many waves, under a long rule.
+expect 'drain 5000' '6000 changes in 1001 waves'
+expect 'drain_last 5000' '6000 changes in 1001 waves'
+expect 'back launch 5000' '6000 changes in *'
+
 exit $status
