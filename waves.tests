@@ -117,3 +117,20 @@ test "a slow change skips the waves that are too quick for it" {
 test "a full wave is named before the time that's saved" {
   expect settled("a1 b1 c1 | d20 e20")[1][0].wait == :wave_full
 }
+
+// Each of 1,500 changes passes up to 200 waves. If each of those took the whole rule, this would go
+// far past its time limit.
+test "passing a wave costs little, however long the rule and however it's worded" {
+  names = List.filled_by(1500, i => "s{i}")
+  tests = names.map(name => "{name} == 0")
+  formula = each(
+    "ramp < 200 implies count({tests.join(", ")}) >= 1",
+    "ramp < 200 implies {tests.join(" or ")}",
+    "{names.join(" == 1 and ")} == 1 implies ramp == 200",
+    "200 * ({names.join(" + ")}) <= 200 * 1499 + ramp",
+  )
+
+  ramp = List.filled_by(200, i => ("ramp", i + 1))
+  waves = gathered(ramp + names.map(name => (name[..], 1)), [formula], 16)
+  expect waves.size == 201 and waves[200].size == 1
+}
