@@ -6,7 +6,8 @@
 import ./plans { Change }
 import ./problem { Problem }
 import ./formula/hints { Trail }
-import ./formula/tally { Tally, long_sum }
+import ./formula/tally { Tally, long_sum, with_counts }
+import ./rule { Rule }
 import ./values { Configuration, Value }
 
 // A rule that reads a setting, and the setting's place in that rule's view.
@@ -26,7 +27,12 @@ pub type Board {
   pub readonly effort: Int = 0,
 }
 
-pub fn Board.new(problem: Problem, configuration: Configuration) -> Board {
+// With counts_lists, a long `and` or `or` gets a tally too, but then gives the search poor hints.
+pub fn Board.new(
+  problem: Problem,
+  configuration: Configuration,
+  counts_lists: Bool = false,
+) -> Board {
   var readers = List.filled(problem.start.size, List<Reader>())
   for index, rule in problem.rules {
     for slot, name in rule.settings {
@@ -40,7 +46,12 @@ pub fn Board.new(problem: Problem, configuration: Configuration) -> Board {
   prices = List.filled_by(views.size, rule => problem.rules[rule].effort(views[rule]))
   tallies = List.filled_by(views.size, rule => {
     :formula(expression) = problem.rules[rule].condition else return none
-    if prices[rule] < long_sum { none } else { Box.of(try Tally(expression, views[rule])) }
+    if prices[rule] < long_sum { return none }
+    if counts_lists {
+      return Box.of(try Tally(with_counts(expression), views[rule]))
+    }
+
+    Box.of(try Tally(expression, views[rule]))
   })
 
   Board { problem, readers, views, prices, tallies }
@@ -102,6 +113,14 @@ pub fn Board.suspects(edit self, rule: Size, trail: [Size]) -> List<Size> {
   }
 
   @problem.rules[rule].suspects(@views[rule], trail).map(name => @problem.index_of(name))
+}
+
+// Returns a short rule that stands in for a long one while only these slots change, and that reads
+// just those. It's none if the rule has no tally, or wouldn't get much shorter.
+pub fn Board.narrowed(edit self, rule: Size, slots: [Size]) -> Rule? {
+  if not (try @tallies[rule]).is_worth_narrowing(slots) { return none }
+  tally = try @begin_check(rule)
+  Rule.unnamed(try tally.narrowed(slots))
 }
 
 // Returns a rule that reads this setting, and is broken.

@@ -51,6 +51,11 @@ pub fn Rule.custom(name: Str, settings: [Text], take holds: fn([Value]) -> Bool)
   Rule { name, settings: copy settings, condition: :function(holds) }
 }
 
+// It's only good for asking whether it accepts some values.
+internal fn Rule.unnamed(take expression: Expression) -> Rule {
+  Rule { name: "", settings: [], condition: :formula(expression) }
+}
+
 // Whether these values of the rule's settings make its formula true, or its function return true.
 internal spec fn Rule.is_met_by(self, values: [Value]) -> Bool {
   match @condition {

@@ -5,7 +5,7 @@
 // configurations that it did before. Whatever stops the change in the end is its reason to wait.
 //
 // No rule that reads a change's setting can see the changes to other parts of the problem, so it
-// passes those without a check.
+// passes those without a check. A long rule is narrowed to the changes of the wave that's passed.
 //
 // A draft for the least time is finished in the same way, except that no move may make it slower.
 
@@ -82,7 +82,7 @@ pub fn settle(
   // One change's move can clear the way for another that was tried earlier.
   while has_moved {
     var schedule = Schedule {
-      board: Board(problem, problem.start),
+      board: Board(problem, problem.start, counts_lists: true),
       max_size,
       durations,
       part_numbers,
@@ -137,12 +137,19 @@ fn Schedule.lasts(self, at: Size, least_time: Int) -> Bool {
 fn Schedule.move_earlier(edit self, change: Change, least_time: Int) -> Bool {
   if @waves.is_empty() or not @lasts(@waves.size - 1, least_time) { return false }
 
-  part = @part_of(change)
+  setting = @board.problem.index_of(change.setting)
+  part = @part_numbers[setting]
   var earliest = @first_open, passed = List<Size>()
+  @board.set(setting, change.to)
   while @waves_of_part[part].last() is some(at) and at >= @first_open {
+    if @waves[at].any(other => other.setting == change.setting) {
+      earliest = at + 1
+      break
+    }
+
     related = @changes_in(at, part)
     @board.undo(related)
-    if hindrance(edit @board, related, change) is not none {
+    if find_conflict(edit @board, related, setting) is not none {
       @board.apply(related)
       earliest = at + 1
       break
@@ -152,6 +159,7 @@ fn Schedule.move_earlier(edit self, change: Change, least_time: Int) -> Bool {
     _ = @waves_of_part[part].pop()
   }
 
+  @board.set(setting, change.from)
   if earliest == @waves.size { return false }
   while not @lasts(earliest, least_time) { earliest += 1 }
   @waves[earliest].push(change)
@@ -184,24 +192,34 @@ fn hindrance(edit board: Board, wave: [Change], change: Change) -> Wait? {
   if wave.any(other => other.setting == change.setting) { return :same_setting }
 
   board.apply([change])
-  conflict = find_conflict(board, wave, board.problem.index_of(change.setting))
+  conflict = find_conflict(edit board, wave, board.problem.index_of(change.setting))
   board.undo([change])
   :rule(try conflict)
 }
 
-// Looks for a subset of the wave that breaks one of the rules that read this setting.
-fn find_conflict(board: Board, wave: [Change], setting: Size) -> Conflict? {
+// Looks for a subset of the wave that breaks one of the rules that read this setting. The board is
+// at the wave's start, but for that setting's change.
+fn find_conflict(edit board: Board, wave: [Change], setting: Size) -> Conflict? {
   settings = wave.map(change => board.problem.index_of(change.setting))
-  for reader in board.readers[setting] {
-    var relevant = List<Relevant>()
+  var relevant = List<Relevant>()
+  for index in 0..board.readers[setting].size {
+    rule = board.readers[setting][index].rule
+    relevant.clear()
     for position, other in settings {
-      relevant.push(Relevant { position, slot: board.slot_of(reader.rule, other) else continue })
+      relevant.push(Relevant { position, slot: board.slot_of(rule, other) else continue })
     }
 
     // Trying a subset on the board would write to every other rule that reads its settings.
-    rule = board.problem.rules[reader.rule]
-    along_with = first_refused(rule, board.views[reader.rule], wave, relevant) else continue
-    return Conflict { rule: rule.name, along_with }
+    needed = if board.narrowed(rule, relevant.map(each => each.slot)) is some(short) {
+      for slot, edit each in relevant { each.slot = slot }
+      first_refused(short, relevant.map(each => wave[each.position].from), wave, relevant)
+    } else {
+      first_refused(board.problem.rules[rule], board.views[rule], wave, relevant)
+    }
+
+    if needed is some(along_with) {
+      return Conflict { rule: board.problem.rules[rule].name, along_with }
+    }
   }
 
   none
@@ -236,7 +254,7 @@ fn first_refused(rule: Rule, view: [Value], wave: [Change], relevant: [Relevant]
 fn explain_waits(problem: Problem, edit waves: List<Wave>, max_size: WaveSize) {
   claim have_same_sizes(waves, old waves)
 
-  var board = Board(problem, problem.start)
+  var board = Board(problem, problem.start, counts_lists: true)
   for at in 1..waves.size {
     before = copy waves[at - 1]
     otherwise = if before.size == max_size { Wait.wave_full } else { :saves_time }

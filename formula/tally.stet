@@ -81,6 +81,21 @@ fn replace_sums(
   }
 }
 
+// Returns the same condition with a count for each long `and` or `or`, so that those get totals
+// too.
+pub fn with_counts(expression: Expression, min_terms: Size = long_sum) -> Expression {
+  rewritten = expression.map_parts(part => with_counts(part, min_terms))
+  match take rewritten {
+    :all_of(parts) if parts.size >= min_terms => at_least(parts.size, parts)
+    :any_of(parts) if parts.size >= min_terms => at_least(1, parts)
+    other => other
+  }
+}
+
+fn at_least(number: Size, take conditions: List<Expression>) -> Expression {
+  :comparison([:count(conditions), :constant(:number(number))], [:at_least])
+}
+
 fn amount_of(term: Expression, view: [Value]) -> i128 {
   outcome = term.evaluate(view)
   if outcome is :flag(flag) { Int(flag) } else { outcome.as_number() }
@@ -118,6 +133,43 @@ pub fn Tally.update(edit self, view: [Value], edit effort: Int) -> Bool {
   }
 
   true
+}
+
+// Building a narrowed formula takes longer than evaluating one, so it has to leave out most terms.
+pub fn Tally.is_worth_narrowing(self, slots: [Size]) -> Bool {
+  4 * slots.sum(slot => @readers[slot].size) <= @terms.size
+}
+
+// Returns what's left of the formula once every slot but these has been given its value. That reads
+// these slots, in this order, and of each long sum it has just the terms that do. The tally has to
+// be up to date. Returns none if the rest of a sum is too large for a Value.
+pub fn Tally.narrowed(self, slots: [Size]) -> Expression? {
+  var touched = slots.flat_map(slot => @readers[slot])
+  touched.sort()
+  touched.dedup()
+
+  var sums = List<Expression>()
+  for at, total in @totals {
+    var rest = total, parts = List<Expression>()
+    for index in touched {
+      term = @terms[index]
+      if term.total != at { continue }
+      rest -= term.amount
+      part = @narrow(term.expression, slots, [])
+      parts.push(if term.expression.evaluate(@values) is :flag(_) { :count([part]) } else { part })
+    }
+
+    parts.push(:constant(:number(try Int.of(rest))))
+    sums.push(:sum(parts))
+  }
+
+  @narrow(@outline, slots, sums)
+}
+
+fn Tally.narrow(self, expression: Expression, slots: [Size], sums: [Expression]) -> Expression {
+  :setting(slot) = expression else return expression.map_parts(part => @narrow(part, slots, sums))
+  if slot >= @readers.size { return sums[slot - @readers.size] }
+  if slots.find(slot) is some(at) { :setting(at) } else { :constant(@values[slot]) }
 }
 
 // Returns the slots that `hints.blame` would for the formula. The tally has to be up to date.

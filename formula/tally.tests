@@ -31,10 +31,21 @@ fn compare_with_formula(seed: Int) -> Bool {
       == hints.unmet(formula.expression, true, view)
   }
 
+  slots = rng.sample(List.filled_by(view.size, slot => Size(slot)), rng.between(0, view.size))
+  short = tally.narrowed(slots) else panic("these totals are small")
+  for _ in 0..4 {
+    for slot in slots {
+      view[slot] = kinds[slot].value(random_code(edit rng, kinds[slot]))
+    }
+
+    expect short.is_true(slots.map(slot => view[slot])) == formula.expression.is_true(view)
+    expect with_counts(formula.expression, 2).is_true(view) == formula.expression.is_true(view)
+  }
+
   true
 }
 
-test "after any writes, the outline says what the formula does" (seed: Int) {
+test "after any writes, the outline and a narrowed formula say what the whole does" (seed: Int) {
   _ = compare_with_formula(seed)
 }
 
