@@ -2,7 +2,7 @@
 // `bench upgrade 1000 7`, it plans for the least time, and every 7th setting takes 30. With 0, none
 // does. With `back` first, as in `bench back ring 200 0`, it times the way back from the plan's
 // end. These may come last:
-// - `waves=16` sets max_wave_size.
+// - `waves=16` sets max_wave_size, and `effort=5000` sets max_effort.
 // - `squares=53` gives each setting whose name ends in i the duration 1 + i * i % 53.
 
 import safesteps { NoPlan, Options, WaveSize, plan, way_back }
@@ -19,6 +19,8 @@ fn main() -> u8 {
     "ramps" => scenarios.separate_ramps(size)
     "needs" => scenarios.shared_needs(size)
     "upgrade" => scenarios.rolling_upgrade(size)
+    "plain_upgrade" => scenarios.plain_upgrade(size)
+    "swap" => scenarios.roomy_swap(size)
     "swaps" => scenarios.address_swaps(size)
     "ring" => scenarios.address_ring(size)
     "shift" => scenarios.load_shift(size)
@@ -52,6 +54,7 @@ fn main() -> u8 {
     match key {
       _ if value is none => options = scenarios.least_time(problem, amount)
       "waves" => options.max_wave_size = WaveSize.of(amount) else return usage()
+      "effort" => options.max_effort = amount
       "squares" if amount > 0 => options.durations = scenarios.squares(problem, amount)
       else => return usage()
     }

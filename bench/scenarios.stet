@@ -44,6 +44,29 @@ pub fn rolling_upgrade(servers: Size) -> Problem {
   problem
 }
 
+// Each server has to be down while it's upgraded, and at most five may be.
+pub fn plain_upgrade(servers: Size) -> Problem {
+  var problem = empty()
+  for i in 0..servers {
+    add_flag(edit problem, "s{i}.up", true, true)
+    add(edit problem, "s{i}.app", :word("v1"), :word("v2"), through("v1", "installing", "v2"))
+    add_rule(edit problem, "s{i}.app == 'installing' implies not s{i}.up")
+  }
+
+  add_rule(edit problem, "count({listed("s", servers, ".up, ")}.up) >= {servers - 5}")
+  problem
+}
+
+// Two numbers swap, and any other up to the highest is spare.
+pub fn roomy_swap(highest: Int) -> Problem {
+  var problem = empty()
+  permit = Permit.range(Range { low: 0, high: highest })
+  add(edit problem, "a", :number(1), :number(2), permit)
+  add(edit problem, "b", :number(2), :number(1), permit)
+  add_rule(edit problem, "a != b")
+  problem
+}
+
 // Every app has a rule of its own, by which it needs both the new schema and the new name server.
 pub fn shared_needs(apps: Size) -> Problem {
   var problem = empty()

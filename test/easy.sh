@@ -47,4 +47,12 @@ expect 'drain 5000' '6000 changes in 1001 waves'
 expect 'drain_last 5000' '6000 changes in 1001 waves'
 expect 'back launch 5000' '6000 changes in *'
 
+# The effort is far more than is needed, or than the memory could hold.
+most=72057594037927936
+expect 'plain_upgrade 20' '80 changes in 16 waves'
+expect 'plain_upgrade 20 effort=1000000000000' '80 changes in *'
+expect "plain_upgrade 20 effort=$most" '80 changes in *'
+expect 'swap 1000000000 effort=100000000000000' '3 changes in 3 waves'
+expect "swap 1000000000 effort=$most" '3 changes in 3 waves'
+
 exit $status
