@@ -25,3 +25,15 @@ pub fn default_goal_ignores_durations(problem: Problem, options: Options) -> Boo
 
   timed.waves == untimed.waves
 }
+
+// With the default goal, raising the effort above its default never costs a plan.
+pub fn more_effort_keeps_a_plan(problem: Problem, options: Options) -> Bool {
+  claim result
+
+  raised = Options { ..options, goal: :fewest_changes }
+  usual = Options { ..raised, max_effort: 1_000_000_000 }
+  if raised.max_effort <= usual.max_effort { return true }
+  _ = plan(problem, usual) catch _ { return true }
+  _ = plan(problem, raised) catch _ { return false }
+  true
+}
