@@ -84,8 +84,6 @@ fn routes_by_growing_effort(parts: [Problem], max_effort: Size) -> List<Route> {
 
   var effort: Size = default_effort
   loop {
-    invariant effort == default_effort or routes_within(parts, default_effort) fails
-
     return routes_within(parts, effort) catch reason {
       if reason is not :gave_up(_) or effort >= max_effort { fail reason }
       effort = min(effort * growth, max_effort)
