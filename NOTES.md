@@ -13,6 +13,7 @@ None.
 7. Asking for the least time never costs me a plan, never gives me a slower one, and only gives me more changes if it's quicker.
 8. The time that I'm told is the plan's real time, and I'm told that it's the quickest only if it is.
 9. The way back begins exactly where my finished changes left me, and ends exactly at my start. It's a plan, so the rules above hold of it too, with my start as its target.
+10. With the default goal, raising the effort above its default never costs me a plan.
 
 ## Other rules
 - The same problem and options always give the same answer, on any machine. Listing the settings or rules in another order may give another plan.
@@ -25,6 +26,8 @@ None.
 - A change is marked temporary whenever a later one replaces its value, even if it's a step on the straight way to the target.
 - If several rules force a wait, the one that reads the fewest settings is named.
 - A range too long to try in full within the effort is only sampled, and a search that finds nothing there gives up. It never calls the problem impossible on that ground.
+- Rule 10 compares a raised effort with the default. Of two raised efforts, the greater may in rare cases give up where the other didn't.
+- With the default goal and a raised effort, I get the default effort's changes unless fewer are found, or as few are shown to be the shortest.
 - If several parts of a problem have no plan, the failure is about one of them. A part that's too hard never hides a permit with no route, or another part that the short search finds impossible.
 - Durations are checked after the rest of the problem, and before any search. One for an unknown setting is refused in the same words as a permit for one. A setting that can't change may have a duration.
 - If the least time finds nothing quicker, and nothing as quick with fewer changes, I get the default goal's waves.

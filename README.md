@@ -78,13 +78,15 @@ A wave lasts as long as its slowest change, and the plan's `time` is the sum ove
 
 ## Options and size
 `plan(problem, Options { max_wave_size: 4, max_effort: 5_000_000_000 })` changes the defaults.
-- `max_wave_size` is from 1 to 16, and 8 by default. A formula is first given bounds, which often show in one pass that it holds for every subset of a wave. Where they don't, each extra change in a wave doubles the time to check a rule that reads them all.
+- `max_wave_size` is from 1 to 16, and 8 by default. A formula is first given bounds, which often show in one pass that it holds for every subset of a wave. Where they don't, the wave is split and they're tried on each half. Where they never help, each extra change in a wave doubles the time to check a rule that reads them all.
 - `max_effort` limits the search, but not the gathering and checking of waves. At the default of 1,000,000,000, a hopeless search takes some 2 to 15 seconds, and up to about 400 MB besides a few copies of the problem. A formula is charged by its length, except that a sum or a `count` of 64 or more terms is only charged for those that a change affects. A custom rule is only charged by the settings that it reads, so a slow function makes the search slow.
+- With the default goal, raising `max_effort` never costs you a plan that the default effort finds. The default is tried first, and then four times as much each time that the search gives up, up to your limit. The search for the fewest changes gets longer too, though no more once the limit is past 20,000,000,000. That can add some 1 to 10 seconds and 400 MB to an easy request.
+- **A search that finds nothing may use all of its effort, at up to about 400 MB for each 1,000,000,000.** That's 4 GB at 10^10 and 400 GB at 10^12, and nothing else limits the memory, so the program may run out. The tries on the way there can take as long again as the last, or a little more.
 - `known_words` lists further words that formulas may have, so that a rule can be reused between migrations. There are none by default. Listing a word permits no change to it, and one that nothing uses does no harm.
 - `durations` says how long one change to a setting takes, as in `Map.of_pairs([("db", 20)])`. Each is from 1 to 1,000,000, in a unit of your choosing, and is 1 by default.
 - `goal` is `:fewest_changes` by default, and durations then only affect the plan's `time`. The other goal is `:least_time`, which has its own section below.
 
-Settings that share no rule are searched separately. Each part gets a short search from both ends for the fewest changes, and then, if need be, a search from both ends that follows what blocks a change.
+Settings that share no rule are searched separately. Each part gets a short search from both ends for the fewest changes, and then, if need be, a search from both ends that follows what blocks a change. If that's held up for long, it moves settings aside one after another without weighing the choices, which handles thousands but may take more changes than are needed.
 
 A long range is sampled. The sample has strides of every scale, each number that's written in a formula that reads the setting, and the numbers one above and one below it, wherever the permit allows that change. Other spare values may be missed, such as the result of `90 * 100`, another setting's value, or one that a custom rule needs. The search then gives up, and listing the values with `one_of` helps.
 
@@ -95,16 +97,23 @@ These times are from bench/:
 | 100,000 separate services | 200,000 | 200,000 | 2 s |
 | A rolling upgrade of 1,000 servers under one capacity rule | 4,000 | 8,000 | 1 s |
 | 100 swaps that share one spare address | 200 | 300 | 2 s |
-| 480 machines regrouped among 40 hosts that are four fifths full, with a capacity rule each | 480 | 468 | 4 s |
-| The same with 720 machines | 720 | 702 | 7 s |
-| 500 machines that each move to the next of 40 roomy hosts | 500 | 500 | 3 s |
+| 480 machines regrouped among 40 hosts that are four fifths full, with a capacity rule each | 480 | 468 | 1 s |
+| The same with 720 machines | 720 | 702 | 2 s |
+| 500 machines that each move to the next of 40 roomy hosts | 500 | 500 | 1 s |
+| A tree of 5,000 services that restart while their database migrates | 5,001 | 10,002 | 1 s |
+| Traffic that's drained in 1,000 steps while 5,000 servers stop | 5,001 | 6,000 | 2 s |
 
 These are still slow, since gathering and checking waves can take time that grows with the square of one part's size, and `max_effort` doesn't limit it:
-- Larger or tighter placements, since each change is checked against the whole of every host's rule. 720 machines take 20 s if each host has room for just one more small one. With 2,000 machines regrouped among 40 hosts, the search gives up.
+- Rules that read thousands of settings, since the final check of each wait reads the whole rule. 2,000 machines regrouped among 40 hosts take 15 s.
 - Rules that bounds can't settle, which are tried on every subset of a wave. Those are custom rules, `distinct` of sums, products or counts, and formulas that only hold because their parts move together or skip a value. 2,000 changes under one custom rule that reads them all take over 20 s.
-- Long series of steps. Four settings that share a rule and move in 8,000 steps each take 30 s.
+- Long series of steps, since each other change in the part may have to pass every one. Four settings that share a rule and move in 8,000 steps each take 30 s, and draining traffic in 5,000 steps while 5,000 servers stop takes 10 s.
 
-A maze is much harder. With 40 settings tangled in 400 random rules, the search usually gives up even where there is a plan.
+These still give up with the default effort, even where there is a plan:
+- Mazes. With 40 settings tangled in 400 random rules, the search usually does.
+- Huge placements, such as 4,000 machines regrouped among 40 hosts.
+- Some 3,000 settings that all have to step aside for one change, under one long `and` or a rule each, or 600 pools of 100 values under one `and`. A sum or a `count` goes further.
+- Many settings that have to step aside, where no one of them alone brings the rule any closer to holding. That's so under one custom rule, or under `count(a0 or b0, …, a19 or b19) == 0`. It helps to write a rule for each, or to join them with `and`.
+- A spare that a long range's sample misses, as above.
 
 ## The least time
 With `Options { goal: :least_time }`, a plan may use other spares, make more temporary changes and hold a change back. It starts from the default goal's plan, so it's never slower than that, and only has more changes if it's quicker. Looking for a quicker one may spend `max_effort` once more, and if that runs out, you get the best so far. The result is then gathered and checked again, so what's slow above takes twice as long.
@@ -123,7 +132,8 @@ These times are from bench/, where a slow change takes 30 and any other 1:
 | The same with every tenth slow | 118 | 4 s |
 | The same with 2,000, and none slow | 251 | 10 s |
 | The upgrade of 1,000 servers, with every fifth slow to install | 2,856 | 1 s |
-| 480 machines regrouped, with every seventh slow | 320 | 6 s |
+| 480 machines regrouped, with every seventh slow | 320 | 4 s |
+| 1,000 servers replaced by new ones in waves of 16, with durations from 1 to 53 | 3,644 | 2 s |
 
 Larger plans fall short in these ways:
 - They're only marked quickest if they take no longer than the direct changes would need with no rules, or than one small part needs alone. So a plan that needs temporary changes is often the quickest without being marked.
@@ -159,7 +169,7 @@ The answer is a plan like any other, from where you are now to your start. It un
 
 **Only permitted changes are undone.** So if you may want to go back, list the start in a `one_of`, and give `moves` both directions. You can also add those to the problem's permits when you ask. `CannotUndo` doesn't mean that nothing leads back: to look for new steps, call `plan` with where you are now as the start.
 
-There's no search, so the time goes on gathering and checking waves. The way back takes a few milliseconds for the 200 addresses above, 1 s for the 100,000 services, and 3 s for the 720 machines.
+There's no search, so the time goes on gathering and checking waves. The way back takes a few milliseconds for the 200 addresses above, 1 s for the 100,000 services, and 2 s for the 720 machines. After an upgrade of 1,000 servers in waves of 16 it takes 0.2 s. What's listed above as slow to gather is as slow here.
 
 ## What's proved
 All of this holds under both goals. It isn't proved that `plan` or `way_back` fails only when it should, that it never panics, or how long it runs.
@@ -175,12 +185,13 @@ A rule "holds" if its formula is true, with exact arithmetic, or if your custom 
 **These are proved of `plan`,** and need no check.
 - You never get a plan if a formula has a word that's neither in the problem nor in `known_words`, or if a duration is out of range or is for an unknown setting.
 - Whenever the default goal gives a plan, the least time doesn't fail, its plan takes no longer, and it has more changes only if it's quicker (proved.stet).
+- With the default goal, if the default effort gives a plan, `plan` doesn't fail with a greater one (proved.stet). That it doesn't run out of time or memory first is only tested.
 - A plan's `time` is the sum of each wave's slowest change.
 - With the default goal, durations make no difference to the waves or their waits.
 - No wave is empty, or has more than `max_wave_size` changes.
 - A change is marked temporary exactly if a later wave changes the same setting.
 
-**The marks `is_known_shortest` and `is_known_quickest` are only tested.** Just two things are proved of the search, and both are about its inner steps, not about what `plan` returns. It doesn't call its result the shortest if it had to fall back on following what blocks a change. And once it has recorded that its two ends met, running out of effort doesn't lose that result.
+**The marks `is_known_shortest` and `is_known_quickest` are only tested.** Just two more things are proved of the search, and both are about its inner steps, not about what `plan` returns. It doesn't call its result the shortest if it had to fall back on following what blocks a change. And once it has recorded that its two ends met, running out of effort doesn't lose that result.
 
 **These are proved of `way_back`.** That it retraces your own changes is only tested.
 - Its answer begins exactly where the finished changes left you, ends exactly at your start, keeps every rule and permit, has true waits, and takes no longer than the finished changes did. All of that is checked on every call, as for any plan.
@@ -200,7 +211,10 @@ A rule "holds" if its formula is true, with exact arithmetic, or if your custom 
 - That problems of up to 30 settings that are built around a known plan are never called impossible, and that a hard part doesn't hide a small one that has no plan.
 - That an obstacle's rule can hold back its setting, on the same problems.
 - That a long range's sample has the numbers at and next to those in its formulas, and that a search which only sampled a range gives up and doesn't say `impossible`.
-- That the running totals which the search keeps for long sums agree with their formulas. The checks above don't use them.
+- That services which stop and start around a migration get the fewest changes, in 100 random problems of up to 30 with several wordings of their rules.
+- That more effort finds a plan or a shorter one that the default misses.
+- That the running totals which the search and the gathering of waves keep for long formulas agree with them. The checks above don't use them.
 - That plans and failures print as they should, and that a printed value is read back as itself.
 - That the search stops at `max_effort`, however long the formulas, words and permits are (test/effort.sh).
+- That easy requests are answered within 10 s, with many settings to move aside, waves of 16, long rules or a huge effort (test/easy.sh). Their memory was only measured by hand.
 - That large problems are solved within the default effort and a minute, and the placements of 480 and 500 machines within 30 s (test/large.sh).
