@@ -6,6 +6,7 @@
 // - `squares=53` gives each setting whose name ends in i the duration 1 + i * i % 53.
 
 import safesteps { NoPlan, Options, WaveSize, plan, way_back }
+import ./builders { count_changes }
 import ./scenarios
 
 fn main() -> u8 {
@@ -69,7 +70,7 @@ fn main() -> u8 {
     }
 
     time = if options.goal is :least_time { ", taking {found.time}" } else { "" }
-    "{found.waves.sum(wave => wave.size)} changes in {found.waves.size} waves{time}"
+    "{count_changes(found)} changes in {found.waves.size} waves{time}"
   } catch NoPlan(reason) {
     "{reason}"
   }

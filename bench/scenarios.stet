@@ -1,7 +1,8 @@
 // Large problems of the kinds that operators have. All but the first two are a single part, which
 // can't be split.
 
-import safesteps { Durations, Options, Permit, Problem, Range, Rule, Value }
+import safesteps { Durations, Options, Permit, Problem, Range, Value }
+import ./builders { add_flag, add_number, add_rule, add_setting, empty }
 
 // Each service gets a new schema and then a new app, whatever the others do.
 pub fn separate_services(services: Size) -> Problem {
@@ -19,7 +20,7 @@ pub fn separate_ramps(steps: Size) -> Problem {
   var problem = empty()
   permit = Permit.range(Range { low: 0, high: steps, max_step: 1 })
   for i in 0..4 {
-    add(edit problem, "pool{i}", :number(0), :number(steps), permit)
+    add_setting(edit problem, "pool{i}", :number(0), :number(steps), permit)
   }
 
   problem
@@ -31,7 +32,7 @@ pub fn rolling_upgrade(servers: Size) -> Problem {
   var problem = empty()
   install = through("v1", "installing", "v2")
   for i in 0..servers {
-    add(edit problem, "version{i}", :word("v1"), :word("v2"), install)
+    add_setting(edit problem, "version{i}", :word("v1"), :word("v2"), install)
     for name in ["serving{i}", "alarms{i}", "writable{i}"] {
       add_flag(edit problem, name, true, true)
     }
@@ -49,7 +50,13 @@ pub fn plain_upgrade(servers: Size) -> Problem {
   var problem = empty()
   for i in 0..servers {
     add_flag(edit problem, "s{i}.up", true, true)
-    add(edit problem, "s{i}.app", :word("v1"), :word("v2"), through("v1", "installing", "v2"))
+    add_setting(
+      edit problem,
+      "s{i}.app",
+      :word("v1"),
+      :word("v2"),
+      through("v1", "installing", "v2"),
+    )
     add_rule(edit problem, "s{i}.app == 'installing' implies not s{i}.up")
   }
 
@@ -61,8 +68,8 @@ pub fn plain_upgrade(servers: Size) -> Problem {
 pub fn roomy_swap(highest: Int) -> Problem {
   var problem = empty()
   permit = Permit.range(Range { low: 0, high: highest })
-  add(edit problem, "a", :number(1), :number(2), permit)
-  add(edit problem, "b", :number(2), :number(1), permit)
+  add_setting(edit problem, "a", :number(1), :number(2), permit)
+  add_setting(edit problem, "b", :number(2), :number(1), permit)
   add_rule(edit problem, "a != b")
   problem
 }
@@ -86,7 +93,7 @@ pub fn address_swaps(pairs: Size) -> Problem {
     Permit.one_of(List.filled_by(2 * pairs + 1, i => Value.word("10.0.{i / 256}.{i % 256}")))
   for i in 0..2 * pairs {
     j = i ^ 1
-    add(
+    add_setting(
       edit problem,
       "host{i}",
       :word("10.0.{i / 256}.{i % 256}"),
@@ -104,7 +111,7 @@ pub fn address_ring(size: Size) -> Problem {
   var problem = empty()
   addresses = Permit.range(Range { low: 1, high: size + 10 })
   for i in 0..size {
-    add(edit problem, "host{i}", :number(i + 1), :number((i + 1) % size + 1), addresses)
+    add_setting(edit problem, "host{i}", :number(i + 1), :number((i + 1) % size + 1), addresses)
   }
 
   add_rule(edit problem, "distinct({listed("host", size, ", ")})")
@@ -115,8 +122,8 @@ pub fn address_ring(size: Size) -> Problem {
 pub fn load_shift(total: Int) -> Problem {
   var problem = empty()
   permit = Permit.range(Range { low: 0, high: total })
-  add(edit problem, "blue", :number(total), :number(0), permit)
-  add(edit problem, "green", :number(0), :number(total), permit)
+  add_setting(edit problem, "blue", :number(total), :number(0), permit)
+  add_setting(edit problem, "green", :number(0), :number(total), permit)
   add_rule(edit problem, "{total - total / 100} <= blue + green <= {total + total / 100}")
   problem
 }
@@ -125,16 +132,10 @@ pub fn load_shift(total: Int) -> Problem {
 pub fn borrowed_room(services: Size) -> Problem {
   var problem = empty()
   for i in 0..services {
-    add(
-      edit problem,
-      "size{i}",
-      :number(3),
-      :number(3),
-      :range(Range { low: 2, high: 4, max_step: 1 }),
-    )
+    add_number(edit problem, "size{i}", 3, 3, Range { low: 2, high: 4, max_step: 1 })
   }
 
-  add(edit problem, "stage", :number(0), :number(2), :range(Range { low: 0, high: 2, max_step: 1 }))
+  add_number(edit problem, "stage", 0, 2, Range { low: 0, high: 2, max_step: 1 })
   add_rule(
     edit problem,
     "{listed("size", services, " + ")} + 10 * count(stage == 1) <= {3 * services}",
@@ -148,7 +149,7 @@ pub fn stopped_pools(pools: Size, level: Int, max_step: Int, is_summed: Bool) ->
   var problem = migration()
   permit = Permit.range(Range { low: 0, high: 100, max_step })
   for i in 0..pools {
-    add(edit problem, "a{i}", :number(level), :number(level), permit)
+    add_setting(edit problem, "a{i}", :number(level), :number(level), permit)
   }
 
   joint = if is_summed { " + " } else { " == 0 and " }
@@ -178,7 +179,7 @@ pub fn dependent_services(services: Size, needs: fn(Int) -> List<Int>) -> Proble
 
 fn migration() -> Problem {
   var problem = empty()
-  add(edit problem, "db", :word("v1"), :word("v2"), through("v1", "x", "v2"))
+  add_setting(edit problem, "db", :word("v1"), :word("v2"), through("v1", "x", "v2"))
   problem
 }
 
@@ -191,7 +192,7 @@ pub fn busy_servers(servers: Size) -> Problem {
   var problem = empty()
   (first, busy, last) = (Value.word("old"), Value.word("busy"), Value.word("new"))
   permit = Permit.moves([(first, busy), (busy, last), (busy, first), (last, busy)])
-  for i in 0..servers { add(edit problem, "v{i}", first, last, permit) }
+  for i in 0..servers { add_setting(edit problem, "v{i}", first, last, permit) }
   add_rule(edit problem, "count({listed("v", servers, " == 'busy', ")} == 'busy') <= 15")
   problem
 }
@@ -200,7 +201,7 @@ pub fn busy_servers(servers: Size) -> Problem {
 pub fn weighted_servers(servers: Size) -> Problem {
   var problem = empty()
   for i in 0..servers {
-    add(edit problem, "v{i}", :word("old"), :word("new"), through("old", "busy", "new"))
+    add_setting(edit problem, "v{i}", :word("old"), :word("new"), through("old", "busy", "new"))
   }
 
   loads = List.filled_by(servers, i => "{1 + i % 3} * count(v{i} == 'busy')")
@@ -225,12 +226,12 @@ pub fn drain(servers: Size, is_traffic_last: Bool) -> Problem {
   var problem = empty()
   steps = Permit.range(Range { low: 0, high: 1000, max_step: 1 })
   if not is_traffic_last {
-    add(edit problem, "traffic", :number(1000), :number(0), steps)
+    add_setting(edit problem, "traffic", :number(1000), :number(0), steps)
   }
 
   for i in 0..servers { add_flag(edit problem, "s{i}", true, false) }
   if is_traffic_last {
-    add(edit problem, "traffic", :number(1000), :number(0), steps)
+    add_setting(edit problem, "traffic", :number(1000), :number(0), steps)
   }
 
   add_rule(edit problem, "traffic > 0 implies count({listed("s", servers, ", ")}) >= 1")
@@ -270,7 +271,7 @@ fn placement(targets: [Int], limit: Int) -> Problem {
   var problem = empty()
   anywhere = Permit.one_of(List.filled_by(hosts, host => Value.word("h{host}")))
   for i, target in targets {
-    add(edit problem, "vm{i}", :word("h{i % hosts}"), :word("h{target}"), anywhere)
+    add_setting(edit problem, "vm{i}", :word("h{i % hosts}"), :word("h{target}"), anywhere)
   }
 
   for host in 0..hosts {
@@ -323,7 +324,7 @@ pub fn padded(padding: Padding, size: Size) -> Problem {
     :rules => for _ in 0..size { add_rule(edit problem, "flag0 or true") }
     :words => {
       (a, b) = (Value.word("a".repeat(size)), Value.word("b".repeat(size)))
-      add(edit problem, "text", a, b, :one_of([a, b]))
+      add_setting(edit problem, "text", a, b, :one_of([a, b]))
       add_rule(edit problem, "text == '{"a".repeat(size)}' or flag0 or true")
     }
     :dead_ends => {
@@ -333,11 +334,11 @@ pub fn padded(padding: Padding, size: Size) -> Problem {
       }
 
       permit = Permit.moves(pairs.map(((from, to)) => (:number(from), :number(to))))
-      add(edit problem, "state", :number(0), :number(1), permit)
+      add_setting(edit problem, "state", :number(0), :number(1), permit)
       add_rule(edit problem, "state >= 0 or flag0")
     }
     :fixed_settings => {
-      add(edit problem, "hub", :flag(true), :flag(true), :one_of([:flag(true)]))
+      add_setting(edit problem, "hub", :flag(true), :flag(true), :one_of([:flag(true)]))
       for i in 0..size {
         problem.start["fixed{i}"] = :flag(true)
         problem.target["fixed{i}"] = :flag(true)
@@ -355,7 +356,7 @@ pub fn padded(padding: Padding, size: Size) -> Problem {
 pub fn version_table(versions: Size) -> Problem {
   var problem = empty()
   for name in ["client", "server"] {
-    add(edit problem, name, :number(0), :number(versions), :range(Range { low: 0, high: versions }))
+    add_number(edit problem, name, 0, versions, Range { low: 0, high: versions })
   }
 
   var rows = List.filled_by(versions + 1, i => "client == {i} and {i} <= server <= {i + 1}")
@@ -370,10 +371,10 @@ pub fn priced_pools(pools: Size) -> Problem {
   var problem = empty()
   size = Value.number(1_000_000_000)
   for i in 0..pools {
-    add(edit problem, "pool{i}", size, size, :range(Range { low: 0, high: 1_000_000_000 }))
+    add_setting(edit problem, "pool{i}", size, size, :range(Range { low: 0, high: 1_000_000_000 }))
   }
 
-  add(edit problem, "stage", :number(0), :number(2), :range(Range { low: 0, high: 2, max_step: 1 }))
+  add_number(edit problem, "stage", 0, 2, Range { low: 0, high: 2, max_step: 1 })
   costs = List.filled_by(pools, i => "{3 * i + 2} * pool{i}")
   add_rule(edit problem, "stage == 1 implies {costs.join(" + ")} < 0")
   problem
@@ -397,24 +398,6 @@ pub fn squares(problem: Problem, modulus: Int) -> Durations {
     i = name.trim_chars(letters).to_int() else 0
     (name, 1 + i * i % modulus)
   })
-}
-
-fn empty() -> Problem {
-  Problem { start: Map(), target: Map(), permits: Map(), rules: [] }
-}
-
-fn add(edit problem: Problem, name: Str, start: Value, target: Value, permit: Permit) {
-  problem.start[name] = start
-  problem.target[name] = target
-  problem.permits[name] = permit
-}
-
-fn add_flag(edit problem: Problem, name: Str, start: Bool, target: Bool) {
-  add(edit problem, name, :flag(start), :flag(target), :one_of([:flag(false), :flag(true)]))
-}
-
-fn add_rule(edit problem: Problem, formula: Str) {
-  problem.rules.push(Rule("rule {problem.rules.size}", formula))
 }
 
 fn listed(prefix: Str, count: Size, separator: Str) -> Text {

@@ -1,9 +1,8 @@
 import safesteps { NoPlan, Obstacle, Options, Plan, plan }
+import ./builders { count_changes }
 
 // Little effort is enough, and it leaves too little to find the shortest routes.
 fn quick_plan(problem: Problem) -> Plan { plan(problem, Options { max_effort: 10_000_000 }) }
-
-fn count_changes(found: Plan) -> Int { found.waves.sum(wave => wave.size) }
 
 test "a rolling upgrade takes eight changes for each server, in full waves" {
   found = quick_plan(rolling_upgrade(100))

@@ -1,5 +1,5 @@
 import ../permits { Range }
-import ../tests/helpers { add_flag, add_number, add_rule, empty }
+import ../bench/builders { add_flag, add_number, add_rule, empty }
 import ../tests/maintenance { maintenance }
 import ./tree { root }
 

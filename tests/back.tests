@@ -4,7 +4,8 @@ import safesteps {
   BadProblem, BadRule, CannotUndo, Goal, Options, Permit, Plan, Problem, Range, Rule, Value, plan,
   way_back,
 }
-import ./helpers { add_flag, add_number, add_rule, add_setting, empty, outline }
+import ../bench/builders { add_flag, add_number, add_rule, add_setting, empty }
+import ./helpers { outline }
 
 // Plans the problem, and then asks for the way back.
 fn back_after(

@@ -1,7 +1,7 @@
 // Efforts above the default.
 
 import safesteps { NoPlan, Options, Problem, Range, plan }
-import ./helpers { add_flag, add_number, add_rule, count_changes, empty }
+import ../bench/builders { add_flag, add_number, add_rule, count_changes, empty }
 
 type Raised = Int where 1_000_000_000 <= it <= 72_057_594_037_927_936
 

@@ -3,7 +3,7 @@
 
 import random { Rng }
 import safesteps { BadProblem, BadRule, Options, Range, Value, plan }
-import ./helpers { add_flag, add_number, add_rule, add_setting, empty }
+import ../bench/builders { add_flag, add_number, add_rule, add_setting, empty }
 import ./terms { Kind, Variable, random_code, random_term, words }
 
 const operands: List<Text> = [
@@ -75,7 +75,7 @@ fn compare_with_model(seed: Int) -> Bool {
   if holds {
     expect plan(problem, options) succeeds
   } else {
-    expect plan(problem, options) fails BadProblem.start_breaks(formula)
+    expect plan(problem, options) fails BadProblem.start_breaks("rule 0")
   }
 
   holds

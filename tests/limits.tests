@@ -3,7 +3,7 @@
 
 import random
 import safesteps { Goal, Options, Problem, plan, way_back }
-import ./helpers { add_flag, add_rule, count_changes, empty }
+import ../bench/builders { add_flag, add_rule, count_changes, empty }
 
 const servers = 90
 

@@ -4,7 +4,7 @@
 import random { Rng }
 import safesteps { Goal, Options, Permit, Problem, Range, Value, plan }
 import ../bench/scenarios { stopped_pools }
-import ./helpers { add_flag, add_number, add_rule, add_setting, count_changes, empty }
+import ../bench/builders { add_flag, add_number, add_rule, add_setting, count_changes, empty }
 
 // The two conditions say whether it's running at all. changes counts those to stop and start it.
 data Service { running: Text, stopped: Text, changes: Int }

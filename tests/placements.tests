@@ -2,7 +2,8 @@
 
 import random
 import safesteps { Options, Permit, Problem, Value, plan }
-import ./helpers { add_rule, add_flag, add_setting, empty, outline }
+import ../bench/builders { add_flag, add_rule, add_setting, empty }
+import ./helpers { outline }
 
 // At either end, each host has room for one more machine of any size.
 fn placement(seed: Int, machines: Size) -> Problem {

@@ -2,9 +2,8 @@ import random
 import safesteps {
   BadProblem, Conflict, NoPlan, Obstacle, Options, Problem, Range, Rule, Value, plan,
 }
-import ./helpers {
-  add_flag, add_number, add_rule, add_setting, count_changes, empty, outline, too_hard,
-}
+import ../bench/builders { add_flag, add_number, add_rule, add_setting, count_changes, empty }
+import ./helpers { outline, too_hard }
 
 fn port_swap(highest_port: Int) -> Problem {
   var problem = empty()
@@ -25,7 +24,7 @@ test "a start that is the target is still refused if it breaks a rule" {
   var problem = empty()
   add_flag(edit problem, "a", true, true)
   add_rule(edit problem, "not a")
-  expect plan(problem) fails BadProblem.start_breaks("not a")
+  expect plan(problem) fails BadProblem.start_breaks("rule 0")
 }
 
 test "direct changes are put in a safe order" {
@@ -34,7 +33,7 @@ test "direct changes are put in a safe order" {
   add_rule(edit problem, "app implies schema")
   found = plan(problem)
   expect outline(found) == "schema=true logo=true | app=true"
-  expect found.waves[1][0].wait == :rule(Conflict { rule: "app implies schema", along_with: [] })
+  expect found.waves[1][0].wait == :rule(Conflict { rule: "rule 0", along_with: [] })
 }
 
 test "a swap goes through a temporary value" {
@@ -62,8 +61,8 @@ test "a setting that's already at its target can step aside and come back" {
 
 test "a swap with no spare value is impossible, and the rule is named" {
   expect plan(port_swap(81)) fails NoPlan.impossible([
-    Obstacle { setting: "a", rule: "a != b" },
-    Obstacle { setting: "b", rule: "a != b" },
+    Obstacle { setting: "a", rule: "rule 0" },
+    Obstacle { setting: "b", rule: "rule 0" },
   ])
 }
 
@@ -80,7 +79,7 @@ test "running out of effort isn't reported as impossible" {
 test "a problem is validated first" {
   var problem = port_swap(82)
   add_rule(edit problem, "a < b")
-  expect plan(problem) fails BadProblem.target_breaks("a < b")
+  expect plan(problem) fails BadProblem.target_breaks("rule 1")
 }
 
 test "a target that's walled in is noticed, however much room the start has" {
@@ -137,8 +136,8 @@ test "one impossible part among many is the one that's reported" {
   var problem = many_swaps(40)
   add_rule(edit problem, "a20 < 3 and b20 < 3")
   expect plan(problem) fails NoPlan.impossible([
-    Obstacle { setting: "a20", rule: "a20 != b20 and a20 <= top and b20 <= top" },
-    Obstacle { setting: "b20", rule: "a20 != b20 and a20 <= top and b20 <= top" },
+    Obstacle { setting: "a20", rule: "rule 20" },
+    Obstacle { setting: "b20", rule: "rule 20" },
   ])
 }
 
@@ -186,8 +185,7 @@ test "a wait prints the settings that it conflicts along with" {
   for name in ["a", "b", "c"] { add_flag(edit problem, name, false, true) }
   add_flag(edit problem, "spare", false, true)
   add_rule(edit problem, "count(a, b, c) <= 2 or spare")
-  expect "{plan(problem).waves[1][0]}"
-    == "c: false -> true, waits for \"count(a, b, c) <= 2 or spare\" (with a, b)"
+  expect "{plan(problem).waves[1][0]}" == "c: false -> true, waits for \"rule 0\" (with a, b)"
 }
 
 fn complaint(problem: Problem, options: Options = Options {}) -> Text {
@@ -196,16 +194,16 @@ fn complaint(problem: Problem, options: Options = Options {}) -> Text {
 }
 
 test "a failure prints as what it is, and giving up doesn't sound like no plan" {
-  held_back = `; "a != b" holds back a; "a != b" holds back b`
+  held_back = `; "rule 0" holds back a; "rule 0" holds back b`
   expect complaint(port_swap(81)) == "every way to the target breaks a rule{held_back}"
   expect complaint(port_swap(82), Options { max_effort: 0 })
     == "no plan was found within max_effort{held_back}"
   expect complaint(port_swap(80)) == "no permitted changes take a to its target"
 
   (formula, expected) = each(
-    ("a > b", `the start breaks the rule "a > b"`),
-    ("a < b", `the target breaks the rule "a < b"`),
-    ("a < c", `the rule "a < c" can't be used: no setting is named c`),
+    ("a > b", `the start breaks the rule "rule 1"`),
+    ("a < b", `the target breaks the rule "rule 1"`),
+    ("a < c", `the rule "rule 1" can't be used: no setting is named c`),
   )
 
   var problem = port_swap(82)

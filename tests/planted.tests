@@ -2,7 +2,7 @@
 
 import random
 import safesteps { NoPlan, Options, Problem, Range, WaveSize, plan }
-import ./helpers { add_number, add_rule, count_changes, empty }
+import ../bench/builders { add_number, add_rule, count_changes, empty }
 
 // The target is the end of a random walk, and each rule forbids a pair of values that it never has.
 fn planted(seed: Int, steps: Size) -> Problem {

@@ -2,7 +2,7 @@
 
 import random
 import safesteps { NoPlan, Options, Plan, WaveSize, plan }
-import ./helpers { count_changes }
+import ../bench/builders { count_changes }
 import ./model { World, assorted_world }
 import ./terms { words }
 

@@ -1,5 +1,6 @@
 import safesteps { NoPlan, Options, WaveSize, plan }
-import ./helpers { count_changes, too_hard }
+import ../bench/builders { count_changes }
+import ./helpers { too_hard }
 import ./model { World, assorted_world }
 import ./terms { words }
 

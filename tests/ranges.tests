@@ -2,7 +2,7 @@
 
 import random { Rng }
 import safesteps { NoPlan, Options, Problem, Range, plan }
-import ./helpers { add_number, add_rule, empty }
+import ../bench/builders { add_number, add_rule, empty }
 
 const options = Options { max_effort: 10_000_000 }
 

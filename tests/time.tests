@@ -1,7 +1,8 @@
 // Durations, and planning for the least time.
 
 import safesteps { BadProblem, Goal, NoPlan, Options, Permit, Problem, Range, Rule, plan, way_back }
-import ./helpers { add_flag, add_number, add_rule, add_setting, count_changes, empty, outline }
+import ../bench/builders { add_flag, add_number, add_rule, add_setting, count_changes, empty }
+import ./helpers { outline }
 
 const quick = Options { goal: :least_time }
 
@@ -164,7 +165,7 @@ fn upgrade(servers: Size, capacity: Str = "_ >= 32") -> (Problem, Options) {
   }
 
   up = List.filled_by(servers, i => "s{i + 1}.up")
-  add_rule(edit problem, capacity.replace("_", "count({up.join(", ")})"))
+  problem.rules.push(Rule("capacity", capacity.replace("_", "count({up.join(", ")})")))
   (problem, options)
 }
 
@@ -335,7 +336,7 @@ test "changes of every duration come within a tenth of what they'd take with no 
 
 test "of two settings that could make way for each server, the quicker does" {
   var (problem, options) = upgrade(16, "_ >= 0")
-  problem.rules.retain(rule => rule.settings.size > 2)
+  problem.rules.retain(rule => rule.name == "capacity")
   for i in 1..=16 {
     add_flag(edit problem, "s{i}.paused", false, false)
     add_rule(edit problem, "s{i}.app == 'installing' implies not s{i}.up or s{i}.paused")

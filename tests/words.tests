@@ -2,7 +2,8 @@
 
 import random
 import safesteps { BadRule, NoPlan, Options, Permit, Problem, Rule, Value, plan }
-import ./helpers { add_flag, add_rule, add_setting, empty, outline }
+import ../bench/builders { add_flag, add_rule, add_setting, empty }
+import ./helpers { outline }
 import ./terms { Kind, Variable, random_term, words }
 
 fn one_of(listed: [Str]) -> Permit { :one_of(listed.map(word => Value.word(word))) }
@@ -40,8 +41,7 @@ fn swap_among(listed: [Str], formula: Str) -> Problem {
 }
 
 test "a setting's name that's quoted by mistake is refused" {
-  formula = `web != "api"`
-  expect refusal(swap_among(["x", "y", "z"], formula)) == unknown(formula, :word("api"))
+  expect refusal(swap_among(["x", "y", "z"], `web != "api"`)) == unknown("rule 0", :word("api"))
 }
 
 test "a word is known from a setting that the rule doesn't read" {
@@ -58,9 +58,8 @@ test "a listed word lets a rule be reused, and one that nothing uses does no har
   add_setting(edit problem, "app", :word("v2"), :word("v3"), one_of(["v3"]))
   problem.start["schema"] = :number(3)
   problem.target["schema"] = :number(3)
-  formula = "app == 'v1' implies schema <= 2"
-  add_rule(edit problem, formula)
-  expect refusal(problem) == unknown(formula, :word("v1"))
+  add_rule(edit problem, "app == 'v1' implies schema <= 2")
+  expect refusal(problem) == unknown("rule 0", :word("v1"))
   expect outline(plan(problem, Options { known_words: ["unused", "v1"] })) == "app='v3'"
 }
 
