@@ -1,19 +1,9 @@
-import ./rule { Rule }
+import ./bench/builders { add_number, add_rule, empty }
+import ./permits { Range }
+import ./tests/helpers { stepwise }
 
-// Each step is a setting and its new number. All settings start at 0, and a rule is named by its
-// formula.
 fn gathered(steps: [(Str, Int)], formulas: [Str], max_size: WaveSize = 8) -> List<Wave> {
-  var problem = Problem { start: Map(), target: Map(), permits: Map(), rules: [] }
-  var changes = List<Change>()
-  for (setting, number) in steps {
-    problem.start[setting] = :number(0)
-    problem.permits[setting] = :one_of(steps.map(step => :number(step.1)))
-    from = problem.target.get(setting) else problem.start[setting]
-    changes.push(Change { setting, from, to: :number(number) })
-    problem.target[setting] = :number(number)
-  }
-
-  for formula in formulas { problem.rules.push(Rule(formula, formula)) }
+  (problem, changes) = stepwise(steps, formulas)
   gather(problem, changes, max_size)
 }
 
@@ -33,14 +23,13 @@ test "changes that can't interfere share a wave, up to its size" {
 test "a change waits for a rule, and a later one can pass it" {
   waves = gathered([("a", 1), ("b", 1), ("c", 1)], ["c < 5", "a >= b"])
   expect outline(waves) == "a c | b"
-  expect waves[1][0].wait == :rule(Conflict { rule: "a >= b", along_with: [] })
+  expect waves[1][0].wait == :rule(Conflict { rule: "rule 1", along_with: [] })
 }
 
 test "changes that are safe alone, and all together, may still not share a wave" {
-  formula = "b + c <= 1 + a"
-  waves = gathered([("a", 1), ("b", 1), ("c", 1)], [formula])
+  waves = gathered([("a", 1), ("b", 1), ("c", 1)], ["b + c <= 1 + a"])
   expect outline(waves) == "a b | c"
-  expect waves[1][0].wait == :rule(Conflict { rule: formula, along_with: ["b"] })
+  expect waves[1][0].wait == :rule(Conflict { rule: "rule 0", along_with: ["b"] })
 }
 
 test "of the changes that a wait could be along with, the earliest are named" {
@@ -57,9 +46,10 @@ test "of the changes that a wait could be along with, the earliest are named" {
 
 test "of several rules that force a wait, the one that reads the fewest settings is named" {
   var formulas = ["a >= b", "a >= b + c - c", "a + c + d >= b"]
-  formulas.swap(0, each(0..3))
+  smallest = each(0..3)
+  formulas.swap(0, smallest)
   waves = gathered([("a", 1), ("b", 1), ("c", 1), ("d", 1)], formulas)
-  expect waves[1][0].wait == :rule(Conflict { rule: "a >= b", along_with: [] })
+  expect waves[1][0].wait == :rule(Conflict { rule: "rule {smallest}", along_with: [] })
 }
 
 test "a rule is named even if the wave before is full too" {
@@ -84,18 +74,16 @@ test "no changes need no waves" { expect gathered([], []).is_empty() }
 
 // Each setting is named for its duration, as in a20, and goes from 0 to 1.
 fn settled(draft: Str, formulas: [Str] = []) -> List<Wave> {
-  var problem = Problem { start: Map(), target: Map(), permits: Map(), rules: [] }
-  var durations = Durations(), waves = List<Wave>()
+  var problem = empty(), durations = Durations(), waves = List<Wave>()
   for wave in draft.split('|') {
     waves.push(wave.words().map(setting => Change { setting, from: :number(0), to: :number(1) }))
     for setting in wave.words() {
-      problem.start[setting] = :number(0)
-      problem.permits[setting] = :one_of([:number(1)])
+      add_number(edit problem, setting, 0, 1, Range { low: 0, high: 1 })
       durations[setting] = setting[1..].to_int() else panic("it has no duration")
     }
   }
 
-  for formula in formulas { problem.rules.push(Rule(formula, formula)) }
+  for formula in formulas { add_rule(edit problem, formula) }
   settle(problem, waves, 3, durations)
 }
 

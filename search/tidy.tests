@@ -1,24 +1,8 @@
-import ../permits { Range }
-import ../rule { Rule }
+import ../tests/helpers { stepwise }
 
-// Each step is a setting and its new number. All settings start at 0, and move by at most 5.
 fn tidied(steps: [(Str, Int)], formula: Str, effort: Int = 1_000_000) -> Text {
-  var problem = Problem {
-    start: Map(),
-    target: Map(),
-    permits: Map(),
-    rules: [Rule("rule", formula)],
-  }
-
-  var changes = List<Change>(), effort_left = effort
-  for (setting, number) in steps {
-    problem.start[setting] = :number(0)
-    problem.permits[setting] = :range(Range { low: 0, high: 9, max_step: 5 })
-    from = problem.target.get(setting) else problem.start[setting]
-    changes.push(Change { setting, from, to: :number(number) })
-    problem.target[setting] = :number(number)
-  }
-
+  (problem, changes) = stepwise(steps, [formula])
+  var effort_left = effort
   tidy(problem, changes, edit effort_left).map(change => "{change.setting}={change.to}").join(" ")
 }
 

@@ -5,7 +5,7 @@ import safesteps {
   way_back,
 }
 import ../bench/builders { add_flag, add_number, add_rule, add_setting, empty }
-import ./helpers { outline }
+import ./helpers { outline, port_swap, two_databases }
 
 // Plans the problem, and then asks for the way back.
 fn back_after(
@@ -15,25 +15,6 @@ fn back_after(
   listed: [Text] = [],
 ) -> Plan {
   way_back(plan(problem, options), problem, options, waves, listed)
-}
-
-fn port_swap() -> Problem {
-  var problem = empty()
-  add_number(edit problem, "web", 80, 81, Range { low: 80, high: 82 })
-  add_number(edit problem, "api", 81, 80, Range { low: 80, high: 82 })
-  problem.rules.push(Rule("ports don't clash", "web != api"))
-  problem
-}
-
-fn two_databases() -> Problem {
-  var problem = empty()
-  add_flag(edit problem, "drained", false, true)
-  for name in ["db1", "db2"] {
-    add_number(edit problem, name, 1, 2, Range { low: 1, high: 2 })
-  }
-
-  problem.rules.push(Rule("drain first", "db1 == 2 implies drained"))
-  problem
 }
 
 fn slow_databases() -> Options {

@@ -2,37 +2,30 @@
 
 import safesteps { NoPlan, Options, Problem, Range, plan }
 import ../bench/builders { add_flag, add_number, add_rule, count_changes, empty }
+import ../bench/scenarios { roomy_swap }
 
 type Raised = Int where 1_000_000_000 <= it <= 72_057_594_037_927_936
-
-fn add_swap(edit problem: Problem, high: Int) {
-  add_number(edit problem, "a", 1, 2, Range { low: 0, high })
-  add_number(edit problem, "b", 2, 1, Range { low: 0, high })
-  add_rule(edit problem, "a != b")
-}
 
 test "a long range isn't listed in full just because the effort would allow it" (
   max_effort: Raised,
 ) {
-  var problem = empty()
-  add_swap(edit problem, each(10_000_000, 1_000_000_000, 1_000_000_000_000, Int.max_value()))
+  problem = roomy_swap(each(10_000_000, 1_000_000_000, 1_000_000_000_000, Int.max_value()))
   expect plan(problem, Options { max_effort }).waves == plan(problem).waves
 }
 
 // The stage needs the key at a number that no sample has, unless something else holds.
-fn locked(high: Int, otherwise: Str) -> Problem {
-  var problem = empty()
+fn add_lock(edit problem: Problem, high: Int, otherwise: Str) {
   add_number(edit problem, "stage", 0, 2, Range { low: 0, high: 2, max_step: 1 })
   add_number(edit problem, "key", 0, 0, Range { low: 0, high })
   for name in ["x", "y"] { add_flag(edit problem, name, false, false) }
   add_rule(edit problem, "key == 0 or key == 123 * 456")
   add_rule(edit problem, "stage == 1 implies key != 0 or {otherwise}")
-  problem
 }
 
 test "more effort finds a plan where the default gives up" {
   set_time_limit(120s)
-  problem = locked(1_500_000, "false")
+  var problem = empty()
+  add_lock(edit problem, 1_500_000, "false")
   expect plan(problem) fails NoPlan.gave_up(_)
   max_effort = each(1_500_000_000, 1 << 56)
   expect count_changes(plan(problem, Options { max_effort })) == 4
@@ -40,10 +33,10 @@ test "more effort finds a plan where the default gives up" {
 
 test "more effort finds a shorter plan, and marks it only if every part is the shortest" {
   set_time_limit(120s)
-  var problem = locked(80_000, "x")
-  add_rule(edit problem, "x implies y")
   has_hard_part = each(false, true)
-  if has_hard_part { add_swap(edit problem, 1_000_000_000) }
+  var problem = if has_hard_part { roomy_swap(1_000_000_000) } else { empty() }
+  add_lock(edit problem, 80_000, "x")
+  add_rule(edit problem, "x implies y")
   found = plan(problem, Options { max_effort: 1_000_000_000_000 })
   expect count_changes(found) == count_changes(plan(problem)) - 2
   expect found.is_known_shortest == not has_hard_part
@@ -52,8 +45,7 @@ test "more effort finds a shorter plan, and marks it only if every part is the s
 test "with more effort, a problem that has no plan is still said to have none" (
   max_effort: Raised,
 ) {
-  var problem = empty()
-  add_swap(edit problem, 2)
+  var problem = roomy_swap(2)
   add_rule(edit problem, "a > 0 and b > 0")
   expect plan(problem, Options { max_effort }) fails NoPlan.impossible(_)
 }

@@ -3,15 +3,7 @@ import safesteps {
   BadProblem, Conflict, NoPlan, Obstacle, Options, Problem, Range, Rule, Value, plan,
 }
 import ../bench/builders { add_flag, add_number, add_rule, add_setting, count_changes, empty }
-import ./helpers { outline, too_hard }
-
-fn port_swap(highest_port: Int) -> Problem {
-  var problem = empty()
-  add_number(edit problem, "a", 80, 81, Range { low: 80, high: highest_port })
-  add_number(edit problem, "b", 81, 80, Range { low: 80, high: highest_port })
-  add_rule(edit problem, "a != b")
-  problem
-}
+import ./helpers { outline, port_swap, too_hard }
 
 test "a start that is the target needs no waves" {
   var problem = empty()
@@ -37,8 +29,8 @@ test "direct changes are put in a safe order" {
 }
 
 test "a swap goes through a temporary value" {
-  found = plan(port_swap(82))
-  expect outline(found) == "a=82 | b=80 | a=81"
+  found = plan(port_swap())
+  expect outline(found) == "web=82 | api=80 | web=81"
   expect found.waves.map(wave => wave[0].is_temporary) == [true, false, false]
   expect found.is_known_shortest
 }
@@ -61,24 +53,24 @@ test "a setting that's already at its target can step aside and come back" {
 
 test "a swap with no spare value is impossible, and the rule is named" {
   expect plan(port_swap(81)) fails NoPlan.impossible([
-    Obstacle { setting: "a", rule: "rule 0" },
-    Obstacle { setting: "b", rule: "rule 0" },
+    Obstacle { setting: "web", rule: "ports don't clash" },
+    Obstacle { setting: "api", rule: "ports don't clash" },
   ])
 }
 
 test "a setting with no permit can't change" {
-  var problem = port_swap(82)
-  problem.permits.swap_remove("b")
-  expect plan(problem) fails NoPlan.no_route("b")
+  var problem = port_swap()
+  problem.permits.swap_remove("api")
+  expect plan(problem) fails NoPlan.no_route("api")
 }
 
 test "running out of effort isn't reported as impossible" {
-  expect plan(port_swap(82), Options { max_effort: 0 }) fails NoPlan.gave_up(_)
+  expect plan(port_swap(), Options { max_effort: 0 }) fails NoPlan.gave_up(_)
 }
 
 test "a problem is validated first" {
-  var problem = port_swap(82)
-  add_rule(edit problem, "a < b")
+  var problem = port_swap()
+  add_rule(edit problem, "web < api")
   expect plan(problem) fails BadProblem.target_breaks("rule 1")
 }
 
@@ -194,19 +186,19 @@ fn complaint(problem: Problem, options: Options = Options {}) -> Text {
 }
 
 test "a failure prints as what it is, and giving up doesn't sound like no plan" {
-  held_back = `; "rule 0" holds back a; "rule 0" holds back b`
+  held_back = `; "ports don't clash" holds back web; "ports don't clash" holds back api`
   expect complaint(port_swap(81)) == "every way to the target breaks a rule{held_back}"
-  expect complaint(port_swap(82), Options { max_effort: 0 })
+  expect complaint(port_swap(), Options { max_effort: 0 })
     == "no plan was found within max_effort{held_back}"
-  expect complaint(port_swap(80)) == "no permitted changes take a to its target"
+  expect complaint(port_swap(80)) == "no permitted changes take web to its target"
 
   (formula, expected) = each(
-    ("a > b", `the start breaks the rule "rule 1"`),
-    ("a < b", `the target breaks the rule "rule 1"`),
-    ("a < c", `the rule "rule 1" can't be used: no setting is named c`),
+    ("web > api", `the start breaks the rule "rule 1"`),
+    ("web < api", `the target breaks the rule "rule 1"`),
+    ("web < db", `the rule "rule 1" can't be used: no setting is named db`),
   )
 
-  var problem = port_swap(82)
+  var problem = port_swap()
   add_rule(edit problem, formula)
   expect complaint(problem) == expected
 }

@@ -2,7 +2,7 @@
 
 import safesteps { BadProblem, Goal, NoPlan, Options, Permit, Problem, Range, Rule, plan, way_back }
 import ../bench/builders { add_flag, add_number, add_rule, add_setting, count_changes, empty }
-import ./helpers { outline }
+import ./helpers { outline, port_swap, two_databases }
 
 const quick = Options { goal: :least_time }
 
@@ -10,51 +10,30 @@ fn lasting(durations: [(Text, Int)], goal: Goal = :fewest_changes) -> Options {
   Options { durations: Map.of_pairs(durations), goal }
 }
 
-fn port_swap(order: [Str], highest_port: Int = 82) -> Problem {
-  var problem = empty()
-  for name in order {
-    (from, to) = if name == "db" { (80, 81) } else { (81, 80) }
-    add_number(edit problem, name, from, to, Range { low: 80, high: highest_port })
-  }
-
-  add_rule(edit problem, "db != web")
-  problem
-}
-
-fn two_databases() -> Problem {
-  var problem = empty()
-  add_flag(edit problem, "drained", false, true)
-  for name in ["db1", "db2"] {
-    add_number(edit problem, name, 1, 2, Range { low: 1, high: 2 })
-  }
-
-  problem.rules.push(Rule("drain first", "db1 == 2 implies drained"))
-  problem
-}
-
 test "a plan's time adds up the slowest change of each wave" {
-  expect plan(port_swap(["db", "web"])).time == 3
-  expect plan(port_swap(["db", "web"]), lasting([("db", 20)])).time == 41
-  expect plan(port_swap(["db", "web"]), lasting([("db", 1_000_000), ("web", 1)])).time == 2_000_001
+  expect plan(port_swap()).time == 3
+  expect plan(port_swap(), lasting([("web", 20)])).time == 41
+  expect plan(port_swap(), lasting([("web", 1_000_000), ("api", 1)])).time == 2_000_001
 
   found = plan(two_databases(), lasting([("db1", 20), ("db2", 20)]))
   expect outline(found) == "drained=true db2=2 | db1=2" and found.time == 40
 }
 
 test "a start that is the target takes no time" {
-  problem = port_swap(["db", "web"])
-  found = plan(Problem { ..problem, target: problem.start }, lasting([("db", 20)], each(Goal.all)))
+  problem = port_swap()
+  found = plan(Problem { ..problem, target: problem.start }, lasting([("web", 20)], each(Goal.all)))
   expect found.waves.is_empty() and found.time == 0
 }
 
 test "a bad duration is refused and its setting named, even if there's no plan" {
-  problem = port_swap(["db", "web"], each(81, 82))
+  problem = port_swap(each(81, 82))
   (duration, goal) = (each(0, -1, 1_000_001, Int.min_value()), each(Goal.all))
-  expect plan(problem, lasting([("web", 2), ("db", duration)], goal)) fails BadProblem.bad_duration(
-    "db"
-  )
-  expect plan(problem, lasting([("bd", 20)], goal)) fails BadProblem.not_in_start("bd")
-  expect "{BadProblem.bad_duration("db")}" == "the duration of db must be from 1 to 1,000,000"
+  expect plan(
+    problem,
+    lasting([("api", 2), ("web", duration)], goal),
+  ) fails BadProblem.bad_duration("web")
+  expect plan(problem, lasting([("wbe", 20)], goal)) fails BadProblem.not_in_start("wbe")
+  expect "{BadProblem.bad_duration("web")}" == "the duration of web must be from 1 to 1,000,000"
 }
 
 test "three settings rotate as quickly as their spares and the size of a wave allow" {
@@ -74,11 +53,11 @@ test "three settings rotate as quickly as their spares and the size of a wave al
 }
 
 test "the quicker of two settings takes the spare" {
-  order = each(["db", "web"], ["web", "db"])
-  options = lasting([("db", 20)], :least_time)
-  found = plan(port_swap(order), options)
-  expect outline(found) == "web=82 | db=81 | web=80" and found.time == 22
-  expect plan(port_swap(order, 81), options) fails NoPlan.impossible(_)
+  order = each(["web", "api"], ["api", "web"])
+  options = lasting([("web", 20)], :least_time)
+  found = plan(port_swap(82, order), options)
+  expect outline(found) == "api=82 | web=81 | api=80" and found.time == 22
+  expect plan(port_swap(81, order), options) fails NoPlan.impossible(_)
 }
 
 test "a slow change waits for another, and says so" {
@@ -110,7 +89,7 @@ test "problems with 1,000 configurations or nearly so are exact, whatever their 
 }
 
 test "values that a permit can't reach, and settings with no permit, leave a problem small" {
-  var problem = port_swap(["db", "web"])
+  var problem = port_swap()
   var pairs: List<(Int, Int)> = [(80, 81), (80, 82), (82, 81)]
   for i in 100..2000 {
     pairs.push((i, 81))
@@ -118,13 +97,13 @@ test "values that a permit can't reach, and settings with no permit, leave a pro
     problem.target["fixed{i}"] = :number(i)
   }
 
-  problem.permits["db"] = :moves(pairs.map(((from, to)) => (:number(from), :number(to))))
-  found = plan(problem, lasting([("db", 20)], :least_time))
+  problem.permits["web"] = :moves(pairs.map(((from, to)) => (:number(from), :number(to))))
+  found = plan(problem, lasting([("web", 20)], :least_time))
   expect found.time == 22 and found.is_known_quickest
 }
 
 test "a small problem gets its plan even where the default goal gives up" {
-  problem = port_swap(["db", "web"])
+  problem = port_swap()
   expect plan(problem, Options { max_effort: 2500 }) fails NoPlan.gave_up(_)
   expect plan(problem, Options { ..quick, max_effort: 2500 }).is_known_quickest
   expect plan(problem, Options { ..quick, max_effort: 0 }) fails NoPlan.gave_up(_)
