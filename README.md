@@ -205,7 +205,7 @@ A rule "holds" if its formula is true, with exact arithmetic, or if your custom 
 - That a known word is accepted wherever it's known from, and that the first unknown one is named.
 - That a plan is found and passes the checks, that `impossible` and `no_route` are true, and that a plan called shortest is. These are compared with a brute-force search on thousands of small problems, with numbers, words and flags, and on mazes of up to 8 settings or 30 values. The search tells configurations apart by 128-bit hashes, so a collision could in theory make it miss a plan, or a shorter one.
 - That a plan called quickest is, that a small problem gets the quickest plan with the fewest changes, and that a plan for the least time is only called shortest if it is. These are compared with a brute-force search on thousands of small problems, with too little effort as well as enough.
-- That larger problems get good plans for the least time (tests/time.tests and test/quick.sh), and that a refused duration's setting is named.
+- That larger problems get good plans for the least time (tests/time.tests and test/least_time.sh), and that a refused duration's setting is named.
 - That the way back has just the opposites of the finished changes, with each setting's in reverse order, that it's found whenever those are permitted, and that `CannotUndo` names one that isn't. These are compared with a plain model, on some two thousand small problems, from every point at which their plans can stop.
 - That a request for the way back is refused for the right reason, and that the way back from 200 addresses is found within 5 s (test/back.sh).
 - That problems of up to 30 settings that are built around a known plan are never called impossible, and that a hard part doesn't hide a small one that has no plan.
@@ -215,6 +215,6 @@ A rule "holds" if its formula is true, with exact arithmetic, or if your custom 
 - That more effort finds a plan or a shorter one that the default misses.
 - That the running totals which the search and the gathering of waves keep for long formulas agree with them. The checks above don't use them.
 - That plans and failures print as they should, and that a printed value is read back as itself.
-- That the search stops at `max_effort`, however long the formulas, words and permits are (test/effort.sh).
-- That easy requests are answered within 10 s, with many settings to move aside, waves of 16, long rules or a huge effort (test/easy.sh). Their memory was only measured by hand.
+- That the search stops at `max_effort`, however long the formulas, words and permits are (test/hopeless.sh).
+- That easy requests are answered within 10 s, with many settings to move aside, waves of 16, long rules or a huge effort (the scripts in test/). Their memory was only measured by hand.
 - That large problems are solved within the default effort and a minute, and the placements of 480 and 500 machines within 30 s (test/large.sh).
