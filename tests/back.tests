@@ -192,6 +192,34 @@ test "a problem or a duration that planning refuses is refused here too" {
   expect way_back(found, problem, listed, 3).time == 3
 }
 
+test "durations are checked first, and then the waves, the listed settings and the changes" {
+  problem = port_swap()
+  found = plan(problem)
+  exchanged = Problem { ..problem, start: problem.target, target: problem.start }
+  instant = Options { durations: Map.of_pairs([("web", 0)]) }
+  expect way_back(found, exchanged, instant, 4, ["db"]) fails BadProblem.bad_duration("web")
+  expect way_back(found, exchanged, Options {}, 4, ["db"]) fails BadProblem.bad_wave_count(4)
+  expect way_back(found, exchanged, Options {}, 1, ["db"]) fails BadProblem.not_in_next_wave("db")
+  expect way_back(found, exchanged, Options {}, 1) fails BadProblem.does_not_follow("web")
+}
+
+test "the effort, and the plan's own time, marks and waits, make no difference" {
+  var edited = plan(port_swap())
+  edited.time = 0
+  edited.is_known_shortest = not edited.is_known_shortest
+  edited.is_known_quickest = not edited.is_known_quickest
+  for edit wave in edited.waves {
+    for edit change in wave {
+      change.is_temporary = not change.is_temporary
+      change.wait = :wave_full
+    }
+  }
+
+  back = way_back(edited, port_swap(), Options { max_effort: 0 }, 3)
+  expect back == back_after(port_swap(), 3)
+  expect outline(back) == "web=82 | api=81 | web=80" and back.time == 3
+}
+
 test "a change that may not be undone is named, but only once it has finished" {
   var problem = two_databases()
   problem.permits["db1"] = each(Permit.one_of([:number(2)]), :moves([(:number(1), :number(2))]))
@@ -201,6 +229,18 @@ test "a change that may not be undone is named, but only once it has finished" {
   expect back_after(problem, 2) fails CannotUndo(same) and same == failure
   expect back_after(problem, 1, listed: ["db1"]) fails CannotUndo(listed) and listed == failure
   expect "{failure}" == "db1 isn't permitted to go back from 2 to 1"
+}
+
+test "of several changes that may not be undone, one from the latest wave is named" {
+  var problem = empty()
+  for name in ["schema", "app"] {
+    add_setting(edit problem, name, :number(1), :number(2), :one_of([:number(2)]))
+  }
+
+  add_rule(edit problem, "app == 2 implies schema == 2")
+  expect back_after(problem, 2) fails CannotUndo(failure)
+    and "{failure}" == "app isn't permitted to go back from 2 to 1"
+  expect back_after(problem, 1) fails CannotUndo { setting: "schema", .. }
 }
 
 test "a permit can be widened after planning, to let a change be undone" {

@@ -3,7 +3,7 @@
 
 import random { Rng }
 import safesteps { BadProblem, BadRule, Options, Range, Value, plan }
-import ../bench/builders { add_flag, add_number, add_rule, add_setting, empty }
+import ../bench/builders { add_flag, add_number, add_rule, add_setting, count_changes, empty }
 import ./terms { Kind, Variable, random_code, random_term, words }
 
 const operands: List<Text> = [
@@ -88,6 +88,18 @@ test "a formula whose kinds fit is accepted, and means what the model says" (see
 test "so do 20,000 fixed ones, about half of which hold" {
   set_time_limit(120s)
   expect 8000 <= List.filled_by(20_000, compare_with_model).count(holds => holds) <= 12_000
+}
+
+test "a chain only compares neighbors, where distinct compares every pair" {
+  (formula, changes, waves) = each(("a != b != c", 2, 1), ("distinct(a, b, c)", 3, 3))
+  var problem = empty()
+  add_number(edit problem, "a", 1, 2, Range { low: 1, high: 3 })
+  add_number(edit problem, "c", 2, 1, Range { low: 1, high: 3 })
+  problem.start["b"] = :number(5)
+  problem.target["b"] = :number(5)
+  add_rule(edit problem, formula)
+  found = plan(problem)
+  expect count_changes(found) == changes and found.waves.size == waves
 }
 
 test "a formula that's nested as deep as it may be can be planned with" {

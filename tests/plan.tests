@@ -180,6 +180,20 @@ test "a wait prints the settings that it conflicts along with" {
   expect "{plan(problem).waves[1][0]}" == "c: false -> true, waits for \"rule 0\" (with a, b)"
 }
 
+test "a wait under a long rule is along with just the settings that it takes to break it" {
+  var problem = empty()
+  names = List.filled_by(70, i => "s{i}")
+  for name in names + ["spare"] { add_flag(edit problem, name, false, true) }
+  add_rule(edit problem, "count({names.join(", ")}) <= 2 or spare")
+  found = plan(problem)
+  expect count_changes(found) == 71 and found.waves.size == 10
+  expect found.waves[0].map(change => change.setting) == ["s0", "s1", "spare"]
+  expect found.waves[1].map(change => change.setting) == names[2..10]
+  for change in found.waves[1] {
+    expect change.wait == :rule(Conflict { rule: "rule 0", along_with: ["s0", "s1"] })
+  }
+}
+
 fn complaint(problem: Problem, options: Options = Options {}) -> Text {
   _ = plan(problem, options) catch e { return "{e}" }
   "none"
@@ -201,6 +215,21 @@ test "a failure prints as what it is, and giving up doesn't sound like no plan" 
   var problem = port_swap()
   add_rule(edit problem, formula)
   expect complaint(problem) == expected
+}
+
+test "a slip in the problem prints as what it is, and is reported before a bad duration" {
+  var no_start = port_swap(), no_target = port_swap(), mixed = port_swap(), reversed = port_swap()
+  no_start.start.swap_remove("api")
+  no_target.target.swap_remove("api")
+  mixed.permits["web"] = :one_of([:word("http")])
+  reversed.permits["web"] = :range(Range { low: 82, high: 80 })
+
+  options = each(Options {}, Options { durations: Map.of_pairs([("web", 0)]) })
+  expect complaint(no_start, options) == "the start has no value for api"
+  expect complaint(no_target, options) == "the target has no value for api"
+  expect complaint(mixed, options)
+    == "the values of web must be all numbers, all words or all flags"
+  expect complaint(reversed, options) == "the range of web needs low <= high and max_step >= 1"
 }
 
 test "all the parts of a problem share one limit on effort" {

@@ -1,10 +1,39 @@
 // Efforts above the default.
 
-import safesteps { NoPlan, Options, Problem, Range, plan }
+import safesteps { Durations, Goal, NoPlan, Options, Problem, Range, plan }
 import ../bench/builders { add_flag, add_number, add_rule, count_changes, empty }
 import ../bench/scenarios { roomy_swap }
+import ./helpers { outline, port_swap }
 
 type Raised = Int where 1_000_000_000 <= it <= 72_057_594_037_927_936
+
+test "a small problem gets the same plan as with the default effort" {
+  found = plan(port_swap(), Options { max_effort: each(1_000_000_001, 1_000_000_000_000) })
+  expect found.is_known_shortest
+  expect "{found}" == """
+    wave 1
+      web: 80 -> 82 (temporary)
+    wave 2
+      api: 81 -> 80, waits for "ports don't clash"
+    wave 3
+      web: 82 -> 81, waits for "ports don't clash"
+    """
+}
+
+test "so it does for the least time" {
+  durations: Durations = Map.of_pairs([("web", 20)])
+  found = plan(port_swap(), Options { max_effort: 1_000_000_000_000, durations, goal: :least_time })
+  expect outline(found) == "api=82 | web=81 | api=80" and found.time == 22
+  expect found.is_known_shortest and found.is_known_quickest
+}
+
+test "a setting that starts outside its range has no route, whatever the effort and the goal" {
+  var problem = empty()
+  add_number(edit problem, "replicas", 12, 5, Range { low: 2, high: 10 })
+  options = Options { max_effort: each(1_000_000_000, 1_000_000_000_000), goal: each(Goal.all) }
+  expect plan(problem, options) fails NoPlan.no_route("replicas")
+  expect "{NoPlan.no_route("replicas")}" == "no permitted changes take replicas to its target"
+}
 
 test "a long range isn't listed in full just because the effort would allow it" (
   max_effort: Raised,

@@ -25,6 +25,14 @@ test "a start that is the target takes no time" {
   expect found.waves.is_empty() and found.time == 0
 }
 
+test "a setting that can't change may have a duration, which adds no time" {
+  var problem = empty()
+  add_number(edit problem, "replicas", 12, 12, Range { low: 2, high: 10 })
+  add_flag(edit problem, "on", false, true)
+  found = plan(problem, lasting([("replicas", 50)], each(Goal.all)))
+  expect outline(found) == "on=true" and found.time == 1
+}
+
 test "a bad duration is refused and its setting named, even if there's no plan" {
   problem = port_swap(each(81, 82))
   (duration, goal) = (each(0, -1, 1_000_001, Int.min_value()), each(Goal.all))
