@@ -47,32 +47,44 @@ type Side {
   stall: Stall? = none,
   // Whether it took errands to get past the stall before, so that they're now tried at once.
   needs_errands: Bool = false,
-  // The number of parts that share the search's effort, including this one.
-  parts_left: Size,
+  patience: Patience,
 }
 
 // since is the side's effort when it got there. It's none once errands have been tried.
 data Stall { node: Size, progress: Size, since: Int? }
 
-// The guide needs fewer changes than errands do. So they're only tried once a stall has taken one
-// part in this many of the effort that's left for this part of the problem.
-const patience_share = 8
+// How much effort a stall may take before errands are tried. The guide needs fewer changes than
+// errands do, so it's worth some.
+pub type Patience =
+  // The effort that's left has to last for this many parts of the problem, including this one.
+  | shared_among(Size)
+  | zero
 
-// parts_left counts this part of the problem, and those that will get the effort that it leaves.
-pub fn find(edit search: Search, parts_left: Size = 1) -> Route fails NoPlan | OutOfEffort {
+// A stall may take an eighth of the effort that's left for its own part of the problem.
+const stall_share = 8
+
+fn Patience.effort(self, search: Search) -> Int {
+  match self {
+    :shared_among(parts) => search.effort_left() / parts / stall_share
+    :zero => 0
+  }
+}
+
+pub fn find(edit search: Search, patience: Patience = :shared_among(1)) -> Route
+    fails NoPlan | OutOfEffort {
   // Once the two ends have met, the caller gets a route.
   claim if fails { search.meeting is none }
   claim if succeeds { not result.is_known_shortest }
 
-  follow_guide(edit search, parts_left) catch e {
+  follow_guide(edit search, patience) catch e {
     search.route(search.meeting else fail e, is_known_shortest: false)
   }
 }
 
-fn follow_guide(edit search: Search, parts_left: Size) -> Route {
+fn follow_guide(edit search: Search, patience: Patience) -> Route {
   claim if succeeds { not result.is_known_shortest }
 
-  var sides = Direction.all.map(direction => Side { direction, parts_left })
+  var sides = Direction.all.map(direction => Side { direction, patience })
   for edit side in sides { _ = side.enqueue(edit search, root, :advance, strays: 0) }
 
   loop {
@@ -125,8 +137,8 @@ fn Side.advance(edit self, edit search: Search, rank: Rank) {
 fn Side.get_past_stall(edit self, edit search: Search) {
   stall = @stall else return
   since = stall.since else return
-  patience = if @needs_errands { 0 } else { search.effort_left() / @parts_left / patience_share }
-  if search.effort_of(@direction) - since < patience { return }
+  patience = if @needs_errands { Patience.zero } else { @patience }
+  if search.effort_of(@direction) - since < patience.effort(search) { return }
 
   @stall = Stall { ..stall, since: none }
   further = errands.make_progress(edit search, @direction, stall.node)

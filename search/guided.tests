@@ -3,16 +3,16 @@ import ../bench/builders { add_flag, add_number, add_rule, empty }
 import ../tests/model { World, assorted_world }
 import ./tidy { tidy }
 
-// With effort to share among so many parts, errands are tried at every stall.
+// With no patience, errands are tried at every stall.
 fn compare_with_model(world: World) {
-  for parts_left in [1, 1_000_000_000] { compare_route(world, parts_left) }
+  for patience in [Patience.shared_among(1), :zero] { compare_route(world, patience) }
 }
 
-fn compare_route(world: World, parts_left: Size) {
+fn compare_route(world: World, patience: Patience) {
   problem = world.problem()
   route = {
     var search = Search(problem, 1_000_000_000)
-    find(edit search, parts_left)
+    find(edit search, patience)
   } catch NoPlan(_) {
     expect world.fewest_changes() is none
     return
