@@ -5,7 +5,7 @@
 
 import ./plans { Change }
 import ./problem { Problem }
-import ./formula/hints { Trail }
+import ./formula/hints { Part, Trail }
 import ./formula/tally { Tally, long_sum, with_counts }
 import ./rule { Rule }
 import ./values { Configuration, Value }
@@ -19,7 +19,7 @@ pub type Board {
   pub readonly readers: List<List<Reader>>,
   // For each rule, the values of its settings.
   pub readonly views: List<List<Value>>,
-  // For each rule, the effort of checking it against its view.
+  // For each rule, the effort of checking all of it against its view.
   pub readonly prices: List<Int>,
   // For each rule whose formula has a long sum.
   tallies: List<Box<Tally>?>,
@@ -81,45 +81,79 @@ pub fn Board.undo(edit self, changes: [Change]) {
 }
 
 pub fn Board.holds(edit self, rule: Size) -> Bool {
-  tally = @begin_check(rule) else return @problem.rules[rule].accepts(@views[rule])
+  @pay_for_check(rule)
+  tally = @usable_tally(rule) else return @problem.rules[rule].accepts(@views[rule])
   tally.outline.is_true(tally.values)
 }
 
-pub fn Board.shortfall(edit self, rule: Size, trail: [Size]) -> F64 {
-  tally = @begin_check(rule) else return @problem.rules[rule].shortfall(@views[rule], trail)
-  part = hints.follow(tally.outline, trail)
-  hints.shortfall(part.condition, part.wanted, tally.values)
-}
-
-pub fn Board.unmet(edit self, rule: Size) -> List<Trail> {
-  tally = @begin_check(rule) else return @problem.rules[rule].unmet(@views[rule])
-  hints.unmet(tally.outline, true, tally.values)
-}
-
-// Counts the effort of a check, and returns the rule's tally if that can stand in for it.
-fn Board.begin_check(edit self, rule: Size) -> edit Box<Tally>? {
-  @effort += @prices[rule]
-  edit tally = @tallies[rule] else return none
-  if not tally.update(@views[rule], edit @effort) { return none }
-  @effort -= tally.saving
-  tally
-}
-
-// This follows a check, which has paid for all of the formula but what its tally saved.
-pub fn Board.suspects(edit self, rule: Size, trail: [Size]) -> List<Size> {
-  if edit @tallies[rule] is some(tally) and tally.update(@views[rule], edit @effort) {
-    @effort += tally.saving
-    return tally.blame(trail).map(slot => @problem.index_of(@problem.rules[rule].settings[slot]))
+// How far the rule is from holding, or its part at the end of a trail is from being met. A function
+// can only say whether it holds.
+pub fn Board.shortfall(edit self, rule: Size, trail: Trail) -> F64 {
+  @pay_for_check(rule)
+  part = @part(rule, trail) else {
+    return if @problem.rules[rule].accepts(@views[rule]) { 0.0 } else { 1.0 }
   }
 
-  @problem.rules[rule].suspects(@views[rule], trail).map(name => @problem.index_of(name))
+  part.shortfall()
+}
+
+// Returns the parts of a broken rule to work on next. A function is all one part.
+pub fn Board.unmet(edit self, rule: Size) -> List<Trail> {
+  @pay_for_check(rule)
+  @part(rule, []).map(part => part.unmet()) else [[]]
+}
+
+// Returns the settings whose change may help a rule, or a part of it, that falls short. For a
+// function, that's all that it reads.
+pub fn Board.suspects(edit self, rule: Size, trail: Trail) -> List<Size> {
+  @pay_for_suspects(rule)
+  names = @problem.rules[rule].settings
+  part = @part(rule, trail) else return names.map(name => @problem.index_of(name))
+  var slots = part.suspects()
+  if @usable_tally(rule) is some(tally) { slots = tally.slots_behind(slots) }
+  slots.map(slot => @problem.index_of(names[slot]))
+}
+
+// Returns none for a function. A tally's outline has the same parts as its formula.
+fn Board.part(self, rule: Size, trail: Trail) -> Part? {
+  if @usable_tally(rule) is some(tally) { return Part(tally.outline, tally.values, trail) }
+  :formula(expression) = @problem.rules[rule].condition else return none
+  Part(expression, @views[rule], trail)
+}
+
+// A check evaluates all of a rule but the sums that it has totals for.
+fn Board.pay_for_check(edit self, rule: Size) {
+  @update_tally(rule)
+  @effort += @prices[rule] - @effort_of_totaled_sums(rule)
+}
+
+// Suspects are asked for after a check, so they only cost what that left out: they take in every
+// setting of a long sum.
+fn Board.pay_for_suspects(edit self, rule: Size) {
+  @update_tally(rule)
+  @effort += @effort_of_totaled_sums(rule)
+}
+
+fn Board.update_tally(edit self, rule: Size) {
+  if edit @tallies[rule] is some(tally) { @effort += tally.update(@views[rule]) }
+}
+
+fn Board.effort_of_totaled_sums(self, rule: Size) -> Int {
+  @usable_tally(rule)?.effort_of_sums else 0
+}
+
+// Paying for a question brings the tally up to date, so that has to come first.
+fn Board.usable_tally(self, rule: Size) -> read Box<Tally>? {
+  tally = try @tallies[rule]
+  if tally.is_usable { tally } else { none }
 }
 
 // Returns a short rule that stands in for a long one while only these slots change, and that reads
 // just those. It's none if the rule has no tally, or wouldn't get much shorter.
 pub fn Board.narrowed(edit self, rule: Size, slots: [Size]) -> Rule? {
   if not (try @tallies[rule]).is_worth_narrowing(slots) { return none }
-  tally = try @begin_check(rule)
+  @pay_for_check(rule)
+  tally = try @usable_tally(rule)
   Rule.unnamed(try tally.narrowed(slots))
 }
 

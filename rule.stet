@@ -3,7 +3,6 @@
 import ./values { Configuration, Value, is_mix }
 import ./formula/bounds
 import ./formula/expression { Expression }
-import ./formula/hints { Trail }
 import ./formula/meaning
 import ./formula/parser
 
@@ -104,26 +103,4 @@ internal fn Rule.constants(self) -> List<Value> {
 // Picks out the values of the rule's settings.
 internal fn Rule.view(self, configuration: Configuration) -> List<Value> {
   @settings.map(name => configuration[name])
-}
-
-// How far the values are from being accepted, or from meeting the part at the end of a trail. A
-// function can only say whether they are.
-internal fn Rule.shortfall(self, values: [Value], trail: [Size]) -> F64 {
-  :formula(expression) = @condition else return if @accepts(values) { 0.0 } else { 1.0 }
-  part = hints.follow(expression, trail)
-  hints.shortfall(part.condition, part.wanted, values)
-}
-
-// Returns the settings whose change may help, given values that fall short.
-internal fn Rule.suspects(self, values: [Value], trail: [Size]) -> List<Text> {
-  :formula(expression) = @condition else return @settings
-  var slots = Set<Size>()
-  part = hints.follow(expression, trail)
-  hints.blame(part.condition, part.wanted, values, edit slots)
-  slots.map(slot => @settings[slot])
-}
-
-// Returns the parts to work on next, given values that the rule doesn't accept. A function is one.
-internal fn Rule.unmet(self, values: [Value]) -> List<Trail> {
-  if @condition is :formula(expression) { hints.unmet(expression, true, values) } else { [[]] }
 }

@@ -4,8 +4,42 @@
 import ../values { Value }
 import ./expression { Expression, Relation, Scalar, count_repeats }
 
-// It's 0 if the condition's result is the one that's wanted, and otherwise at least 1.
-pub fn shortfall(condition: Expression, wanted: Bool, values: [Value]) -> F64 {
+// Leads from a formula to one of its parts, by a position in each `and` or `or` on the way. An
+// empty one stands for the whole.
+pub type Trail = List<Size>
+
+// A part of a formula, the result that the whole needs from it, and the values that it reads.
+pub type Part { condition: read Expression, wanted: Bool, values: [Value] }
+
+pub fn Part.new(formula: Expression, values: [Value], trail: Trail) -> Part {
+  var part = Part { condition: formula, wanted: true, values }
+  for at in trail { part = part.step_into(at) }
+  part
+}
+
+fn Part.step_into(self, at: Size) -> Part {
+  match @condition {
+    :negation(inner) =>
+      Part { condition: inner, wanted: not @wanted, values: @values }.step_into(at)
+    :all_of(parts) | :any_of(parts) => Part { ..self, condition: parts[at] }
+    else => panic("a trail is only followed in the formula that it came from")
+  }
+}
+
+// It's 0 if the part's result is the one that's wanted, and otherwise at least 1.
+pub fn Part.shortfall(self) -> F64 { shortfall(@condition, @wanted, @values) }
+
+// Returns the slots whose change may help.
+pub fn Part.suspects(self) -> Set<Size> {
+  var slots = Set<Size>()
+  blame(@condition, @wanted, @values, edit slots)
+  slots
+}
+
+// Returns the trails from a part that falls short to those within it to work on next.
+pub fn Part.unmet(self) -> List<Trail> { unmet(@condition, @wanted, @values) }
+
+fn shortfall(condition: Expression, wanted: Bool, values: [Value]) -> F64 {
   match condition {
     :negation(inner) => shortfall(inner, not wanted, values)
     :all_of(parts) => combine(parts.map(part => shortfall(part, wanted, values)), needs_all: wanted)
@@ -39,7 +73,7 @@ fn link_shortfall(left: Scalar, relation: Relation, right: Scalar, wanted: Bool)
 }
 
 // Adds the slots that are read by those parts of the condition whose result isn't the wanted one.
-pub fn blame(condition: Expression, wanted: Bool, values: [Value], edit slots: Set<Size>) {
+fn blame(condition: Expression, wanted: Bool, values: [Value], edit slots: Set<Size>) {
   if condition.is_true(values) == wanted { return }
   match condition {
     :negation(inner) => blame(inner, not wanted, values, edit slots)
@@ -55,12 +89,9 @@ pub fn blame(condition: Expression, wanted: Bool, values: [Value], edit slots: S
   }
 }
 
-// Leads from a condition to one of its parts, by a position in each `and` or `or` on the way.
-pub type Trail = List<Size>
-
-// Returns the parts to work on next, of a condition whose result isn't the wanted one. Where it
-// needs all of several that's the first that fails, and where any would do it's each of them.
-pub fn unmet(condition: Expression, wanted: Bool, values: [Value]) -> List<Trail> {
+// Where a condition needs all of several parts, the first that fails is next. Where any would do,
+// each of them is.
+fn unmet(condition: Expression, wanted: Bool, values: [Value]) -> List<Trail> {
   match condition {
     :negation(inner) => unmet(inner, not wanted, values)
     :all_of(parts) | :any_of(parts) => {
@@ -74,18 +105,6 @@ pub fn unmet(condition: Expression, wanted: Bool, values: [Value]) -> List<Trail
       trails
     }
     else => [[]]
-  }
-}
-
-// A part of a condition, and the result that the whole needs from it.
-pub data Part { condition: read Expression, wanted: Bool }
-
-pub fn follow(condition: Expression, trail: [Size], wanted: Bool = true) -> Part {
-  at = trail.first() else return Part { condition, wanted }
-  match condition {
-    :negation(inner) => follow(inner, trail, not wanted)
-    :all_of(parts) | :any_of(parts) => follow(parts[at], trail[1..], wanted)
-    else => panic("a trail is only followed in the condition that it came from")
   }
 }
 

@@ -7,13 +7,12 @@ fn values_of(settings: [Text]) -> List<Value> {
 
 fn shortfall_of(text: Str) -> F64 {
   formula = parser.parse(text)
-  shortfall(formula.expression, true, values_of(formula.settings))
+  Part(formula.expression, values_of(formula.settings), []).shortfall()
 }
 
 fn blamed(text: Str) -> List<Text> {
   formula = parser.parse(text)
-  var slots = Set<Size>()
-  blame(formula.expression, true, values_of(formula.settings), edit slots)
+  slots = Part(formula.expression, values_of(formula.settings), []).suspects()
   slots.map(slot => formula.settings[slot])
 }
 
@@ -43,12 +42,10 @@ test "only the parts that fail are blamed" {
 fn unmet_parts(text: Str) -> List<Text> {
   formula = parser.parse(text)
   values = values_of(formula.settings)
-  unmet(formula.expression, true, values).map(trail => {
-    part = follow(formula.expression, trail)
-    expect shortfall(part.condition, part.wanted, values) > 0.0
-    var slots = Set<Size>()
-    blame(part.condition, part.wanted, values, edit slots)
-    slots.map(slot => formula.settings[slot]).join(" ")
+  Part(formula.expression, values, []).unmet().map(trail => {
+    part = Part(formula.expression, values, trail)
+    expect part.shortfall() > 0.0
+    part.suspects().map(slot => formula.settings[slot]).join(" ")
   })
 }
 

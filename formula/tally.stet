@@ -16,8 +16,11 @@ pub type Tally {
   pub readonly outline: Expression,
   // What the outline reads, as of the last update.
   pub readonly values: List<Value>,
-  // How much less effort the outline takes than the formula.
-  pub readonly saving: Int,
+  // Whether the outline could stand in for the formula, as of the last update. It can't while a
+  // total is too large for a Value.
+  pub readonly is_usable: Bool = false,
+  // The effort of evaluating the long sums, which the outline leaves out.
+  pub readonly effort_of_sums: Int,
   totals: List<i128>,
   // For each total, the slots that its terms read.
   sources: List<Set<Size>>,
@@ -54,7 +57,7 @@ pub fn Tally.new(formula: Expression, view: [Value], min_terms: Size = long_sum)
   }
 
   Tally {
-    saving: formula.effort() - outline.effort(),
+    effort_of_sums: formula.effort() - outline.effort(),
     outline,
     values: view + totals.map(_ => Value.number(0)),
     totals,
@@ -105,10 +108,9 @@ pub fn Tally.note_write(edit self, slot: Size) {
   if not replace(edit @is_written[slot], true) { @written.push(slot) }
 }
 
-// Catches up with the view, and adds the work to effort. Returns false if a total is too large for
-// a Value, so that the outline can't stand in for the formula.
-pub fn Tally.update(edit self, view: [Value], edit effort: Int) -> Bool {
-  var stale = List<Size>()
+// Catches up with the view, and returns the effort that it took.
+pub fn Tally.update(edit self, view: [Value]) -> Int {
+  var stale = List<Size>(), effort = 0
   while @written.pop() is some(slot) {
     @is_written[slot] = false
     effort += effort_per_slot
@@ -128,11 +130,16 @@ pub fn Tally.update(edit self, view: [Value], edit effort: Int) -> Bool {
     effort += term.effort
   }
 
+  @is_usable = true
   for at, total in @totals {
-    @values[view.size + at] = :number(Int.of(total) else return false)
+    if Int.of(total) is some(number) {
+      @values[view.size + at] = :number(number)
+    } else {
+      @is_usable = false
+    }
   }
 
-  true
+  effort
 }
 
 // Building a narrowed formula takes longer than evaluating one, so it has to leave out most terms.
@@ -172,12 +179,10 @@ fn Tally.narrow(self, expression: Expression, slots: [Size], sums: [Expression])
   if slots.find(slot) is some(at) { :setting(at) } else { :constant(@values[slot]) }
 }
 
-// Returns the slots that `hints.blame` would for the formula. The tally has to be up to date.
-pub fn Tally.blame(self, trail: [Size] = []) -> Set<Size> {
-  var blamed = Set<Size>(), slots = Set<Size>()
-  part = hints.follow(@outline, trail)
-  hints.blame(part.condition, part.wanted, @values, edit blamed)
-  for slot in blamed {
+// Returns the formula's slots that are behind these slots of the outline.
+pub fn Tally.slots_behind(self, outline_slots: Set<Size>) -> Set<Size> {
+  var slots = Set<Size>()
+  for slot in outline_slots {
     if slot < @readers.size {
       slots.add(slot)
     } else {

@@ -4,7 +4,7 @@ import ./parser
 
 // Returns false if the formula had no sum to keep a total of.
 fn compare_with_formula(seed: Int) -> Bool {
-  var rng = random.new(seed), effort = 0
+  var rng = random.new(seed)
   variables = List.filled_by(5, at => Variable { spelling: "s{at}", kind: Kind.all[at % 3] })
   formula = parser.parse(random_term(edit rng, variables, :flag, 4).spell(variables))
   kinds = formula.settings.map(name => variables[name[1] - '0'].kind)
@@ -19,16 +19,14 @@ fn compare_with_formula(seed: Int) -> Bool {
       }
     }
 
-    expect tally.update(view, edit effort)
+    _ = tally.update(view)
+    expect tally.is_usable
     expect tally.outline.is_true(tally.values) == formula.expression.is_true(view)
-    expect hints.shortfall(tally.outline, true, tally.values)
-      == hints.shortfall(formula.expression, true, view)
 
-    var blamed = Set<Size>()
-    hints.blame(formula.expression, true, view, edit blamed)
-    expect tally.blame().keys() == blamed.keys()
-    expect hints.unmet(tally.outline, true, tally.values)
-      == hints.unmet(formula.expression, true, view)
+    outlined = hints.Part(tally.outline, tally.values, [])
+    whole = hints.Part(formula.expression, view, [])
+    expect outlined.shortfall() == whole.shortfall() and outlined.unmet() == whole.unmet()
+    expect tally.slots_behind(outlined.suspects()).keys() == whole.suspects().keys()
   }
 
   slots = rng.sample(List.filled_by(view.size, slot => Size(slot)), rng.between(0, view.size))
@@ -55,11 +53,11 @@ test "so it does for 3,000 fixed ones, many of which have a sum" {
 }
 
 test "a term is evaluated once, and only if one of its settings has changed" {
-  var view = List.filled(3, Value.number(0)), effort = 0
+  var view = List.filled(3, Value.number(0))
   var tally = try Tally(parser.parse("a * b + c + 1 < 9").expression, view, 3)
   view[0] = :number(1)
   view[1] = :number(2)
   for slot in [0, 1, 2, 0] { tally.note_write(slot) }
-  expect tally.update(view, edit effort) and tally.values[3] == :number(3)
-  expect effort == 3 * effort_per_slot + 3
+  expect tally.update(view) == 3 * effort_per_slot + 3
+  expect tally.is_usable and tally.values[3] == :number(3)
 }

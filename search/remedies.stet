@@ -1,5 +1,6 @@
 // Works out which other moves may clear the way for one that's blocked.
 
+import ../formula/hints { Trail }
 import ./domain { Direction }
 import ./search { OutOfEffort, Search, effort_per_move }
 import ./tree { Move, Tree }
@@ -48,7 +49,7 @@ pub fn score(
   blocked: Move,
   moves: [Move],
   rule: Size,
-  trail: [Size] = [],
+  trail: Trail = [],
 ) -> List<Scored> fails OutOfEffort {
   ceiling = search.tree(direction).board.effort + search.effort_left()
   scores = search.tree(direction)
@@ -64,7 +65,7 @@ fn score_moves(
   edit tree: Tree,
   moves: [Move],
   rule: Size,
-  trail: [Size],
+  trail: Trail,
   ceiling: Int,
 ) -> List<Scored> {
   var scores = List<Scored>()

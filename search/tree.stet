@@ -123,11 +123,11 @@ pub fn Tree.suppose<Answer: Owned>(edit self, move: Move, ask: fn(edit Tree) -> 
   answer
 }
 
-pub fn Tree.shortfall(edit self, rule: Size, trail: [Size] = []) -> F64 {
+pub fn Tree.shortfall(edit self, rule: Size, trail: Trail = []) -> F64 {
   @board.shortfall(rule, trail)
 }
 
-pub fn Tree.suspects(edit self, rule: Size, trail: [Size] = []) -> List<Size> {
+pub fn Tree.suspects(edit self, rule: Size, trail: Trail = []) -> List<Size> {
   @board.suspects(rule, trail)
 }
 
