@@ -3,11 +3,11 @@
 //
 // Settings are numbered in the order of the problem's start, and rules in their own order.
 
+import ./condition { Condition }
 import ./plans { Change }
 import ./problem { Problem }
 import ./formula/hints { Part, Trail }
 import ./formula/tally { Tally, long_sum, with_counts }
-import ./rule { Rule }
 import ./values { Configuration, Value }
 
 // A rule that reads a setting, and the setting's place in that rule's view.
@@ -150,11 +150,11 @@ fn Board.usable_tally(self, rule: Size) -> read Box<Tally>? {
 
 // Returns a short rule that stands in for a long one while only these slots change, and that reads
 // just those. It's none if the rule has no tally, or wouldn't get much shorter.
-pub fn Board.narrowed(edit self, rule: Size, slots: [Size]) -> Rule? {
+pub fn Board.narrowed(edit self, rule: Size, slots: [Size]) -> Condition? {
   if not (try @tallies[rule]).is_worth_narrowing(slots) { return none }
   @pay_for_check(rule)
   tally = try @usable_tally(rule)
-  Rule.unnamed(try tally.narrowed(slots))
+  :formula(try tally.narrowed(slots))
 }
 
 // Returns a rule that reads this setting, and is broken.

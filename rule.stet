@@ -1,12 +1,8 @@
 // A named condition that every configuration has to meet.
 
-import ./values { Configuration, Value, is_mix }
-import ./formula/bounds
-import ./formula/expression { Expression }
-import ./formula/meaning
+import ./condition { Condition }
+import ./values { Configuration, Value }
 import ./formula/parser
-
-internal type Condition = formula(Expression) | function(fn([Value]) -> Bool)
 
 // A condition sees the values of its rule's settings and no others, so a change to any other
 // setting can't affect it.
@@ -50,43 +46,14 @@ pub fn Rule.custom(name: Str, settings: [Text], take holds: fn([Value]) -> Bool)
   Rule { name, settings: copy settings, condition: :function(holds) }
 }
 
-// It's only good for asking whether it accepts some values.
-internal fn Rule.unnamed(take expression: Expression) -> Rule {
-  Rule { name: "", settings: [], condition: :formula(expression) }
-}
-
 // Whether these values of the rule's settings make its formula true, or its function return true.
-internal spec fn Rule.is_met_by(self, values: [Value]) -> Bool {
-  match @condition {
-    :formula(expression) => meaning.is_yes(meaning.of(expression, values))
-    :function(holds) => holds(values)
-  }
-}
+internal spec fn Rule.is_met_by(self, values: [Value]) -> Bool { @condition.is_met_by(values) }
 
 // values has a value for each of the rule's settings.
 internal fn Rule.accepts(self, values: [Value]) -> Bool {
   claim result == @is_met_by(values)
 
-  match @condition {
-    :formula(expression) => expression.is_true(values)
-    :function(holds) => holds(values)
-  }
-}
-
-// A shortcut past trying every mix of two views. If it returns false, they have to be tried.
-internal fn Rule.surely_accepts(self, before: [Value], after: [Value]) -> Bool {
-  claim if result {
-    every mix: List<Value> {
-      if is_mix(mix, before, after, 0) { @is_met_by(mix) }
-    }
-  }
-
-  :formula(expression) = @condition else return false
-  var changes = 0
-  for slot, value in before { changes += Int(value != after[slot]) }
-
-  // The four mixes of two changes take about as long to try as the bounds do to work out.
-  changes > 2 and bounds.must_hold(expression, before, after)
+  @condition.accepts(values)
 }
 
 // The effort that one check takes. There's no telling what a function does besides read its values.

@@ -1,5 +1,7 @@
 // Says what makes a plan safe, and checks it. The search only proposes a plan: this decides.
 
+import ./condition { Condition }
+import ./formula/bounds
 import ./plans { Change, Wave }
 import ./problem { Problem }
 import ./rule { Rule }
@@ -267,67 +269,74 @@ spec fn holds_everywhere_between(rule: Rule, before: Configuration, after: Confi
 fn holds_between(rule: Rule, before: Configuration, after: Configuration) -> Bool {
   claim if result { holds_everywhere_between(rule, before, after) }
 
-  accepts_all_between(rule, rule.view(before), rule.view(after))
+  accepts_all_between(rule.condition, rule.view(before), rule.view(after))
 }
-
-// Working out bounds takes as long as trying several mixes, so it's only worth doing again where
-// there are more changes than this.
-const few_changes = 6
 
 // Where bounds don't settle all of the mixes, they may settle those with one change finished, or
 // those without it. So a limit that only the whole wave would pass is found in a few tries.
-pub fn accepts_all_between(rule: Rule, before: [Value], after: [Value]) -> Bool {
+pub fn accepts_all_between(condition: Condition, before: [Value], after: [Value]) -> Bool {
   require before.size == after.size
   claim if result {
     every mix: List<Value> {
-      if is_mix(mix, before, after, 0) { rule.is_met_by(mix) }
+      if is_mix(mix, before, after, 0) { condition.is_met_by(mix) }
     }
   }
 
-  if rule.surely_accepts(before, after) { return true }
-
-  var values = copy before, changes = 0, slot: Size = 0
+  var changes = 0, slot: Size = 0
   for at, value in before {
     if value == after[at] { continue }
     changes += 1
     slot = at
   }
 
-  if changes <= few_changes or rule.condition is :function(_) {
-    return accepts_every_mix(rule, edit values, after, 0)
+  if condition is :formula(expression)
+      and bounds.are_worth_trying(changes)
+      and bounds.must_hold(expression, before, after) {
+    return true
+  }
+
+  var values = copy before
+  if condition is :function(_) or not bounds.are_worth_retrying(changes) {
+    return accepts_every_mix(condition, edit values, after, 0)
   }
 
   // This is the commonest way to fail, and splitting would take long to get to it.
-  if not rule.accepts(before) { return false }
+  if not condition.accepts(before) { return false }
 
   var held_back = copy after
   held_back[slot] = before[slot]
   values[slot] = after[slot]
 
   // allow(may-not-terminate): each level settles one change of a wave, and waves are small.
-  accepts_all_between(rule, before, held_back) and accepts_all_between(rule, values, after)
+  accepts_all_between(condition, before, held_back)
+    and accepts_all_between(condition, values, after)
 }
 
-fn accepts_every_mix(rule: Rule, edit values: List<Value>, after: [Value], first: Size) -> Bool {
+fn accepts_every_mix(
+  condition: Condition,
+  edit values: List<Value>,
+  after: [Value],
+  first: Size,
+) -> Bool {
   require values.size == after.size, first <= values.size
   decreases values.size - first
   claim terminates
   claim values == old values
   claim if result {
     every mix: List<Value> {
-      if is_mix(mix, old values, after, first) { rule.is_met_by(mix) }
+      if is_mix(mix, old values, after, first) { condition.is_met_by(mix) }
     }
   }
 
   var slot = first
   while slot < values.size and values[slot] == after[slot] { slot += 1 }
-  if slot == values.size { return rule.accepts(values) }
+  if slot == values.size { return condition.accepts(values) }
 
   // allow(deep-input): each level is for one change of a wave, and waves are small.
-  if not accepts_every_mix(rule, edit values, after, slot + 1) { return false }
+  if not accepts_every_mix(condition, edit values, after, slot + 1) { return false }
 
   unchanged = replace(edit values[slot], after[slot])
-  accepts_changed = accepts_every_mix(rule, edit values, after, slot + 1)
+  accepts_changed = accepts_every_mix(condition, edit values, after, slot + 1)
   values[slot] = unchanged
   accepts_changed
 }

@@ -63,5 +63,5 @@ test "a large wave is refused only if some subset of it breaks the rule" (seed: 
   for weight in weights { totals.extend(totals.map(total => total + weight)) }
 
   (before, after) = (weights.map(_ => Value.number(0)), weights.map(_ => Value.number(1)))
-  expect accepts_all_between(rule, before, after) == not totals.has(banned)
+  expect accepts_all_between(rule.condition, before, after) == not totals.has(banned)
 }

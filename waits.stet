@@ -217,7 +217,11 @@ fn Boundary.smaller_rules_allow(
 fn Boundary.allows(self, rule: Rule, change: Change) -> Bool {
   claim if result { @trial(change).is_fine_by(rule) }
 
-  accepts_all_between(rule, view_with(rule, @before, change), view_with(rule, @after, change))
+  accepts_all_between(
+    rule.condition,
+    view_with(rule, @before, change),
+    view_with(rule, @after, change),
+  )
 }
 
 fn Boundary.breaks_just_with(self, rule: Rule, change: Change, settings: [Text]) -> Bool {
@@ -267,7 +271,7 @@ fn refuses_only_last_mix(rule: Rule, before: [Value], after: [Value]) -> Bool {
 
     if values[slot] == after[slot] { continue }
     held_back[slot] = values[slot]
-    if not accepts_all_between(rule, values, held_back) { return false }
+    if not accepts_all_between(rule.condition, values, held_back) { return false }
     held_back[slot] = after[slot]
     values[slot] = after[slot]
   }

@@ -10,9 +10,9 @@
 // A draft for the least time is finished in the same way, except that no move may make it slower.
 
 import ./board { Board }
+import ./condition { Condition }
 import ./plans { Change, Conflict, Wait, Wave }
 import ./problem { Problem }
-import ./rule { Rule }
 import ./safety { accepts_all_between }
 import ./search/groups
 import ./timing { Durations }
@@ -214,7 +214,7 @@ fn find_conflict(edit board: Board, wave: [Change], setting: Size) -> Conflict? 
       for slot, edit each in relevant { each.slot = slot }
       first_refused(short, relevant.map(each => wave[each.position].from), wave, relevant)
     } else {
-      first_refused(board.problem.rules[rule], board.views[rule], wave, relevant)
+      first_refused(board.problem.rules[rule].condition, board.views[rule], wave, relevant)
     }
 
     if needed is some(along_with) {
@@ -230,16 +230,21 @@ data Relevant { position: Size, slot: Size }
 
 // Returns the settings of some changes that break the rule, and that all have to finish to do so.
 // It leaves out the latest that it can.
-fn first_refused(rule: Rule, view: [Value], wave: [Change], relevant: [Relevant]) -> List<Text>? {
+fn first_refused(
+  condition: Condition,
+  view: [Value],
+  wave: [Change],
+  relevant: [Relevant],
+) -> List<Text>? {
   var after = copy view
   for each in relevant { after[each.slot] = wave[each.position].to }
-  if accepts_all_between(rule, view, after) { return none }
+  if accepts_all_between(condition, view, after) { return none }
 
   var before = copy view, needed = List<Text>()
   for Relevant { position, slot } in reverse relevant {
-    if not rule.accepts(before) { break }
+    if not condition.accepts(before) { break }
     after[slot] = before[slot]
-    if accepts_all_between(rule, before, after) {
+    if accepts_all_between(condition, before, after) {
       before[slot] = wave[position].to
       after[slot] = wave[position].to
       needed.push(wave[position].setting)

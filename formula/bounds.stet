@@ -24,6 +24,14 @@ spec fn Truth.covers(self, holds: Bool) -> Bool {
   if holds { @may } else { not @must }
 }
 
+// Working out bounds takes about as long as trying the four mixes of two changes. The least time
+// counts its effort by this choice, so changing it changes plans.
+pub fn are_worth_trying(changes: Int) -> Bool { changes > 2 }
+
+// Bounds that have failed for some changes are likely to fail for each half of their mixes too. So
+// a second try only pays where there are far more mixes than a first one needs.
+pub fn are_worth_retrying(changes: Int) -> Bool { changes > 6 }
+
 // If this returns false, the condition may still hold in every mix. It has to have passed the type
 // check for values like these, which also keeps its bounds from overflowing.
 pub fn must_hold(condition: Expression, before: [Value], after: [Value]) -> Bool {

@@ -175,7 +175,7 @@ fn History.holds_throughout(edit self, edit space: Space, first: Size, end: Size
   rule = space.board.problem.rules[@rule]
   price = space.board.prices[@rule] + effort_per_move
   subsets = 1 << (end - first)
-  if rule.condition is :formula(expression) and subsets > 4 {
+  if rule.condition is :formula(expression) and bounds.are_worth_trying(end - first) {
     space.charge(2 * price)
     for entry in @entries[first..end] { @before[entry.slot] = entry.from }
     if bounds.must_hold(expression, @before, @after) { return true }
