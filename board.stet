@@ -1,21 +1,17 @@
 // One configuration of a problem, kept in the form that its rules read, so that trying a change
-// only costs the rules that it touches.
-//
-// Settings are numbered in the order of the problem's start, and rules in their own order.
+// only costs the rules that it touches. It's what the searches work on: it counts their effort, and
+// gives them hints. Settings and rules have the numbers that readers.stet gives them.
 
-import ./condition { Condition }
+import ./formula/hints { Part, Trail }
+import ./formula/tally { Tally, long_sum }
 import ./plans { Change }
 import ./problem { Problem }
-import ./formula/hints { Part, Trail }
-import ./formula/tally { Tally, long_sum, with_counts }
+import ./readers { Reader }
 import ./values { Configuration, Value }
-
-// A rule that reads a setting, and the setting's place in that rule's view.
-pub data Reader { rule: Size, slot: Size }
 
 pub type Board {
   pub readonly problem: read Problem,
-  // For each setting, in order of `rank`.
+  // For each setting.
   pub readonly readers: List<List<Reader>>,
   // For each rule, the values of its settings.
   pub readonly views: List<List<Value>>,
@@ -27,38 +23,17 @@ pub type Board {
   pub readonly effort: Int = 0,
 }
 
-// With counts_lists, a long `and` or `or` gets a tally too, but then gives the search poor hints.
-pub fn Board.new(
-  problem: Problem,
-  configuration: Configuration,
-  counts_lists: Bool = false,
-) -> Board {
-  var readers = List.filled(problem.start.size, List<Reader>())
-  for index, rule in problem.rules {
-    for slot, name in rule.settings {
-      readers[problem.index_of(name)].push(Reader { rule: index, slot })
-    }
-  }
-
-  for edit some_readers in readers { some_readers.sort_by(reader => rank(problem, reader.rule)) }
-
+pub fn Board.new(problem: Problem, configuration: Configuration) -> Board {
   views = problem.rules.map(rule => rule.view(configuration))
   prices = List.filled_by(views.size, rule => problem.rules[rule].effort(views[rule]))
   tallies = List.filled_by(views.size, rule => {
     :formula(expression) = problem.rules[rule].condition else return none
     if prices[rule] < long_sum { return none }
-    if counts_lists {
-      return Box.of(try Tally(with_counts(expression), views[rule]))
-    }
-
     Box.of(try Tally(expression, views[rule]))
   })
 
-  Board { problem, readers, views, prices, tallies }
+  Board { problem, readers: readers.of(problem), views, prices, tallies }
 }
-
-// Rules that read fewer settings come first.
-fn rank(problem: Problem, rule: Size) -> (Size, Size) { (problem.rules[rule].settings.size, rule) }
 
 pub fn Board.set(edit self, setting: Size, value: Value) {
   extra = value.extra_effort()
@@ -148,15 +123,6 @@ fn Board.usable_tally(self, rule: Size) -> read Box<Tally>? {
   if tally.is_usable { tally } else { none }
 }
 
-// Returns a short rule that stands in for a long one while only these slots change, and that reads
-// just those. It's none if the rule has no tally, or wouldn't get much shorter.
-pub fn Board.narrowed(edit self, rule: Size, slots: [Size]) -> Condition? {
-  if not (try @tallies[rule]).is_worth_narrowing(slots) { return none }
-  @pay_for_check(rule)
-  tally = try @usable_tally(rule)
-  :formula(try tally.narrowed(slots))
-}
-
 // Returns a rule that reads this setting, and is broken.
 pub fn Board.broken_rule(edit self, setting: Size) -> Size? {
   for at in 0..@readers[setting].size {
@@ -165,14 +131,6 @@ pub fn Board.broken_rule(edit self, setting: Size) -> Size? {
   }
 
   none
-}
-
-// The setting's place in the rule's view, or none if the rule doesn't read it.
-pub fn Board.slot_of(self, rule: Size, setting: Size) -> Size? {
-  readers = @readers[setting]
-  at = readers.partition_point(reader => rank(@problem, reader.rule) < rank(@problem, rule))
-  reader = try readers.get(at)
-  if reader.rule == rule { reader.slot } else { none }
 }
 
 // The numbers in the formulas that read this setting.

@@ -5,18 +5,15 @@
 // configurations that it did before. Whatever stops the change in the end is its reason to wait.
 //
 // No rule that reads a change's setting can see the changes to other parts of the problem, so it
-// passes those without a check. A long rule is narrowed to the changes of the wave that's passed.
+// passes those without a check.
 //
 // A draft for the least time is finished in the same way, except that no move may make it slower.
 
-import ./board { Board }
-import ./condition { Condition }
-import ./plans { Change, Conflict, Wait, Wave }
+import ./conflicts { Stage }
+import ./plans { Change, Wait, Wave }
 import ./problem { Problem }
-import ./safety { accepts_all_between }
 import ./search/groups
 import ./timing { Durations }
-import ./values { Value }
 
 // A wave of n changes has 2^n subsets, and a rule that reads them all may be checked on each.
 pub type WaveSize = Int where 1 <= it <= 16
@@ -40,9 +37,9 @@ spec fn is_changed_from(waves: [Wave], first: Int, setting: Text) -> Bool {
   }
 }
 
-// The board is at the configuration in which the waves end.
+// The stage is at the configuration in which the waves end.
 type Schedule {
-  board: Board,
+  stage: Stage,
   max_size: WaveSize,
   durations: read Durations,
   waves: List<Wave> = [],
@@ -82,7 +79,7 @@ pub fn settle(
   // One change's move can clear the way for another that was tried earlier.
   while has_moved {
     var schedule = Schedule {
-      board: Board(problem, problem.start, counts_lists: true),
+      stage: Stage(problem),
       max_size,
       durations,
       part_numbers,
@@ -113,7 +110,7 @@ fn Schedule.add(edit self, wave: [Change]) -> Bool {
   }
 
   has_moved = waiting.size < wave.size
-  @board.apply(waiting)
+  @stage.apply(waiting)
   for change in waiting { @note(@waves.size, @part_of(change)) }
   if waiting.size == @max_size { @first_open = @waves.size + 1 }
   if not waiting.is_empty() { @waves.push(waiting) }
@@ -137,10 +134,10 @@ fn Schedule.lasts(self, at: Size, least_time: Int) -> Bool {
 fn Schedule.move_earlier(edit self, change: Change, least_time: Int) -> Bool {
   if @waves.is_empty() or not @lasts(@waves.size - 1, least_time) { return false }
 
-  setting = @board.problem.index_of(change.setting)
+  setting = @stage.problem.index_of(change.setting)
   part = @part_numbers[setting]
   var earliest = @first_open, passed = List<Size>()
-  @board.set(setting, change.to)
+  @stage.set(setting, change.to)
   while @waves_of_part[part].last() is some(at) and at >= @first_open {
     if @waves[at].any(other => other.setting == change.setting) {
       earliest = at + 1
@@ -148,9 +145,9 @@ fn Schedule.move_earlier(edit self, change: Change, least_time: Int) -> Bool {
     }
 
     related = @changes_in(at, part)
-    @board.undo(related)
-    if find_conflict(edit @board, related, setting) is not none {
-      @board.apply(related)
+    @stage.undo(related)
+    if @stage.find_conflict(related, setting) is not none {
+      @stage.apply(related)
       earliest = at + 1
       break
     }
@@ -159,7 +156,7 @@ fn Schedule.move_earlier(edit self, change: Change, least_time: Int) -> Bool {
     _ = @waves_of_part[part].pop()
   }
 
-  @board.set(setting, change.from)
+  @stage.set(setting, change.from)
   if earliest == @waves.size { return false }
   while not @lasts(earliest, least_time) { earliest += 1 }
   @waves[earliest].push(change)
@@ -167,7 +164,7 @@ fn Schedule.move_earlier(edit self, change: Change, least_time: Int) -> Bool {
   place = passed.partition_point(at => at > earliest)
   if passed.get(place) != earliest { passed.insert(place, earliest) }
   for at in reverse passed {
-    @board.apply(@changes_in(at, part))
+    @stage.apply(@changes_in(at, part))
     @note(at, part)
   }
 
@@ -175,7 +172,7 @@ fn Schedule.move_earlier(edit self, change: Change, least_time: Int) -> Bool {
 }
 
 fn Schedule.part_of(self, change: Change) -> Size {
-  @part_numbers[@board.problem.index_of(change.setting)]
+  @part_numbers[@stage.problem.index_of(change.setting)]
 }
 
 fn Schedule.changes_in(self, at: Size, part: Size) -> List<Change> {
@@ -187,71 +184,14 @@ fn Schedule.note(edit self, at: Size, part: Size) {
   if @waves_of_part[part].last() != at { @waves_of_part[part].push(at) }
 }
 
-// Says why the change can't join a safe wave, whatever its size. The board is at the wave's start.
-fn hindrance(edit board: Board, wave: [Change], change: Change) -> Wait? {
+// Says why the change can't join a safe wave, whatever its size. The stage is at the wave's start.
+fn hindrance(edit stage: Stage, wave: [Change], change: Change) -> Wait? {
   if wave.any(other => other.setting == change.setting) { return :same_setting }
 
-  board.apply([change])
-  conflict = find_conflict(edit board, wave, board.problem.index_of(change.setting))
-  board.undo([change])
+  stage.apply([change])
+  conflict = stage.find_conflict(wave, stage.problem.index_of(change.setting))
+  stage.undo([change])
   :rule(try conflict)
-}
-
-// Looks for a subset of the wave that breaks one of the rules that read this setting. The board is
-// at the wave's start, but for that setting's change.
-fn find_conflict(edit board: Board, wave: [Change], setting: Size) -> Conflict? {
-  settings = wave.map(change => board.problem.index_of(change.setting))
-  var relevant = List<Relevant>()
-  for index in 0..board.readers[setting].size {
-    rule = board.readers[setting][index].rule
-    relevant.clear()
-    for position, other in settings {
-      relevant.push(Relevant { position, slot: board.slot_of(rule, other) else continue })
-    }
-
-    // Trying a subset on the board would write to every other rule that reads its settings.
-    needed = if board.narrowed(rule, relevant.map(each => each.slot)) is some(short) {
-      for slot, edit each in relevant { each.slot = slot }
-      first_refused(short, relevant.map(each => wave[each.position].from), wave, relevant)
-    } else {
-      first_refused(board.problem.rules[rule].condition, board.views[rule], wave, relevant)
-    }
-
-    if needed is some(along_with) {
-      return Conflict { rule: board.problem.rules[rule].name, along_with }
-    }
-  }
-
-  none
-}
-
-// A change that a rule reads: its position in its wave, and its slot in the rule's view.
-data Relevant { position: Size, slot: Size }
-
-// Returns the settings of some changes that break the rule, and that all have to finish to do so.
-// It leaves out the latest that it can.
-fn first_refused(
-  condition: Condition,
-  view: [Value],
-  wave: [Change],
-  relevant: [Relevant],
-) -> List<Text>? {
-  var after = copy view
-  for each in relevant { after[each.slot] = wave[each.position].to }
-  if accepts_all_between(condition, view, after) { return none }
-
-  var before = copy view, needed = List<Text>()
-  for Relevant { position, slot } in reverse relevant {
-    if not condition.accepts(before) { break }
-    after[slot] = before[slot]
-    if accepts_all_between(condition, before, after) {
-      before[slot] = wave[position].to
-      after[slot] = wave[position].to
-      needed.push(wave[position].setting)
-    }
-  }
-
-  needed.reversed()
 }
 
 // No change can move any more, so if nothing else hinders one, the wave before it is full or else
@@ -259,15 +199,15 @@ fn first_refused(
 fn explain_waits(problem: Problem, edit waves: List<Wave>, max_size: WaveSize) {
   claim have_same_sizes(waves, old waves)
 
-  var board = Board(problem, problem.start, counts_lists: true)
+  var stage = Stage(problem)
   for at in 1..waves.size {
     before = copy waves[at - 1]
     otherwise = if before.size == max_size { Wait.wave_full } else { :saves_time }
     for edit change in waves[at] {
-      change.wait = hindrance(edit board, before, change) else otherwise
+      change.wait = hindrance(edit stage, before, change) else otherwise
     }
 
-    board.apply(before)
+    stage.apply(before)
   }
 }
 

@@ -1,5 +1,6 @@
 import ./bench/builders { add_number, add_rule, empty }
 import ./permits { Range }
+import ./plans { Conflict }
 import ./tests/helpers { stepwise }
 
 fn gathered(steps: [(Str, Int)], formulas: [Str], max_size: WaveSize = 8) -> List<Wave> {

@@ -85,7 +85,7 @@ fn replace_sums(
 }
 
 // Returns the same condition with a count for each long `and` or `or`, so that those get totals
-// too.
+// too. It's no good for hints, which have to see each part that fails.
 pub fn with_counts(expression: Expression, min_terms: Size = long_sum) -> Expression {
   rewritten = expression.map_parts(part => with_counts(part, min_terms))
   match take rewritten {
