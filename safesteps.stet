@@ -3,6 +3,7 @@
 
 pub module
 
+import ./cost { Cost }
 import ./permits
 import ./plans
 import ./problem as problems
@@ -169,10 +170,10 @@ fn quickened(problem: Problem, options: Options, route: [Change], usual: Plan) -
 
   var space = Space(problem, options.durations, options.max_wave_size, options.max_effort)
   found = settled(problem, options, quickest.improve(edit space, route, usual.waves))
-  best = if cost(found) < cost(usual) { found } else { usual }
+  best = if Cost.of(found) < Cost.of(usual) { found } else { usual }
   Plan {
     ..best,
-    is_known_shortest: usual.is_known_shortest and cost(best).1 == cost(usual).1,
+    is_known_shortest: usual.is_known_shortest and Cost.of(best).changes == Cost.of(usual).changes,
     is_known_quickest: found.is_known_quickest,
   }
 }
@@ -184,8 +185,6 @@ fn settled(problem: Problem, options: Options, proposal: Proposal) -> Plan {
   found = checked(problem, options, proposed)
   Plan { ..found, is_known_quickest: found.time == proposal.least_possible }
 }
-
-fn cost(found: Plan) -> (Int, Int) { (found.time, found.waves.sum(wave => wave.size)) }
 
 // Every plan comes from here.
 fn checked(problem: Problem, options: Options, take proposed: List<Wave>) -> Plan {

@@ -1,9 +1,10 @@
 // Finds the quickest waves for a few settings with a few values each, by Dijkstra's search over
 // all of their configurations. Of the quickest, it finds those with the fewest changes.
 
+import ../cost { Cost }
 import ../search/domain { Position }
 import ../search/search { OutOfEffort, effort_per_entry, effort_per_move }
-import ./space { Cost, Draft, Space, Step }
+import ./space { Draft, Space, Step }
 
 // The default effort is ample for this many configurations, and often enough for this many.
 pub const small = 1000
@@ -66,7 +67,7 @@ pub fn find(edit space: Space, axes: [Axis], max_size: Size) -> Draft? fails Out
 
   first = grid.number_of(axes.map(axis => space.positions[axis.setting]))
   last = grid.number_of(axes.map(axis => axis.end))
-  grid.reach(edit space, first, first, (0, 0))
+  grid.reach(edit space, first, first, Cost { time: 0, changes: 0 })
   while grid.queue.pop(comes_first) is some((cost, cell)) and cell != last {
     if grid.cells[cell].cost == cost { grid.expand(edit space, cell, cost) }
   }
@@ -146,7 +147,11 @@ fn Grid.extend(
       if not wave.corners.all(corner => @is_safe(edit space, corner + offset)) { continue }
 
       for at in 0..count { wave.corners.push(wave.corners[at] + offset) }
-      cost = (wave.cost_before.0 + longer, wave.cost_before.1 + size + 1)
+      cost = Cost {
+        time: wave.cost_before.time + longer,
+        changes: wave.cost_before.changes + size + 1,
+      }
+
       @reach(edit space, wave.corners[0], wave.corners[2 * count - 1], cost)
 
       // allow(may-not-terminate): each level adds a change to the wave, which has at most 16.

@@ -86,7 +86,7 @@ pub fn replan_parts(edit space: Space, route: [Step], max_size: Size) -> Replann
     draft = replan_part(edit space, part, max_size) catch OutOfEffort(_) { none }
     replanned.route.append(if draft is some(waves) { space.route_of(waves) } else { steps })
     if draft is some(waves) {
-      replanned.longest_time = max(replanned.longest_time, space.cost(waves).0)
+      replanned.longest_time = max(replanned.longest_time, space.cost(waves).time)
     }
   }
 

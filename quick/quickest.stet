@@ -4,6 +4,7 @@
 // several ways, each result is packed into waves, and the best of those wins.
 
 import random
+import ../cost { Cost }
 import ../plans { Change, Wave }
 import ../search/search { OutOfEffort }
 import ./bound
@@ -13,7 +14,7 @@ import ./pack { Style, pack }
 import ./pieces
 import ./spares
 import ./tweaks { tweak }
-import ./space { Cost, Draft, Space, Step }
+import ./space { Draft, Space, Step }
 
 // No plan takes less time than least_possible.
 pub data Proposal { waves: List<Wave>, least_possible: Int }
@@ -24,7 +25,7 @@ type Contest { route: List<Step>, draft: Draft, cost: Cost, least_possible: Int 
 // Returns none if the problem isn't small, has no plan or takes too much effort.
 pub fn solve_small(edit space: Space) -> Proposal? {
   draft = try (solve(edit space, exact.small) catch OutOfEffort(_) { none })
-  Proposal { waves: space.waves(draft), least_possible: space.cost(draft).0 }
+  Proposal { waves: space.waves(draft), least_possible: space.cost(draft).time }
 }
 
 // Returns the quickest draft, if the problem has at most this many configurations.
@@ -72,14 +73,14 @@ fn Contest.run(edit self, edit space: Space) {
   if @is_won() { return }
   if space.attempt(8, (edit limited) => solve(edit limited, exact.medium)) is some(draft) {
     cost = space.cost(draft)
-    self = Contest { route: space.route_of(draft), draft, cost, least_possible: cost.0 }
+    self = Contest { route: space.route_of(draft), draft, cost, least_possible: cost.time }
   }
 
   // Going by the waves mixes the jobs up for good, so that comes last.
   for by_waves in [false, true] { @enter_tweaks(edit space, by_waves) }
 }
 
-fn Contest.is_won(self) -> Bool { @cost.0 == @least_possible }
+fn Contest.is_won(self) -> Bool { @cost.time == @least_possible }
 
 // Tries cutting the longest chain into several numbers of lengths. A wave's worth is most often the
 // best, so it goes first.

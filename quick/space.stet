@@ -2,6 +2,7 @@
 // configuration to try things on, and the effort that has been spent.
 
 import ../board { Board }
+import ../cost { Cost }
 import ../plans { Change, Wave }
 import ../problem { Problem }
 import ../search/domain { Domain, Position }
@@ -14,9 +15,6 @@ pub data Step { setting: Size, from: Position, to: Position }
 
 // Safe waves, with no reasons yet for their waits.
 pub type Draft = List<List<Step>>
-
-// A draft's time, and then its number of changes. Less is better.
-pub type Cost = (Int, Int)
 
 pub type Space {
   pub readonly max_wave_size: Size,
@@ -177,7 +175,7 @@ pub fn Space.time_of(self, wave: [Step]) -> Int {
 pub fn Space.work_of(self, steps: [Step]) -> Int { steps.sum(step => @durations[step.setting]) }
 
 pub fn Space.cost(self, draft: Draft) -> Cost {
-  (draft.sum(wave => @time_of(wave)), draft.sum(wave => wave.size))
+  Cost { time: draft.sum(wave => @time_of(wave)), changes: draft.sum(wave => wave.size) }
 }
 
 // A wave's slowest change comes first, so that when the route is packed, the rest can join it.
