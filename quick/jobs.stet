@@ -62,7 +62,7 @@ fn returns(space: Space, route: [Step]) -> List<Int> {
 pub fn sorted(edit space: Space, route: [Step], order: Order) -> List<Step>? fails OutOfEffort {
   var jobs = split(space, route)
   sort(space, edit jobs, order)
-  route_of(edit space, jobs)
+  safe_route(edit space, jobs)
 }
 
 pub fn sort(space: Space, edit jobs: [Job], order: Order) {
@@ -81,7 +81,7 @@ type Entry = (Int, Size)
 fn comes_first(a: Entry, b: Entry) -> Bool { a < b }
 
 // Always does the first job that's safe by then. Returns none if that leaves some stuck.
-pub fn route_of(edit space: Space, jobs: [Job]) -> List<Step>? fails OutOfEffort {
+pub fn safe_route(edit space: Space, jobs: [Job]) -> List<Step>? fails OutOfEffort {
   space.go_to_start()
   var route = List<Step>(), waiting = Map<Need, List<Entry>>()
   var due = Heap.of(List.filled_by(jobs.size, at => (Int(jobs[at].role), Size(at))), comes_first)

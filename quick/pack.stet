@@ -60,7 +60,7 @@ pub fn pack(edit space: Space, route: [Step], style: Style) -> Draft fails OutOf
 }
 
 fn undoing(space: Space, draft: Draft) -> List<Step> {
-  space.route_of(draft.reversed()).map(step => Step { ..step, from: step.to, to: step.from })
+  space.flatten(draft.reversed()).map(step => Step { ..step, from: step.to, to: step.from })
 }
 
 fn pack_from(

@@ -84,7 +84,7 @@ pub fn replan_parts(edit space: Space, route: [Step], max_size: Size) -> Replann
   var replanned = Replanned { route: [], longest_time: 0 }
   for part, steps in route.group_by(step => space.part_numbers[step.setting]) {
     draft = replan_part(edit space, part, max_size) catch OutOfEffort(_) { none }
-    replanned.route.append(if draft is some(waves) { space.route_of(waves) } else { steps })
+    replanned.route.append(if draft is some(waves) { space.flatten(waves) } else { steps })
     if draft is some(waves) {
       replanned.longest_time = max(replanned.longest_time, space.cost(waves).time)
     }

@@ -57,7 +57,7 @@ fn Contest.run(edit self, edit space: Space) {
   usual = copy @route
   route = space.attempt(2, (edit limited) => pieces.replan_jobs(edit limited, usual)) else usual
   @enter_each_order(edit space, route)
-  @enter(edit space, space.route_of(@draft))
+  @enter(edit space, space.flatten(@draft))
   for max_size in Set.of([1, space.max_wave_size]) {
     if @is_won() { return }
     parts = space.attempt(2, (edit limited) => pieces.replan_parts(edit limited, route, max_size))
@@ -69,11 +69,11 @@ fn Contest.run(edit self, edit space: Space) {
     if parts.route != route { @enter_each_order(edit space, parts.route) }
   }
 
-  for uncut in Set.of([@route, space.route_of(@draft)]) { @enter_cuts(edit space, uncut) }
+  for uncut in Set.of([@route, space.flatten(@draft)]) { @enter_cuts(edit space, uncut) }
   if @is_won() { return }
   if space.attempt(8, (edit limited) => solve(edit limited, exact.medium)) is some(draft) {
     cost = space.cost(draft)
-    self = Contest { route: space.route_of(draft), draft, cost, least_possible: cost.time }
+    self = Contest { route: space.flatten(draft), draft, cost, least_possible: cost.time }
   }
 
   // Going by the waves mixes the jobs up for good, so that comes last.
@@ -109,7 +109,7 @@ fn Contest.enter_tweaks(edit self, edit space: Space, by_waves: Bool) {
       and space.effort_left() > reserve
       and not @is_won() {
     fruitless += 1
-    route = if by_waves { space.route_of(@draft) } else { @route }
+    route = if by_waves { space.flatten(@draft) } else { @route }
     tweaked = tweak(edit space, edit rng, route) else continue
     prologue = if rng.chance(0.5) { jobs.count_opening_frames(space, tweaked) } else { 0 }
     draft = pack(edit space, tweaked, Style { stretch: rng.between(1, 2), prologue })

@@ -178,8 +178,9 @@ pub fn Space.cost(self, draft: Draft) -> Cost {
   Cost { time: draft.sum(wave => @time_of(wave)), changes: draft.sum(wave => wave.size) }
 }
 
-// A wave's slowest change comes first, so that when the route is packed, the rest can join it.
-pub fn Space.route_of(self, draft: Draft) -> List<Step> {
+// Returns a route through the draft. A wave's slowest change comes first, so that when the route is
+// packed, the rest can join it.
+pub fn Space.flatten(self, draft: Draft) -> List<Step> {
   draft.flat_map(wave => wave.sorted_by(step => -@durations[step.setting]))
 }
 

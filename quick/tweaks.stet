@@ -29,7 +29,7 @@ fn move_jobs(edit space: Space, edit rng: Rng, route: [Step]) -> List<Step>? {
     all.insert(rng.between(0, all.size), job)
   }
 
-  jobs.route_of(edit space, all)
+  jobs.safe_route(edit space, all)
 }
 
 // Sorts a few waves' worth, or else all of them, since earlier tweaks may have changed what's best.
@@ -43,7 +43,7 @@ fn sort_jobs(edit space: Space, edit rng: Rng, route: [Step]) -> List<Step>? {
 
   first = rng.between(0, all.size - size)
   jobs.sort(space, edit all[first..first + size], Order.all[rng.below(Order.all.size)])
-  jobs.route_of(edit space, all)
+  jobs.safe_route(edit space, all)
 }
 
 // Makes a change by way of another value.

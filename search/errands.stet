@@ -9,14 +9,14 @@ import ../formula/hints { Trail }
 import ./domain { Direction, Position }
 import ./remedies { Scored }
 import ./search { OutOfEffort, Search, effort_per_move }
-import ./tree { Move, Tree }
+import ./tree { Move, Place, Tree }
 
 // Trying errands from a node may take one part in this many of the effort that's left.
 const effort_share = 4
 
-// A move that has to be made, and what it was last found to be waiting for. Each of the helpers is
-// a setting and a place to send it, which may be many moves away. The best is last.
-data Errand { move: Move, need: Need? = none, helpers: List<Move> = [] }
+// A move that has to be made, and what it was last found to be waiting for. The helpers are places
+// that other settings could be sent to, with the best last.
+data Errand { move: Move, need: Need? = none, helpers: List<Place> = [] }
 
 // A part of a rule that doesn't hold.
 data Need { rule: Size, trail: Trail }
@@ -131,7 +131,7 @@ fn Run.follow_helper(edit self, edit search: Search, edit errand: Errand) -> Mov
 }
 
 // Returns the places that would bring the need closer to being met, with the best last.
-fn Run.helpers_for(self, edit search: Search, blocked: Move, need: Need) -> List<Move> {
+fn Run.helpers_for(self, edit search: Search, blocked: Move, need: Need) -> List<Place> {
   (now, suspects) = search.tree(@direction).suppose(blocked, (edit tree) => {
     (tree.shortfall(need.rule, need.trail), tree.suspects(need.rule, need.trail))
   })
@@ -141,18 +141,19 @@ fn Run.helpers_for(self, edit search: Search, blocked: Move, need: Need) -> List
     if @waiting.has(setting) { continue }
     if search.effort() >= @ceiling { break }
     places = search.sample_places(@direction, setting)
-    scored = remedies.score(edit search, @direction, blocked, places, need.rule, need.trail)
+    scored =
+      remedies.score(edit search, @direction, blocked, setting, places, need.rule, need.trail)
     scores.extend(scored.filter(each => each.shortfall < now))
   }
 
   scores.sort_by(each => each.shortfall)
-  scores.reversed().map(each => each.move)
+  scores.reversed().map(each => each.place)
 }
 
-// How far the need would be from being met after the blocked move, and the helper's if it has one.
-fn shortfall(edit tree: Tree, blocked: Move, need: Need, helper: Move?) -> F64 {
+// How far the need would be from being met after the blocked move, with any helper in its place.
+fn shortfall(edit tree: Tree, blocked: Move, need: Need, helper: Place?) -> F64 {
   tree.suppose(blocked, (edit after) => {
-    move = helper else return after.shortfall(need.rule, need.trail)
-    after.suppose(move, (edit helped) => helped.shortfall(need.rule, need.trail))
+    place = helper else return after.shortfall(need.rule, need.trail)
+    after.suppose_at(place, (edit helped) => helped.shortfall(need.rule, need.trail))
   })
 }

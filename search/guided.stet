@@ -215,7 +215,7 @@ fn Side.stray(edit self, edit search: Search, rank: Rank) {
     search.charge(@direction, effort_per_setting)
     moves = search.moves(@direction, setting) else {
       @has_skipped_moves = true
-      search.sample_moves(@direction, setting)
+      search.sample_moves(@direction, setting).map(to => Move { setting, to })
     }
 
     for move in moves {

@@ -3,8 +3,8 @@
 
 import ../plans { Change, NoPlan, Obstacle }
 import ../problem { Problem }
-import ./domain { Direction }
-import ./tree { Move, Node, Tree }
+import ./domain { Direction, Position }
+import ./tree { Move, Node, Place, Tree }
 
 pub data Route { changes: List<Change>, is_known_shortest: Bool }
 
@@ -66,38 +66,38 @@ pub fn Search.moves(self, direction: Direction, setting: Size) -> List<Move>? {
   tree.domains[setting].moves(from).map(to => Move { setting, to })
 }
 
-// Returns the moves of one setting from a tree's current node. A long range is sampled, and its
-// sample takes in the numbers of the formulas that read the setting.
-pub fn Search.sample_moves(edit self, direction: Direction, setting: Size) -> List<Move>
+// Returns where one move can take a setting from a tree's current node. A long range is sampled,
+// and its sample takes in the numbers of the formulas that read the setting.
+pub fn Search.sample_moves(edit self, direction: Direction, setting: Size) -> List<Position>
     fails OutOfEffort {
   tree = @tree(direction)
   domain = tree.domains[setting]
   from = tree.positions[setting]
   named = if domain.is_long_range(from) { tree.board.numbers_for(setting) } else { [] }
-  moves = domain.sample_moves(from, named).map(to => Move { setting, to })
+  moves = domain.sample_moves(from, named)
   @charge(direction, named.size * effort_per_number)
   moves
 }
 
-// Returns the places that one setting could get to from a tree's current node, in any number of
-// moves. A long range is sampled.
-pub fn Search.sample_places(edit self, direction: Direction, setting: Size) -> List<Move>
+// The same for any number of moves.
+pub fn Search.sample_places(edit self, direction: Direction, setting: Size) -> List<Position>
     fails OutOfEffort {
   tree = @tree(direction)
   domain = tree.domains[setting]
   named = if domain.is_range() { tree.board.numbers_for(setting) } else { [] }
-  places = domain.sample_places(tree.positions[setting], named).map(to => Move { setting, to })
+  places = domain.sample_places(tree.positions[setting], named)
   @charge(direction, named.size * effort_per_number + domain.count_links() * effort_per_move)
   places
 }
 
-// Returns the next move on the way to such a place.
-pub fn Search.move_toward(edit self, direction: Direction, place: Move) -> Move? fails OutOfEffort {
+// Returns the next move on the way to a place.
+pub fn Search.move_toward(edit self, direction: Direction, place: Place) -> Move?
+    fails OutOfEffort {
   tree = @tree(direction)
   domain = tree.domains[place.setting]
-  to = domain.move_toward(tree.positions[place.setting], place.to)
+  to = domain.move_toward(tree.positions[place.setting], place.position)
   @charge(direction, domain.count_links() * effort_per_move)
-  Move { ..place, to: try to }
+  Move { setting: place.setting, to: try to }
 }
 
 // Adds a child of a tree's current node, unless it breaks a rule, and looks for it in the other.

@@ -4,27 +4,27 @@ import ../board { Board }
 import ../plans { Change }
 import ../problem { Problem }
 
-// A change that's been merged into another leaves a gap, so that positions stay the same. The board
-// is just before the change that's being looked at.
-type Draft { board: Board, changes: List<Change?> }
+// A route whose changes are being merged. One that's been merged into another leaves a gap, so that
+// positions stay the same. The board is just before the change that's being looked at.
+type Merger { board: Board, changes: List<Change?> }
 
 // Merges a change with its setting's next one wherever the route stays safe. The route is safe
 // after each merge, so this just stops if the effort runs out.
 pub fn tidy(problem: Problem, take changes: List<Change>, edit effort_left: Int) -> List<Change> {
   // One merge can allow another that was tried earlier.
   loop {
-    var draft = Draft {
+    var merger = Merger {
       board: Board(problem, problem.start),
       changes: changes.map(change => some(change)),
     }
 
     for at, next in next_of_same(changes.map(change => problem.index_of(change.setting))) {
-      if next is some(later) and draft.board.effort < effort_left { draft.try_merge(at, later) }
-      if draft.changes[at] is some(change) { draft.board.apply([change]) }
+      if next is some(later) and merger.board.effort < effort_left { merger.try_merge(at, later) }
+      if merger.changes[at] is some(change) { merger.board.apply([change]) }
     }
 
-    effort_left -= draft.board.effort
-    merged = draft.changes.filter_map(change => change)
+    effort_left -= merger.board.effort
+    merged = merger.changes.filter_map(change => change)
     if merged.size == changes.size { return changes }
     changes = merged
   }
@@ -41,7 +41,7 @@ pub fn next_of_same(settings: [Size]) -> List<Size?> {
 }
 
 // The merged change takes the place of either of the two. If they cancel out, both go.
-fn Draft.try_merge(edit self, first: Size, second: Size) {
+fn Merger.try_merge(edit self, first: Size, second: Size) {
   early = @changes[first] else return
   late = @changes[second] else panic("only an earlier change of its setting removes a change")
   merged = Change { ..early, to: late.to }
@@ -65,7 +65,7 @@ fn Draft.try_merge(edit self, first: Size, second: Size) {
 }
 
 // Whether this setting's rules hold now and after each of these changes, which are to other ones.
-fn Draft.stays_safe(edit self, name: Str, from: Size, until: Size) -> Bool {
+fn Merger.stays_safe(edit self, name: Str, from: Size, until: Size) -> Bool {
   setting = @board.problem.index_of(name)
   var made = List<Change>(), is_safe = @board.broken_rule(setting) is none
   for at in from..until {

@@ -11,7 +11,11 @@ import ../plans { Change, NoPlan, Obstacle }
 import ../problem { Problem }
 import ./domain { Direction, Distance, Domain, Position }
 
+// One permitted change.
 pub data Move { setting: Size, to: Position }
+
+// A position for a setting, which may be any number of moves away.
+pub data Place { setting: Size, position: Position }
 
 // Stands for a configuration. With 128 bits, two that share one are too unlikely to plan for.
 pub type Fingerprint = (u64, u64)
@@ -116,10 +120,19 @@ pub fn Tree.blocker(edit self, move: Move) -> Size? {
 
 // Asks a question about the configuration that a move would lead to, which may break rules.
 pub fn Tree.suppose<Answer: Owned>(edit self, move: Move, ask: fn(edit Tree) -> Answer) -> Answer {
-  from = @positions[move.setting]
-  @place(move.setting, move.to)
+  @suppose_at(Place { setting: move.setting, position: move.to }, ask)
+}
+
+// The same for a place, however the setting would get there.
+pub fn Tree.suppose_at<Answer: Owned>(
+  edit self,
+  place: Place,
+  ask: fn(edit Tree) -> Answer,
+) -> Answer {
+  from = @positions[place.setting]
+  @set(place.setting, place.position)
   answer = ask(edit self)
-  @place(move.setting, from)
+  @set(place.setting, from)
   answer
 }
 
@@ -138,7 +151,7 @@ pub fn Tree.broken_rules(edit self, setting: Size) -> List<Size> {
   @board.readers[setting].map(reader => reader.rule).filter(rule => not @board.holds(rule))
 }
 
-fn Tree.place(edit self, setting: Size, position: Position) {
+fn Tree.set(edit self, setting: Size, position: Position) {
   @positions[setting] = position
   if position == @domains[setting].goal {
     @unfinished.remove(setting)
@@ -155,7 +168,7 @@ pub fn Tree.go_to(edit self, destination: Size) {
   while @current != ancestor {
     node = @nodes[@current]
     if node.depth >= @nodes[ancestor].depth {
-      @place(node.move.setting, node.from)
+      @set(node.move.setting, node.from)
       @closest[node.move.setting] += node.progress - @nodes[node.parent].progress
       @current = node.parent
     } else {
@@ -166,7 +179,7 @@ pub fn Tree.go_to(edit self, destination: Size) {
 
   for index in reverse descent {
     node = @nodes[index]
-    @place(node.move.setting, node.move.to)
+    @set(node.move.setting, node.move.to)
     @closest[node.move.setting] -= node.progress - @nodes[node.parent].progress
   }
 
