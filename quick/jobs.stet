@@ -5,9 +5,12 @@ import ../search/domain { Position }
 import ../search/search { OutOfEffort, effort_per_entry, effort_per_move }
 import ./space { Space, Step }
 
-// A setting that's aside for more changes than this, or for most of the route, frames many jobs, as
-// a maintenance mode does. Its changes are jobs of their own.
+// A setting that's aside for more changes than this frames many jobs, as a maintenance mode does.
+// Its changes are jobs of their own.
 const longest_stay = 32
+
+// One that's aside for no more than this never does, since a single swap or upgrade takes as many.
+const stay_in_one_job = 4
 
 // A frame is opened as soon as it can be, and is only closed when no other job can be done.
 pub type Role = opens_frame | ordinary | closes_frame
@@ -19,7 +22,7 @@ pub type Order = slowest_first | quickest_first
 pub fn split(space: Space, route: [Step]) -> List<Job> {
   var jobs = List<Job>(), roles = List.filled(route.size, Role.ordinary), end = 0
   for at, back in returns(space, route) {
-    is_long = back - at > min(longest_stay, max(route.size * 3 / 4, 4))
+    is_long = is_frame(back - at, route.size)
     if is_long {
       roles[at] = :opens_frame
       roles[back] = :closes_frame
@@ -31,6 +34,13 @@ pub fn split(space: Space, route: [Step]) -> List<Job> {
   }
 
   jobs
+}
+
+// Takes the number of changes for which a setting is aside. A short route has no room for the
+// longest stay, so there it's enough to be aside for most of the route.
+fn is_frame(stay: Int, route_size: Size) -> Bool {
+  most_of_route = route_size * 3 / 4
+  stay > longest_stay or (stay > most_of_route and stay > stay_in_one_job)
 }
 
 // The number of changes at the start that only open a frame.

@@ -14,6 +14,15 @@ import ./space { Draft, Space, Step }
 // The most effort that goes into the subsets of a wave, for a formula that bounds don't settle.
 const subset_limit = 5000
 
+// Working out a formula's bounds is charged as this many checks, as it reads both ends of a wave.
+const checks_per_bounds = 2
+
+// How often a change's values are charged for being copied, into each rule's entries and views.
+const copies_per_value = 4
+
+// A BitSet passes over this many full waves at once.
+const waves_per_word = 64
+
 // Variations on the first pass.
 pub data Style {
   // A change may make a wave up to this many times as slow, which suits durations that are alike.
@@ -99,7 +108,8 @@ fn Packer.add(edit self, edit space: Space, step: Step) {
   domain = space.domains[step.setting]
   (from, to) = (domain.value(step.from), domain.value(step.to))
   space.charge(
-    (1 + readers.size) * (effort_per_entry + 4 * (from.extra_effort() + to.extra_effort()))
+    (1 + readers.size)
+      * (effort_per_entry + copies_per_value * (from.extra_effort() + to.extra_effort()))
   )
 
   var at = @first_fit(edit space, @next_waves[step.setting], duration)
@@ -128,7 +138,7 @@ fn Packer.add(edit self, edit space: Space, step: Step) {
 fn Packer.first_fit(self, edit space: Space, earliest: Size, duration: Int) -> Size {
   var at = earliest
   while @with_room.first_from(at) is some(open) {
-    space.charge(1 + (open - at) / 64)
+    space.charge(1 + (open - at) / waves_per_word)
     if @times[open] * @stretch >= duration { return open }
     at = open + 1
   }
@@ -176,7 +186,7 @@ fn History.holds_throughout(edit self, edit space: Space, first: Size, end: Size
   price = space.board.prices[@rule] + effort_per_move
   subsets = 1 << (end - first)
   if rule.condition is :formula(expression) and bounds.are_worth_trying(end - first) {
-    space.charge(2 * price)
+    space.charge(checks_per_bounds * price)
     for entry in @entries[first..end] { @before[entry.slot] = entry.from }
     if bounds.must_hold(expression, @before, @after) { return true }
     if subsets * price > subset_limit { return false }

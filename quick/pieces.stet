@@ -10,6 +10,9 @@ import ./space { Draft, Space, Step }
 // A rule that reads at most this many settings makes them neighbors.
 const most_neighbors = 8
 
+// A neighbor with more values than this would leave no room in the search for the others.
+const most_neighbor_values = 8
+
 // Gives each job the least work that its own spare values and its neighbors allow. So of two
 // settings that could make way, it's the quicker that steps aside.
 pub fn replan_jobs(edit space: Space, route: [Step]) -> List<Step> fails OutOfEffort {
@@ -51,7 +54,7 @@ fn replan_job(edit space: Space, steps: [Step]) -> Draft? {
   room /= exact.medium / exact.small
   for setting in neighbors(edit space, axes.keys()) {
     if axes.has(setting) or space.durations[setting] >= space.time_of(steps) { continue }
-    positions = space.positions_of(setting, min(room, most_neighbors)) else continue
+    positions = space.positions_of(setting, min(room, most_neighbor_values)) else continue
     axes[setting] = Axis { setting, positions, end: space.positions[setting] }
     room /= positions.size
   }

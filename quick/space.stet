@@ -40,8 +40,7 @@ pub fn Space.new(problem: Problem, durations: Durations, max_wave_size: Size, li
   part_numbers = groups.part_numbers(problem)
   var parts = Map<Size, List<Size>>()
   for setting, number in part_numbers {
-    can_change = domains[setting].positions(limit: 1) is none
-    if can_change { parts.get_or_insert(number, []).push(setting) }
+    if domains[setting].can_change() { parts.get_or_insert(number, []).push(setting) }
   }
 
   parts.retain((_, part) => part.any(setting => domains[setting].origin != domains[setting].goal))
@@ -60,6 +59,11 @@ pub fn Space.new(problem: Problem, durations: Durations, max_wave_size: Size, li
 // Counts work that the board doesn't see.
 pub fn Space.charge(edit self, effort: Int) fails OutOfEffort {
   @charges += effort
+  @stop_if_spent()
+}
+
+// The board counts its own effort, but knows nothing of the limit.
+fn Space.stop_if_spent(self) fails OutOfEffort {
   if @effort_left() < 0 { fail OutOfEffort {} }
 }
 
@@ -100,7 +104,7 @@ pub fn Space.broken_rule(edit self, setting: Size) -> Size? fails OutOfEffort {
 }
 
 pub fn Space.holds(edit self, rule: Size) -> Bool fails OutOfEffort {
-  @charge(0)
+  @stop_if_spent()
   @board.holds(rule)
 }
 

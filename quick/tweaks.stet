@@ -8,6 +8,14 @@ import ./space { Space, Step }
 
 type Tweak = move_jobs | sort_jobs | add_stop | drop_stop | step_aside
 
+// One job alone often can't go anywhere better, but moving many at once is mostly worse.
+const most_jobs_moved = 3
+
+// Most sorts are of a few waves' worth of jobs, which leaves what other tweaks have gained. Some
+// are of all the jobs, since those tweaks may have changed what's best.
+const most_waves_sorted = 6
+const chance_of_sorting_all = 0.2
+
 // Returns a safe route that's much like this one, or none if the tweak that was drawn won't do.
 pub fn tweak(edit space: Space, edit rng: Rng, route: [Step]) -> List<Step>? fails OutOfEffort {
   space.charge((route.size + space.domains.size) * effort_per_entry)
@@ -24,7 +32,7 @@ pub fn tweak(edit space: Space, edit rng: Rng, route: [Step]) -> List<Step>? fai
 
 fn move_jobs(edit space: Space, edit rng: Rng, route: [Step]) -> List<Step>? {
   var all = jobs.split(space, route)
-  for _ in 0..rng.between(1, 3) {
+  for _ in 0..rng.between(1, most_jobs_moved) {
     job = all.remove(rng.below(all.size))
     all.insert(rng.between(0, all.size), job)
   }
@@ -32,13 +40,12 @@ fn move_jobs(edit space: Space, edit rng: Rng, route: [Step]) -> List<Step>? {
   jobs.safe_route(edit space, all)
 }
 
-// Sorts a few waves' worth, or else all of them, since earlier tweaks may have changed what's best.
 fn sort_jobs(edit space: Space, edit rng: Rng, route: [Step]) -> List<Step>? {
   var all = jobs.split(space, route)
-  size = if rng.chance(0.2) {
+  size = if rng.chance(chance_of_sorting_all) {
     all.size
   } else {
-    min(all.size, rng.between(2, 6 * space.max_wave_size))
+    min(all.size, rng.between(2, most_waves_sorted * space.max_wave_size))
   }
 
   first = rng.between(0, all.size - size)

@@ -198,6 +198,10 @@ pub fn Domain.positions(self, limit: Int) -> List<Position>? {
   if positions.size <= limit { positions } else { none }
 }
 
+pub fn Domain.can_change(self) -> Bool {
+  if @layout is :range(range) { range.low < range.high } else { not @moves(@origin).is_empty() }
+}
+
 pub fn Domain.is_range(self) -> Bool { @layout is :range(_) }
 
 pub fn Domain.is_long_range(self, from: Position) -> Bool {

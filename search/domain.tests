@@ -46,6 +46,7 @@ test "moves and distances follow the permit" (small: SmallPermit, start: Small, 
   }
 
   expect domain.number(domain.origin) == origin and domain.number(domain.goal) == goal
+  expect domain.can_change() == (graph.reachable([domain.origin], at => domain.moves(at)).size > 1)
   for position in graph.reachable([domain.origin], at => domain.moves(at)) {
     from = domain.number(position)
     moves = domain.moves(position)
