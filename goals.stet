@@ -39,6 +39,8 @@ pub fn least_time(problem: Problem, options: Options) -> Plan fails NoPlan {
 type Outcome = found(List<Change>, Plan) | gave_up(NoPlan)
 
 fn try_default_goal(problem: Problem, options: Options) -> Outcome {
+  claim if succeeds and result is :found(_, usual) { is_sound(problem, options, usual) }
+
   route = routes.find(problem, options.max_effort) catch reason {
     if reason is not :gave_up(_) { fail reason }
     return :gave_up(reason)
@@ -68,6 +70,8 @@ fn plan_from_proposal(problem: Problem, options: Options, proposal: Proposal) ->
 // Keeps the default goal's plan unless the other costs less. Only the first can know the fewest
 // changes, and only the second the least time, so the marks come from both.
 fn better_of(usual: Plan, quick: Plan) -> Plan {
+  claim (result.waves == usual.waves and result.time == usual.time)
+    or (result.waves == quick.waves and result.time == quick.time)
   claim result.time <= usual.time
   claim if result.time == usual.time {
     result.waves.sum(wave => wave.size) <= usual.waves.sum(wave => wave.size)

@@ -13,15 +13,14 @@ pub type Part { condition: read Expression, wanted: Bool, values: [Value] }
 
 pub fn Part.new(formula: Expression, values: [Value], trail: Trail) -> Part {
   var part = Part { condition: formula, wanted: true, values }
-  for at in trail { part = part.step_into(at) }
+  for at in trail { part = step_into(part.condition, part.wanted, values, at) }
   part
 }
 
-fn Part.step_into(self, at: Size) -> Part {
-  match @condition {
-    :negation(inner) =>
-      Part { condition: inner, wanted: not @wanted, values: @values }.step_into(at)
-    :all_of(parts) | :any_of(parts) => Part { ..self, condition: parts[at] }
+fn step_into(condition: Expression, wanted: Bool, values: [Value], at: Size) -> Part {
+  match condition {
+    :negation(inner) => step_into(inner, not wanted, values, at)
+    :all_of(parts) | :any_of(parts) => Part { condition: parts[at], wanted, values }
     else => panic("a trail is only followed in the formula that it came from")
   }
 }
