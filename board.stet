@@ -24,6 +24,7 @@ pub type Board {
 }
 
 pub fn Board.new(problem: Problem, configuration: Configuration) -> Board {
+  all_readers = readers.of(problem)
   views = problem.rules.map(rule => rule.view(configuration))
   prices = List.filled_by(views.size, rule => problem.rules[rule].effort(views[rule]))
   tallies = List.filled_by(views.size, rule => {
@@ -32,7 +33,7 @@ pub fn Board.new(problem: Problem, configuration: Configuration) -> Board {
     Box.of(try Tally(expression, views[rule]))
   })
 
-  Board { problem, readers: readers.of(problem), views, prices, tallies }
+  Board { problem, readers: all_readers, views, prices, tallies }
 }
 
 pub fn Board.set(edit self, setting: Size, value: Value) {

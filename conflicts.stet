@@ -24,6 +24,7 @@ pub type Stage {
 
 // It begins at the problem's start.
 pub fn Stage.new(problem: Problem) -> Stage {
+  all_readers = readers.of(problem)
   views = problem.rules.map(rule => rule.view(problem.start))
   tallies = List.filled_by(views.size, rule => {
     :formula(expression) = problem.rules[rule].condition else return none
@@ -31,7 +32,7 @@ pub fn Stage.new(problem: Problem) -> Stage {
     Box.of(try Tally(with_counts(expression), views[rule]))
   })
 
-  Stage { problem, readers: readers.of(problem), views, tallies }
+  Stage { problem, readers: all_readers, views, tallies }
 }
 
 pub fn Stage.set(edit self, setting: Size, value: Value) {
